@@ -1,0 +1,15 @@
+# Notes
+
+## Open questions about the spec
+- **What is a sample?** The spec doesn't say. Here it's a whole number of up to 24 bits, in any number of interleaved channels. A *frame* is one sample of each channel, and pieces are cut between frames.
+- **What is the error limit?** Here it's the most that any one sample may move, and the caller chooses it. It isn't an average, or a measure of what a listener hears.
+- **Which recording is edited?** Here it's the original. A decoded copy has different samples, so encoding one shares few pieces or none with the version that it came from.
+
+## Rules that must always hold
+1. When I trim or splice a recording, the pieces far from my edit stay the same.
+2. The same piece always packs to the same bytes, wherever it is in a recording.
+3. No sample comes back further off than my error limit, and the first and last of each piece come back exact.
+4. I get back exactly as many samples as I put in.
+5. No piece is shorter than my minimum or longer than my maximum, unless the whole recording is shorter than the minimum.
+6. The manifest calls a piece supplied exactly when an earlier version had it, so I never skip an upload that's needed.
+7. A missing or damaged piece is reported. It's never played as sound, and never crashes my program.
