@@ -1,0 +1,81 @@
+// Rounds samples to multiples of a step. This is the only stage that loses anything.
+//
+// Each sample is rounded by itself, before any prediction. So the error doesn't depend on the later
+// stages, and a whole piece can be rounded with vector instructions.
+
+pub const min_sample = -(1 << 23)
+pub const max_sample = (1 << 23) - 1
+pub const max_step = max_sample - min_sample
+
+pub type Sample = i32 where min_sample <= it <= max_sample
+pub type Step = Int where 1 <= it <= max_step
+pub type LevelCount = Int where it >= 1
+
+// The values that a piece is rounded to: the multiples of step, kept within its own extremes.
+pub data Grid { step: Step, low: Sample, high: Sample } where low <= high
+
+// Chooses the coarsest grid that meets max_error, unless that would flatten a quiet piece to fewer
+// than min_levels steps.
+pub simd fn choose_grid(samples: [Sample], max_error: Size, min_levels: LevelCount) -> Grid {
+  require samples.size > 0
+  claim every sample in samples { result.low <= sample <= result.high }
+  claim result.step / 2 <= max_error
+  claim result.step == 1 or result.step * min_levels <= result.high - result.low
+
+  var low = samples[0], high = samples[0]
+  for sample in samples {
+    low = min(low, sample)
+    high = max(high, sample)
+  }
+
+  coarsest_for_swing = max(1, Int(high - low) / min_levels)
+  Grid { step: min(2 * max_error + 1, coarsest_for_swing), low, high }
+}
+
+// Returns which multiple of the step is nearest to a sample. A tie goes up.
+pub fn Grid.level_of(self, sample: Sample) -> i32 {
+  i32((Int(sample) + @step / 2).floor_div(@step))
+}
+
+// Returns the sample that a level stands for. The nearest multiple can lie beyond the piece's
+// extremes, and pulling it back keeps a 16-bit recording within 16 bits. The product wraps only for
+// a level that no encoder wrote.
+pub inline fn Grid.sample_at(self, level: i32) -> Sample {
+  min(max(level *% i32(@step), @low), @high)
+}
+
+pub proof fn rounding_meets_the_limit(
+  samples: [Sample],
+  max_error: Size,
+  min_levels: LevelCount,
+  at: Size,
+) {
+  require at < samples.size
+
+  spec grid = choose_grid(samples, max_error, min_levels)
+  claim (Int(grid.sample_at(grid.level_of(samples[at]))) - samples[at]).abs() <= max_error
+}
+
+// Divides by a grid's step with a multiplication, which vectors can do.
+pub type Rounder { bias: i32, lowest_level: i32, multiplier: u32, shift: Int where 0 <= it < 64 }
+
+// The sums that are divided are below 2^dividend_bits.
+const dividend_bits = 26
+
+pub fn Rounder.new(grid: Grid) -> Rounder {
+  // Counting from a level below every sample keeps the dividend from being negative.
+  lowest_level = min_sample.floor_div(grid.step)
+  shift = dividend_bits + grid.step.bit_width()
+  Rounder {
+    bias: i32(grid.step / 2 - lowest_level * grid.step),
+    lowest_level: i32(lowest_level),
+    multiplier: u32((1 << shift) / grid.step + 1),
+    shift,
+  }
+}
+
+// Gives the same answer as Grid.level_of. Nothing here wraps, but a guard would stop vectorizing.
+pub inline fn Rounder.level_of(self, sample: Sample) -> i32 {
+  dividend = u32.wrap(sample +% @bias)
+  i32.wrap((u64(dividend) * u64(@multiplier)) >> @shift) +% @lowest_level
+}
