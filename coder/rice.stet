@@ -1,0 +1,191 @@
+// Packs numbers that are usually small with a Rice code, in blocks of 32.
+//
+// The numbers 0, -1, 1, -2… become the codes 0, 1, 2, 3…. Each block has a width from 0 to 31,
+// which splits its codes into that many low bits and a high part. The two halves are kept apart, so
+// that reading one code never has to wait for the one before it:
+//
+//   modes       for each block, the code of its mode less the previous block's (0 at first), in
+//               unary. Mode 0 is a block of zeros, which has nothing more. Any other is width + 1
+//   high parts  for each number in the other blocks, in unary
+//   low bits    for each of those blocks, one little-endian 32-bit word for each bit of its width,
+//               lowest first. Bit i of a word belongs to the block's number i
+//
+// Unary is that many 0 bits and then a 1, filling each byte from its lowest bit. Each of the two
+// unary runs is padded to a whole byte.
+
+import cursor
+import cursor/low_bits
+
+pub const block_size = 32
+
+// Even a block of zeros takes a bit.
+pub const max_numbers_per_byte = 8 * block_size
+
+// An encoder never writes this many 0 bits in a row, and a reader keeps each count in a byte.
+const too_many_zeros = 128
+
+const zeros_mode = 0
+const max_mode = 32
+
+type Mode = Int where 0 <= it <= max_mode
+type Width = Int where 0 <= it < max_mode
+
+// The bytes aren't anything that an encoder could have written.
+pub data Malformed {}
+
+inline fn to_code(number: i32) -> u32 {
+  claim from_code(result) == number by bits
+
+  (u32.wrap(number) <<% 1) ^ u32.wrap(number >> 31)
+}
+
+inline fn from_code(code: u32) -> i32 { i32.wrap((code >> 1) ^ (u32(0) -% (code & 1))) }
+
+// Picks the width nearest the best for codes with this total. That leaves high parts that add up to
+// less than 64, so even a click needs no escape code.
+inline fn mode_for(total: u64) -> Mode {
+  require total <= block_size * 0xffff_ffff
+
+  if total == 0 { zeros_mode } else { ((total + 16) / 64).bit_width() + 1 }
+}
+
+pub simd fn write(numbers: [i32], edit out: List<u8>) {
+  require numbers.size % block_size == 0
+
+  var modes = low_bits.Writer.new(), highs = low_bits.Writer.new(), lows = List<u8>()
+  var previous: Mode = zeros_mode
+  for start in 0..numbers.size by block_size {
+    block = numbers[start..start + block_size]
+    var codes = [u32(0); block_size], total: u64 = 0
+    for i in 0..block_size { codes[i] = to_code(block[i]) }
+    for i in 0..block_size { total +%= u64(codes[i]) }
+
+    mode = mode_for(total)
+    modes.unary(to_code(i32(mode - previous)))
+    previous = mode
+    if mode != zeros_mode {
+      write_high_parts(codes, mode - 1, edit highs)
+      write_low_bits(codes, mode - 1, edit lows)
+    }
+  }
+
+  out.append(modes.finish())
+  out.append(highs.finish())
+  out.append(lows)
+}
+
+// Writes eight parts with one call, unless they're too long for that.
+inline fn write_high_parts(codes: [u32; block_size], width: Width, edit highs: low_bits.Writer) {
+  var parts = [u32(0); block_size]
+  for i in 0..block_size { parts[i] = codes[i] >> width }
+
+  for start in 0..block_size by 8 {
+    var bits: u64 = 0
+    var length: Int = 8
+    for i in reverse 0..8 {
+      // The shift can lose bits only if the length is too great, and then they aren't used.
+      bits = ((bits <<% 1) | 1) <<% Int(parts[start + i] & 63)
+      length += parts[start + i]
+    }
+
+    if length <= 32 {
+      highs.put(Int.wrap(bits), length)
+    } else {
+      for i in 0..8 { highs.unary(parts[start + i]) }
+    }
+  }
+}
+
+inline fn write_low_bits(codes: [u32; block_size], width: Width, edit lows: List<u8>) {
+  for bit in 0..width {
+    mask = u32(1) << bit
+    var word: u32 = 0
+    for i in 0..block_size {
+      word |= if codes[i] & mask != 0 { u32(1) << i } else { 0 }
+    }
+
+    lows.put_le32(word)
+  }
+}
+
+// Reads as many numbers as there's room for.
+pub simd fn read(edit input: cursor.Cursor, edit numbers: [i32]) {
+  require numbers.size % block_size == 0
+
+  modes = read_modes(edit input, numbers.size / block_size)
+  highs = read_unary(edit input, modes.count(mode => mode != zeros_mode) * block_size)
+  var done = 0
+  for index, mode in modes {
+    edit block = numbers.chunk(index, block_size)
+    if mode == zeros_mode {
+      block.fill(0)
+      continue
+    }
+
+    width = mode - 1
+    parts = highs[done..done + block_size]
+    lows = input.bytes(4 * width)
+    done += block_size
+
+    var codes = [u32(0); block_size]
+    for i in 0..block_size { codes[i] = u32(parts[i]) }
+    for bit in reverse 0..width {
+      word = lows.load_le32(4 * bit)
+      for i in 0..block_size { codes[i] = (codes[i] <<% 1) | ((word >> i) & 1) }
+    }
+
+    for i in 0..block_size { block[i] = from_code(codes[i]) }
+  }
+}
+
+fn read_modes(edit input: cursor.Cursor, count: Size) -> List<Mode> {
+  var modes = List<Mode>(), mode: Mode = zeros_mode
+  for code in read_unary(edit input, count) {
+    mode = Mode.of(mode + from_code(code)) else fail Malformed {}
+    modes.push(mode)
+  }
+
+  modes
+}
+
+// For each byte, the number of 0 bits before each of its 1 bits, packed a byte each.
+const gaps_in_byte: List<u64> = List.filled_by(256, byte => gaps_in(u8(byte)))
+
+fn gaps_in(byte: u8) -> u64 {
+  var gaps: u64 = 0
+  for bit in reverse 0..8 {
+    gaps = if (byte >> bit) & 1 == 1 {
+      gaps <<% 8
+    } else if byte >> bit != 0 {
+      gaps +% 1
+    } else {
+      0
+    }
+  }
+
+  gaps
+}
+
+// Reads a run of unary numbers, taking all those that end in a byte at once.
+simd fn read_unary(edit input: cursor.Cursor, count: Size) -> List<u8> {
+  bytes = input.rest
+  var numbers = List.filled(count + 8, u8(0))
+  var found: Size = 0, used: Size = 0, zeros = 0
+  while found < count {
+    byte = bytes.get(used) else fail Malformed {}
+    used += 1
+    if byte == 0 {
+      zeros += 8
+      if zeros >= too_many_zeros { fail Malformed {} }
+      continue
+    }
+
+    numbers.store_le64(found, gaps_in_byte[byte] +% u64(zeros))
+    found += byte.count_ones()
+    zeros = byte.leading_zeros()
+  }
+
+  _ = input.bytes(used)
+  numbers.truncate(count)
+  numbers
+}
