@@ -1,0 +1,133 @@
+// Guesses each number of a series from the eight before it, so that only the misses are stored.
+//
+// Guessing is done in wrapping 32-bit arithmetic, and `restore` makes the same guesses as
+// `find_misses`. So any predictor gives the series back exactly, and a poor one only costs bytes.
+//
+// A series here begins with `order` numbers of history, which aren't themselves guessed.
+
+pub const order = 8
+
+const max_shift = 12
+
+pub type Shift = Int where 0 <= it <= max_shift
+
+// The weights are for the oldest number first, in units of 2^-shift.
+pub data Predictor { shift: Shift, weights: [i32; order] }
+
+// Returns what's added to a weighted sum so that shifting it rounds to the nearest.
+inline fn Predictor.half(self) -> i32 { (i32(1) << @shift) >> 1 }
+
+pub simd fn Predictor.find_misses(self, series: [i32], edit misses: [i32]) {
+  require series.size == order + misses.size
+
+  weights = @weights
+  for at in 0..misses.size {
+    var sum = @half()
+    for i in 0..order { sum +%= weights[i] *% series[at + i] }
+    misses[at] = series[at + order] -% (sum >> @shift)
+  }
+}
+
+// Turns misses back into the numbers that they came from, taking the history to be zeros.
+pub fn Predictor.restore(self, edit numbers: [i32]) {
+  weights = @weights
+  var recent = [i32(0); order]
+  for edit number in numbers {
+    var sum = @half()
+    for i in 0..order { sum +%= weights[i] *% recent[i] }
+    number +%= sum >> @shift
+    for i in 0..order - 1 { recent[i] = recent[i + 1] }
+    recent[order - 1] = number
+  }
+}
+
+// Fits a predictor by least squares. Floats are only added, multiplied and divided, in a fixed
+// order, so every machine finds the same one.
+pub fn fit(series: [i32]) -> Predictor {
+  require series.size >= order
+
+  shift = shift_for(series)
+  ideal = solve(autocorrelation(tapered(series[order..])))
+
+  // Each weight makes up for the rounding of its neighbor, which matters most for low notes.
+  var weights = [i32(0); order], owed = 0.0
+  for i in 0..order {
+    owed += ideal[order - 1 - i] * F64(1 << shift)
+    weights[i] = i32(owed.round().to_int() else panic("solve's weights are at most 70"))
+    owed -= F64(weights[i])
+  }
+
+  Predictor { shift, weights }
+}
+
+// Gives the weights as much precision as leaves room for a guess of twice the series' peak.
+simd fn shift_for(series: [i32]) -> Shift {
+  var magnitudes: u32 = 0
+  for number in series { magnitudes |= u32.wrap(number ^ (number >> 31)) }
+  (30 - magnitudes.bit_width()).clamp(0, max_shift)
+}
+
+// How many floats are added up side by side. This affects their rounding, and so the packed bytes.
+const lanes = 8
+
+// F32 sums are moved into F64 totals this often, before they lose much precision.
+const run_size = 256
+
+// Fades the numbers in and out with a parabola, so that the piece's abrupt ends don't spoil the
+// fit. The result has `order` zeros before it, and zeros after it to fill its last lanes.
+simd fn tapered(numbers: [i32]) -> List<F32> {
+  var padded = List.filled(order + numbers.size.round_up(lanes), F32(0))
+  edit faded = padded[order..order + numbers.size]
+  scale = F32(1) / F32(numbers.size + 1)
+  for at in 0..numbers.size {
+    position = F32(i32.wrap(at + 1)) * scale
+    faded[at] = F32(numbers[at]) * position * (1.0 - position)
+  }
+
+  padded
+}
+
+// Returns the sum of the products of numbers that are 0, 1, 2… places apart.
+simd fn autocorrelation(padded: [F32]) -> [F64; order + 1] {
+  require padded.size >= order
+
+  var totals = [0.0; order + 1], at: Size = 0
+  while at + order + lanes <= padded.size {
+    end = min(at + order + run_size, padded.size)
+    var sums = [[F32(0); lanes]; order + 1]
+    while at + order + lanes <= end {
+      near = padded[at..at + order + lanes]
+      for lag in 0..order + 1 {
+        for k in 0..lanes { sums[lag][k] += near[order + k] * near[order + k - lag] }
+      }
+
+      at += lanes
+    }
+
+    for lag in 0..order + 1 {
+      for k in 0..lanes { totals[lag] += F64(sums[lag][k]) }
+    }
+  }
+
+  totals
+}
+
+// The Levinson-Durbin recursion. Returns the weights for the newest number first. It stops early
+// if a step wouldn't be stable, as for silence or a perfect tone, so no weight exceeds 70.
+fn solve(correlation: [F64; order + 1]) -> [F64; order] {
+  // The trace of added noise is about as large as the rounding errors in the correlation.
+  var weights = [0.0; order], error = correlation[0] * (1.0 + 1.0e-7)
+  for count in 0..order {
+    var unexplained = correlation[count + 1]
+    for i in 0..count { unexplained -= weights[i] * correlation[count - i] }
+    if not unexplained.abs() < error { break }
+
+    reflection = unexplained / error
+    before = weights
+    for i in 0..count { weights[i] = before[i] - reflection * before[count - 1 - i] }
+    weights[count] = reflection
+    error *= 1.0 - reflection * reflection
+  }
+
+  weights
+}
