@@ -1,0 +1,105 @@
+// Chooses where a recording is cut into pieces.
+//
+// Each frame has the fingerprint of the min_frames frames that start there. A frame is an *anchor*
+// if its fingerprint beats every other that's less than min_frames away, and every anchor starts a
+// piece. Only the sound near a frame decides whether it's an anchor, so however an edit moves the
+// cuts around it, they're back in step at the next anchor. Cutting at the first fingerprint that
+// passes some test, as file chunkers do, only makes that likely.
+//
+// Anchors are about 2 * min_frames apart. Fingerprints tie where the sound repeats exactly, as in
+// silence or a test tone, so there are none there. If a piece reaches max_frames without one, it's
+// cut at its best fingerprint. That's at the same phase of a tone each time, so the pieces repeat.
+
+import ./fingerprint
+import ./piece { ChannelCount, FrameCount }
+import ./rounding { Sample }
+
+// Unless the maximum is twice the minimum, some stretches couldn't be divided into pieces.
+pub data Lengths { min_frames: FrameCount, max_frames: FrameCount }
+  where 2 * min_frames <= max_frames
+
+// How many frames from its start can affect where a piece ends.
+pub fn Lengths.lookahead(self) -> Size { @max_frames + 2 * @min_frames }
+
+// Returns the number of frames in each piece. If more of the recording follows, it leaves out the
+// pieces that this could still affect, and the next call should start with those.
+pub fn split(
+  samples: [Sample],
+  channels: ChannelCount,
+  lengths: Lengths,
+  is_end: Bool,
+) -> List<FrameCount> {
+  spec frames = samples.size / channels
+
+  claim if is_end {
+    result.sum() == frames
+  } else {
+    0 <= frames - result.sum() < lengths.lookahead()
+  }
+
+  claim every length in result {
+    min(lengths.min_frames, frames) <= length <= lengths.max_frames
+  }
+
+  prints = fingerprint.of_windows(samples, channels, lengths.min_frames)
+  needed = if is_end { 1 } else { lengths.lookahead() }
+  var pieces = List<FrameCount>(), start: Size = 0, left: Size = samples.size / channels
+  while left >= needed {
+    length = if left < lengths.min_frames { left } else { first_length(prints[start..], lengths) }
+    pieces.push(length)
+    start += length
+    left -= length
+  }
+
+  pieces
+}
+
+// Returns the length of the piece that starts at the first of these fingerprints.
+fn first_length(prints: [u32], lengths: Lengths) -> FrameCount {
+  Lengths { min_frames, max_frames } = lengths
+  left = prints.size + min_frames - 1
+  if first_anchor(prints, lengths) is some(anchor) { return anchor }
+  if left <= max_frames { return left }
+
+  // Stopping this far short of the maximum leaves room for a piece before the next anchor.
+  last_peak(prints, min_frames, max_frames - min_frames + 1)
+}
+
+// Returns the first anchor that would give a piece an allowed length.
+fn first_anchor(prints: [u32], lengths: Lengths) -> Size? {
+  reach = lengths.min_frames
+  var at: Size = reach
+  while at <= lengths.max_frames and at + reach <= prints.size {
+    peak = last_peak(prints, at, at + reach)
+    if peak > at {
+      at = peak
+    } else if beats_all(prints[at], prints[at - reach + 1..at]) {
+      return at
+    } else {
+      at += reach
+    }
+  }
+
+  none
+}
+
+// Returns the position of the greatest fingerprint in from..to, and the last of them if they tie.
+simd fn last_peak(prints: [u32], from: Size, to: Size) -> Size {
+  require from < to <= prints.size
+
+  best = greatest(prints[from..to])
+  var end = to
+  while end - from > 32 and greatest(prints[end - 32..end]) < best { end -= 32 }
+  while prints[end - 1] < best { end -= 1 }
+  end - 1
+}
+
+inline fn greatest(prints: [u32]) -> u32 {
+  var best: u32 = 0
+  for print in prints { best = max(best, print) }
+  best
+}
+
+simd fn beats_all(print: u32, others: [u32]) -> Bool {
+  others.is_empty() or greatest(others) < print
+}
