@@ -128,7 +128,7 @@ simd fn subtract_from(changes: [i32], edit other: [i32]) {
 }
 
 // A piece whose header has been read.
-pub type Opened { pub readonly header: Header, body: [u8] }
+pub type Opened { pub readonly bytes: [u8], pub readonly header: Header, body: [u8] }
 
 pub fn open(bytes: [u8]) -> Opened fails Malformed {
   // A few bytes can't make the caller set aside a great deal of memory.
@@ -139,7 +139,7 @@ pub fn open(bytes: [u8]) -> Opened fails Malformed {
   var input = cursor.new(bytes)
   header = read_header(edit input) catch cursor.Error(_) { fail Malformed {} }
   if header.sample_count() > rice.max_numbers_per_byte * bytes.size { fail Malformed {} }
-  Opened { header, body: input.rest }
+  Opened { bytes, header, body: input.rest }
 }
 
 fn read_header(edit input: cursor.Cursor) -> Header {

@@ -1,0 +1,48 @@
+// The list of pieces that make up one version of a recording.
+
+import codec
+import sha256
+
+import ./piece { ChannelCount, FrameCount }
+
+// The SHA-256 of a piece's packed bytes. It's shown in hex, which suits a file name or a URL.
+pub data PieceId { hash: [u8; 32] }
+
+pub fn PieceId.of_bytes(bytes: [u8]) -> PieceId { PieceId { hash: sha256.sha256(bytes) } }
+
+PieceId is Shown {
+  fn text(self) -> Text { codec.hex(@hash) }
+}
+
+// is_supplied says that an earlier version had this piece, so it needn't be uploaded again.
+pub data Entry { id: PieceId, frames: FrameCount, is_supplied: Bool }
+
+// The entries are in playing order. A piece that recurs, such as silence, has one for each time.
+pub data Manifest { channels: ChannelCount, entries: List<Entry> = [] }
+
+pub fn Manifest.frame_count(self) -> Int { @entries.sum(entry => Int(entry.frames)) }
+
+pub fn Manifest.sample_count(self) -> Int { @channels * @frame_count() }
+
+// Returns every piece that this version uses, to pass when encoding the next.
+pub fn Manifest.ids(self) -> Set<PieceId> {
+  claim every id: PieceId { result.has(id) == @entries.any(entry => entry.id == id) }
+
+  var ids = Set<PieceId>()
+  for entry in @entries { ids.add(entry.id) }
+  ids
+}
+
+// Returns the pieces that have to be uploaded, each only once.
+pub fn Manifest.new_ids(self) -> Set<PieceId> {
+  claim every id: PieceId {
+    result.has(id) == @entries.any(entry => entry.id == id and not entry.is_supplied)
+  }
+
+  var ids = Set<PieceId>()
+  for entry in @entries {
+    if not entry.is_supplied { ids.add(entry.id) }
+  }
+
+  ids
+}

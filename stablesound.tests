@@ -1,0 +1,158 @@
+import ./coder/sounds { hum, interleaved, noise, silence, tone }
+
+type Few = Int where 1 <= it <= 4
+
+// Short pieces, so that a small recording has many.
+const mono = Settings { channels: 1, max_error: 6, min_frames: 50, max_frames: 400 }
+const stereo = Settings { ..mono, channels: 2 }
+
+fn medley(seed: u64) -> List<Sample> {
+  hum(seed, 1800)
+    + silence(1200)
+    + noise(seed, 600, 2)
+    + tone(1200, 9)
+    + noise(seed, 600, 8_000_000)
+}
+
+// Checks what the spec promises of one version.
+fn check_promises(samples: [Sample], settings: Settings) {
+  Encoded { manifest, pieces } = encode(samples, settings)
+  decoded = decode(manifest, pieces)
+  expect decoded.size == samples.size
+  expect every at in 0..samples.size { (decoded[at] - samples[at]).abs() <= settings.max_error }
+
+  channels = settings.channels
+  var start = 0
+  for index, entry in manifest.entries {
+    end = start + entry.frames * channels
+    expect decoded[start..start + channels] == samples[start..start + channels]
+    expect decoded[end - channels..end] == samples[end - channels..end]
+    expect settings.min_frames <= entry.frames <= settings.max_frames or end - start == samples.size
+    expect decode_piece(manifest, index, pieces[entry.id]) == decoded[start..end]
+    start = end
+  }
+
+  expect start == samples.size
+}
+
+test "any recording comes back within the limit" (
+  samples: List<Sample>,
+  channels: Few,
+  max_error: Size,
+  least: Few,
+) {
+  settings = Settings { channels, max_error, min_frames: least, max_frames: 3 * least }
+  check_promises(samples[..samples.size.round_down(channels)], settings)
+}
+
+test "each kind of sound comes back within the limit" (seed: u64, channels: Few, max_error: u8) {
+  check_promises(medley(seed), Settings { ..mono, channels, max_error })
+}
+
+test "the default lengths" {
+  check_promises(hum(1, 60_000) + silence(80_000), Settings { channels: 2, max_error: 8 })
+}
+
+test "an empty recording has no pieces" {
+  expect encode([], stereo) == Encoded { manifest: Manifest { channels: 2 } }
+  expect decode(Manifest { channels: 2 }, Map()) == []
+}
+
+test "half a frame is refused" {
+  expect encode([1, 2, 3], stereo) fails PartialFrame { extra_samples: 1 }
+  expect "{PartialFrame { extra_samples: 1 }}" == "the last frame has only 1 sample"
+}
+
+test "the size of a batch makes no difference" (seed: u64, wanted: u16) {
+  samples = medley(seed)
+  expect encode_in_batches(samples, stereo, Set(), stereo.batch_size(wanted % 3000))
+    == encode(samples, stereo)
+}
+
+test "a piece packs to the same bytes in a recording as it does alone" (seed: u64) {
+  samples = medley(seed)
+  encoded = encode(samples, stereo)
+  var start = 0
+  for entry in encoded.manifest.entries {
+    // A minimum of the piece's own length keeps it whole.
+    whole = Settings { ..stereo, min_frames: entry.frames, max_frames: 2 * entry.frames }
+    alone = encode(samples[start..start + 2 * entry.frames], whole)
+    expect alone.pieces.values() == [encoded.pieces[entry.id]]
+    start += 2 * entry.frames
+  }
+}
+
+test "a passage that's played twice is stored once" {
+  verse = hum(1, 5000)
+  once = encode(verse, mono)
+  twice = encode(verse + noise(1, 37, 900) + verse, mono)
+  expect twice.pieces.size <= once.pieces.size + 4
+  expect twice.manifest.new_ids().keys() == twice.pieces.keys()
+}
+
+test "after a cut, only the pieces beside it are new, and they're all that a server needs" {
+  original = interleaved([hum(1, 6000), hum(2, 6000)])
+  first = encode(original, stereo)
+  expect first.manifest.entries.all(entry => not entry.is_supplied)
+
+  (from, to) = each((0, 1), (0, 777), (3000, 3001), (2000, 4321), (5900, 6000))
+  edited = original[..2 * from] + original[2 * to..]
+  second = encode(edited, stereo, first.manifest.ids())
+  expect second.manifest.entries.all(entry => entry.is_supplied == first.pieces.has(entry.id))
+  expect 1 <= second.manifest.new_ids().size <= 4
+
+  var server = first.pieces
+  for id in second.manifest.new_ids() { server[id] = second.pieces[id] }
+  expect decode(second.manifest, server) == decode(second.manifest, second.pieces)
+}
+
+test "a new version can draw on several earlier ones" {
+  (opening, ending) = (hum(1, 4000), hum(2, 4000))
+  supplied = encode(opening, mono).manifest.ids().union(encode(ending, mono).manifest.ids())
+  expect 1 <= encode(ending + opening, mono, supplied).manifest.new_ids().size <= 4
+}
+
+test "pieces that were packed to a looser limit aren't reused" {
+  loose = encode(hum(1, 2000), mono)
+  exact = encode(hum(1, 2000), Settings { ..mono, max_error: 0 }, loose.manifest.ids())
+  expect exact.manifest.entries.all(entry => not entry.is_supplied)
+}
+
+test "a missing piece is named" {
+  var encoded = encode(hum(1, 1000), mono)
+  id = encoded.manifest.entries[2].id
+  _ = encoded.pieces.swap_remove(id)
+  expect decode(encoded.manifest, encoded.pieces) fails :missing_piece(named) and named == id
+}
+
+test "a change to any byte of a piece is noticed" {
+  Encoded { manifest, pieces } = encode(hum(1, 300), mono)
+  id = manifest.entries[1].id
+  for at in 0..pieces[id].size {
+    var damaged = copy pieces
+    damaged[id][at] ^= 1
+    expect decode(manifest, damaged) fails :damaged_piece(named) and named == id
+    expect decode_piece(manifest, 1, damaged[id]) fails :damaged_piece(_)
+  }
+}
+
+test "a manifest that disagrees with its pieces is refused" {
+  Encoded { manifest, pieces } = encode(hum(1, 1000), mono)
+  expect decode(Manifest { ..manifest, channels: 2 }, pieces) fails :damaged_piece(_)
+
+  var longer = manifest
+  longer.entries[0].frames = piece.max_frames
+  expect decode(longer, pieces) fails :damaged_piece(_)
+}
+
+test "a malformed piece is refused even if its id is right" {
+  bytes: List<u8> = piece.pack([1, 4, 9], 1, 1, 1) + [0]
+  entry = Entry { id: PieceId.of_bytes(bytes), frames: 3, is_supplied: false }
+  expect decode_piece(Manifest { channels: 1, entries: [entry] }, 0, bytes) fails :damaged_piece(_)
+}
+
+test "max_samples limits what's decoded" {
+  Encoded { manifest, pieces } = encode(silence(1000), stereo)
+  expect decode(manifest, pieces, 1000).size == 1000
+  expect decode(manifest, pieces, 999) fails :too_long(999)
+}
