@@ -1,5 +1,6 @@
 // The list of pieces that make up one version of a recording.
 
+import bytes { Bytes }
 import codec
 import sha256
 
@@ -8,7 +9,9 @@ import ./piece { ChannelCount, FrameCount }
 // The SHA-256 of a piece's packed bytes. It's shown in hex, which suits a file name or a URL.
 pub data PieceId { hash: [u8; 32] }
 
-pub fn PieceId.of_bytes(bytes: [u8]) -> PieceId { PieceId { hash: sha256.sha256(bytes) } }
+pub fn PieceId.of_bytes(packed: [u8]) -> PieceId { PieceId { hash: sha256.sha256(packed) } }
+
+pub PieceId is Bytes
 
 PieceId is Shown {
   fn text(self) -> Text { codec.hex(@hash) }
@@ -19,6 +22,17 @@ pub data Entry { id: PieceId, frames: FrameCount, is_supplied: Bool }
 
 // The entries are in playing order. A piece that recurs, such as silence, has one for each time.
 pub data Manifest { channels: ChannelCount, entries: List<Entry> = [] }
+
+pub Manifest is Bytes
+
+pub fn Manifest.to_bytes(self) -> List<u8> {
+  claim Manifest.from_bytes(result) == self
+
+  bytes.encode(self)
+}
+
+// Returns none if the bytes aren't a manifest.
+pub fn Manifest.from_bytes(saved: [u8]) -> Manifest? { bytes.try_decode<Manifest>(saved) }
 
 pub fn Manifest.frame_count(self) -> Int { @entries.sum(entry => Int(entry.frames)) }
 
