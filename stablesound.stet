@@ -60,6 +60,11 @@ PartialFrame is Shown {
   }
 }
 
+fn Settings.check_whole_frames(self, samples: [Sample]) {
+  extra_samples = samples.size % @channels
+  if extra_samples > 0 { fail PartialFrame { extra_samples } }
+}
+
 // About this many samples are cut and packed at a time. It has no effect on the result.
 const batch_samples = 1 << 21
 
@@ -80,8 +85,7 @@ fn encode_in_batches(
   supplied: Set<PieceId>,
   batch_size: Size,
 ) -> Encoded {
-  extra_samples = samples.size % settings.channels
-  if extra_samples > 0 { fail PartialFrame { extra_samples } }
+  settings.check_whole_frames(samples)
 
   var encoded = Encoded { manifest: Manifest { channels: settings.channels } }, done: Size = 0
   while samples.size - done > batch_size {
@@ -90,6 +94,49 @@ fn encode_in_batches(
 
   _ = encoded.add(samples[done..], settings, supplied, is_end: true)
   encoded
+}
+
+// Encodes a recording that arrives in parts, or is too long to hold. It gives the same result as
+// `encode`, however the samples are divided, and keeps only one batch of them.
+pub unique type Encoder {
+  settings: Settings,
+  supplied: Set<PieceId>,
+  batch_size: Size,
+  waiting: List<Sample> = [],
+  encoded: Encoded,
+}
+
+pub fn Encoder.new(settings: Settings, take supplied: Set<PieceId> = Set()) -> Encoder {
+  Encoder {
+    settings,
+    supplied,
+    batch_size: settings.batch_size(batch_samples),
+    encoded: Encoded { manifest: Manifest { channels: settings.channels } },
+  }
+}
+
+// Adds the next samples, which needn't end on a whole frame.
+pub fn Encoder.push(edit self, samples: [Sample]) {
+  var rest = samples
+  while @waiting.size + rest.size > @batch_size {
+    room = @batch_size - @waiting.size
+    @waiting.extend(rest[..room])
+    rest = rest[room..]
+    @waiting.remove_range(0, @encoded.add(@waiting, @settings, @supplied, is_end: false))
+  }
+
+  @waiting.extend(rest)
+}
+
+// Hands over the pieces that are packed so far, so that they can be stored or sent. `finish` then
+// leaves them out, unless they recur.
+pub fn Encoder.take_pieces(edit self) -> Pieces { replace(edit @encoded.pieces, Map()) }
+
+// Returns the whole manifest, and the pieces that haven't been taken.
+pub fn Encoder.finish(take self) -> Encoded fails PartialFrame {
+  @settings.check_whole_frames(@waiting)
+  _ = @encoded.add(@waiting, @settings, @supplied, is_end: true)
+  take @encoded
 }
 
 // Adds the pieces that these samples settle, and returns how many samples went into them.

@@ -156,3 +156,50 @@ test "max_samples limits what's decoded" {
   expect decode(manifest, pieces, 1000).size == 1000
   expect decode(manifest, pieces, 999) fails :too_long(999)
 }
+
+// Its batches are as small as they can be, so that a short recording has several.
+fn small_encoder(settings: Settings, supplied: Set<PieceId>) -> Encoder {
+  var encoder = Encoder(settings, supplied)
+  encoder.batch_size = settings.batch_size(0)
+  encoder
+}
+
+test "an Encoder agrees with encode, however the samples arrive" (
+  seed: u64,
+  channels: Few,
+  sizes: List<u16>,
+) {
+  settings = Settings { ..mono, channels }
+  samples = medley(seed)
+  supplied = encode(samples[..2400], settings).manifest.ids()
+  var encoder = small_encoder(settings, supplied), rest = samples[..]
+  for size in sizes {
+    part = rest.first_items(size)
+    encoder.push(part)
+    rest = rest[part.size..]
+  }
+
+  encoder.push(rest)
+  expect encoder.finish() == encode(samples, settings, supplied)
+}
+
+test "pieces can be taken along the way, and little is kept" {
+  samples = medley(1)
+  var encoder = small_encoder(stereo, Set()), stored = Pieces()
+  for part in samples.chunks(333) {
+    encoder.push(part)
+    for id, bytes in encoder.take_pieces() { stored[id] = bytes }
+    expect encoder.waiting.size <= 2000 and encoder.encoded.pieces.is_empty()
+  }
+
+  expect not stored.is_empty()
+  Encoded { manifest, pieces } = encoder.finish()
+  for id, bytes in pieces { stored[id] = bytes }
+  expect Encoded { manifest, pieces: stored } == encode(samples, stereo)
+}
+
+test "an Encoder refuses to end in half a frame" {
+  var encoder = small_encoder(stereo, Set())
+  encoder.push(hum(1, 4999))
+  expect encoder.finish() fails PartialFrame { extra_samples: 1 }
+}
