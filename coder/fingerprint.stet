@@ -8,6 +8,9 @@ import ./rounding { Sample }
 const frame_base: u64 = 0x9e37_79b9_7f4a_7c15
 const channel_base: u64 = 0xd134_2543_de82_ef95
 
+// This is the first pass over the samples, so they come from main memory.
+const prefetch_distance = 1024
+
 // Returns the fingerprint of the window that starts at each frame, for all the windows that fit.
 pub fn of_windows(samples: [Sample], channels: ChannelCount, window: FrameCount) -> List<u32> {
   claim result.size == max(samples.size / channels - window + 1, 0)
@@ -41,6 +44,7 @@ inline fn roll(samples: [Sample], channels: ChannelCount, window: FrameCount, ed
   // What the oldest frame contributes to the hash, which the next step takes away.
   var leaving: u64 = 0
   for at in 0..prints.size {
+    samples.prefetch((at + window) * channels + prefetch_distance)
     hash = (hash +% (frame_hash(samples, channels, at + window - 1) -% leaving)) *% frame_base
     prints[at] = u32(hash >> 32)
     leaving = frame_hash(samples, channels, at) *% oldest_weight

@@ -59,7 +59,7 @@ pub fn pack(
   header.write(edit out)
 
   inner = header.inner_frames()
-  var changes = List.filled(order + inner, i32(0)), earlier = copy changes
+  var changes = List.filled(order + inner, i32(0)), earlier = List.filled(order + inner, i32(0))
   var misses = List.filled(inner.round_up(rice.block_size), i32(0))
   for channel in 0..channels {
     leb128.put_zigzag(edit out, samples[channel])
@@ -103,8 +103,26 @@ simd fn find_changes(
   require changes.size * channels < samples.size
 
   var levels = List.filled(changes.size + 1, i32(0))
-  for at in 0..levels.size { levels[at] = rounder.level_of(samples[at * channels]) }
+
+  // Vectors can only load a channel's samples if the distance between them is a literal.
+  match channels {
+    1 => find_levels(samples, 1, rounder, edit levels)
+    2 => find_levels(samples, 2, rounder, edit levels)
+    else => find_levels(samples, channels, rounder, edit levels)
+  }
+
   for at in 0..changes.size { changes[at] = levels[at + 1] -% levels[at] }
+}
+
+inline fn find_levels(
+  samples: [Sample],
+  channels: ChannelCount,
+  rounder: Rounder,
+  edit levels: [i32],
+) {
+  require (levels.size - 1) * channels < samples.size
+
+  for at in 0..levels.size { levels[at] = rounder.level_of(samples[at * channels]) }
 }
 
 // Whether a channel gets smoother, and so cheaper, when the other is subtracted from it.

@@ -28,8 +28,9 @@ pub simd fn Predictor.find_misses(self, series: [i32], edit misses: [i32]) {
   }
 }
 
-// Turns misses back into the numbers that they came from, taking the history to be zeros.
-pub fn Predictor.restore(self, edit numbers: [i32]) {
+// Turns misses back into the numbers that they came from, taking the history to be zeros. Each
+// guess waits for the one before, so unrolling this, which vectorizes the sum, makes it slower.
+pub simd fn Predictor.restore(self, edit numbers: [i32]) {
   weights = @weights
   var recent = [i32(0); order]
   for edit number in numbers {

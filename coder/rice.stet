@@ -49,11 +49,33 @@ inline fn mode_for(total: u64) -> Mode {
   if total == 0 { zeros_mode } else { ((total + 16) / 64).bit_width() + 1 }
 }
 
+// Collects bits in room that was set aside, so that writing them takes no call and no branch.
+type BitBuffer { bytes: List<u8>, size: Int = 0, word: u64 = 0, waiting: Int = 0 }
+
+fn BitBuffer.new(max_bits: Size) -> BitBuffer {
+  BitBuffer { bytes: List.filled(max_bits / 8 + 16, u8(0)) }
+}
+
+inline fn BitBuffer.put(edit self, bits: u32, length: Int) {
+  require 0 <= length <= 32
+
+  low_bits.add_bits(edit @word, edit @waiting, bits, length)
+  low_bits.flush_bytes(edit @bytes, edit @size, edit @word, edit @waiting)
+}
+
+inline fn BitBuffer.put_unary(edit self, number: u32) {
+  for _ in 0..number / 32 { @put(0, 32) }
+  @put(u32(1) << (number % 32), number % 32 + 1)
+}
+
+fn BitBuffer.padded(self) -> [u8] { @bytes[..@size + Int(@waiting > 0)] }
+
 pub simd fn write(numbers: [i32], edit out: List<u8>) {
   require numbers.size % block_size == 0
 
-  var modes = low_bits.Writer.new(), highs = low_bits.Writer.new(), lows = List<u8>()
-  var previous: Mode = zeros_mode
+  blocks = numbers.size / block_size
+  var modes = BitBuffer(blocks * (2 * max_mode + 1)), highs = BitBuffer(blocks * (block_size + 64))
+  var lows = List<u8>(), previous: Mode = zeros_mode
   for start in 0..numbers.size by block_size {
     block = numbers[start..start + block_size]
     var codes = [u32(0); block_size], total: u64 = 0
@@ -61,51 +83,61 @@ pub simd fn write(numbers: [i32], edit out: List<u8>) {
     for i in 0..block_size { total +%= u64(codes[i]) }
 
     mode = mode_for(total)
-    modes.unary(to_code(i32(mode - previous)))
+    modes.put_unary(to_code(i32(mode - previous)))
     previous = mode
-    if mode != zeros_mode {
-      write_high_parts(codes, mode - 1, edit highs)
-      write_low_bits(codes, mode - 1, edit lows)
-    }
+    if mode == zeros_mode { continue }
+
+    width = mode - 1
+    write_high_parts(codes, width, edit highs)
+    for bit in 0..width { lows.put_le32(gather_bit(codes, bit)) }
   }
 
-  out.append(modes.finish())
-  out.append(highs.finish())
-  out.append(lows)
+  out.extend(modes.padded())
+  out.extend(highs.padded())
+  out.extend(lows)
+}
+
+// Some numbers in unary, side by side. The bits are only right where the length is at most 32.
+type Unary<n> { bits: [u32; n], lengths: [u32; n] }
+
+// Joins each one to its neighbor.
+inline fn join_pairs<n, half>(parts: Unary<n>) -> Unary<half> {
+  var bits = [u32(0); half], lengths = [u32(0); half]
+  for i in 0..half {
+    bits[i] = parts.bits[2 * i] | (parts.bits[2 * i + 1] <<% Int(parts.lengths[2 * i] & 31))
+    lengths[i] = parts.lengths[2 * i] +% parts.lengths[2 * i + 1]
+  }
+
+  Unary { bits, lengths }
 }
 
 // Writes eight parts with one call, unless they're too long for that.
-inline fn write_high_parts(codes: [u32; block_size], width: Width, edit highs: low_bits.Writer) {
-  var parts = [u32(0); block_size]
-  for i in 0..block_size { parts[i] = codes[i] >> width }
+inline fn write_high_parts(codes: [u32; block_size], width: Width, edit highs: BitBuffer) {
+  var singles = Unary { bits: [u32(0); block_size], lengths: [u32(0); block_size] }
+  for i in 0..block_size {
+    singles.bits[i] = u32(1) << Int((codes[i] >> width) & 31)
+    singles.lengths[i] = (codes[i] >> width) +% 1
+  }
 
-  for start in 0..block_size by 8 {
-    var bits: u64 = 0
-    var length: Int = 8
-    for i in reverse 0..8 {
-      // The shift can lose bits only if the length is too great, and then they aren't used.
-      bits = ((bits <<% 1) | 1) <<% Int(parts[start + i] & 63)
-      length += parts[start + i]
-    }
-
-    if length <= 32 {
-      highs.put(Int.wrap(bits), length)
+  eights = join_pairs<8, 4>(join_pairs<16, 8>(join_pairs<32, 16>(singles)))
+  for group in 0..4 {
+    if eights.lengths[group] <= 32 {
+      highs.put(eights.bits[group], eights.lengths[group])
     } else {
-      for i in 0..8 { highs.unary(parts[start + i]) }
+      for i in 0..8 { highs.put_unary(codes[8 * group + i] >> width) }
     }
   }
 }
 
-inline fn write_low_bits(codes: [u32; block_size], width: Width, edit lows: List<u8>) {
-  for bit in 0..width {
-    mask = u32(1) << bit
-    var word: u32 = 0
-    for i in 0..block_size {
-      word |= if codes[i] & mask != 0 { u32(1) << i } else { 0 }
-    }
-
-    lows.put_le32(word)
+// Returns the same bit of each code, as one word.
+inline fn gather_bit(codes: [u32; block_size], bit: Width) -> u32 {
+  mask = u32(1) << bit
+  var word: u32 = 0
+  for i in 0..block_size {
+    word |= if codes[i] & mask != 0 { u32(1) << i } else { 0 }
   }
+
+  word
 }
 
 // Reads as many numbers as there's room for.
