@@ -51,6 +51,18 @@ fn Settings.lengths(self) -> Lengths {
 // The pieces include those that were already supplied, so this is enough to decode.
 pub data Encoded { manifest: Manifest, pieces: Pieces = Map() }
 
+// How many samples the manifest's entries add up to.
+spec fn Encoded.covered(self) -> Int {
+  @manifest.channels * @manifest.entries.sum(entry => Int(entry.frames))
+}
+
+// Each entry has its piece, and is marked as supplied exactly when it was.
+spec fn Encoded.is_sound(self, settings: Settings, supplied: Set<PieceId>) -> Bool {
+  @manifest.channels == settings.channels and every entry in @manifest.entries {
+    @pieces.has(entry.id) and entry.is_supplied == supplied.has(entry.id)
+  }
+}
+
 // The number of samples isn't a multiple of the number of channels.
 pub data PartialFrame { extra_samples: Size }
 
@@ -85,10 +97,20 @@ fn encode_in_batches(
   supplied: Set<PieceId>,
   batch_size: Size,
 ) -> Encoded {
+  require batch_size % settings.channels == 0
+  require batch_size >= settings.channels * settings.lengths().lookahead()
+  claim fails == (samples.size % settings.channels != 0)
+  claim if succeeds {
+    result.is_sound(settings, supplied) and result.covered() == samples.size
+  }
+
   settings.check_whole_frames(samples)
 
   var encoded = Encoded { manifest: Manifest { channels: settings.channels } }, done: Size = 0
   while samples.size - done > batch_size {
+    invariant encoded.is_sound(settings, supplied) and encoded.covered() == done <= samples.size
+    decreases samples.size - done
+
     done += encoded.add(samples[done..done + batch_size], settings, supplied, is_end: false)
   }
 
@@ -147,6 +169,16 @@ fn Encoded.add(
   supplied: Set<PieceId>,
   is_end: Bool,
 ) -> Size {
+  require samples.size % settings.channels == 0, @manifest.channels == settings.channels
+  claim @manifest.channels == settings.channels and @covered() == (old self).covered() + result
+  claim if (old self).is_sound(settings, supplied) { @is_sound(settings, supplied) }
+  claim result <= samples.size and result % settings.channels == 0
+  claim if is_end {
+    result == samples.size
+  } else {
+    samples.size - result < settings.channels * settings.lengths().lookahead()
+  }
+
   lengths = boundaries.split(samples, settings.channels, settings.lengths(), is_end)
   bounds = bounds_of(lengths, settings.channels)
   packed = parallel.filled_by(lengths.size, index => {
@@ -165,8 +197,14 @@ fn Encoded.add(
 
 // Returns the sample at which each piece starts, and then where the last one ends.
 fn bounds_of(lengths: [FrameCount], channels: ChannelCount) -> List<Int> {
+  claim result.size == lengths.size + 1
+  claim every index in 0..result.size { result[index] == channels * lengths[..index].sum() }
+
   var bounds: List<Int> = [0], end = 0
-  for length in lengths {
+  for at, length in lengths {
+    invariant bounds.size == at + 1 and end == channels * lengths[..at].sum()
+    invariant every index in 0..bounds.size { bounds[index] == channels * lengths[..index].sum() }
+
     end += length * channels
     bounds.push(end)
   }
@@ -193,6 +231,8 @@ pub fn decode(
   pieces: Pieces,
   max_samples: Size = system.default_decode_limit,
 ) -> List<Sample> fails DecodeError {
+  claim if succeeds { result.size == manifest.sample_count() <= max_samples }
+
   if manifest.frame_count() > max_samples / manifest.channels {
     fail DecodeError.too_long(max_samples)
   }

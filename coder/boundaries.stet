@@ -54,8 +54,26 @@ pub fn split(
   pieces
 }
 
+spec fn is_anchor(prints: [u32], at: Int, reach: Int) -> Bool {
+  0 < reach <= at <= prints.size - reach
+    and every other in at - reach + 1..at + reach { other == at or prints[other] < prints[at] }
+}
+
 // Returns the length of the piece that starts at the first of these fingerprints.
 fn first_length(prints: [u32], lengths: Lengths) -> FrameCount {
+  spec frames = prints.size + lengths.min_frames - 1
+
+  require prints.size > 0
+  claim lengths.min_frames <= result <= lengths.max_frames
+  claim result == frames or result + lengths.min_frames <= frames
+
+  // The piece never runs past an anchor, or ends too near one for that to start a piece too.
+  claim every at in 0..prints.size {
+    if is_anchor(prints, at, lengths.min_frames) {
+      at == result or at >= result + lengths.min_frames
+    }
+  }
+
   Lengths { min_frames, max_frames } = lengths
   left = prints.size + min_frames - 1
   if first_anchor(prints, lengths) is some(anchor) { return anchor }
@@ -67,9 +85,20 @@ fn first_length(prints: [u32], lengths: Lengths) -> FrameCount {
 
 // Returns the first anchor that would give a piece an allowed length.
 fn first_anchor(prints: [u32], lengths: Lengths) -> Size? {
+  claim if result is some(at) {
+    at <= lengths.max_frames and is_anchor(prints, at, lengths.min_frames)
+  }
+
+  claim every at in 0..(result else lengths.max_frames + 1) {
+    not is_anchor(prints, at, lengths.min_frames)
+  }
+
   reach = lengths.min_frames
   var at: Size = reach
   while at <= lengths.max_frames and at + reach <= prints.size {
+    invariant at >= reach
+    invariant every passed in 0..at { not is_anchor(prints, passed, reach) }
+
     peak = last_peak(prints, at, at + reach)
     if peak > at {
       at = peak
@@ -86,6 +115,9 @@ fn first_anchor(prints: [u32], lengths: Lengths) -> Size? {
 // Returns the position of the greatest fingerprint in from..to, and the last of them if they tie.
 simd fn last_peak(prints: [u32], from: Size, to: Size) -> Size {
   require from < to <= prints.size
+  claim from <= result < to
+  claim every at in from..to { prints[at] <= prints[result] }
+  claim every at in result + 1..to { prints[at] < prints[result] }
 
   best = greatest(prints[from..to])
   var end = to
@@ -95,11 +127,21 @@ simd fn last_peak(prints: [u32], from: Size, to: Size) -> Size {
 }
 
 inline fn greatest(prints: [u32]) -> u32 {
+  claim every print in prints { print <= result }
+  claim prints.is_empty() or prints.has(result)
+
   var best: u32 = 0
-  for print in prints { best = max(best, print) }
+  for at, print in prints {
+    invariant if at == 0 { best == 0 } else { prints[..at].has(best) }
+
+    best = max(best, print)
+  }
+
   best
 }
 
 simd fn beats_all(print: u32, others: [u32]) -> Bool {
+  claim result == every other in others { other < print }
+
   others.is_empty() or greatest(others) < print
 }

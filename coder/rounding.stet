@@ -79,3 +79,33 @@ pub inline fn Rounder.level_of(self, sample: Sample) -> i32 {
   dividend = u32.wrap(sample +% @bias)
   i32.wrap((u64(dividend) * u64(@multiplier)) >> @shift) +% @lowest_level
 }
+
+pub proof fn a_rounder_divides_exactly(grid: Grid, sample: Sample) {
+  claim Rounder(grid).level_of(sample) == grid.level_of(sample)
+
+  spec rounder = Rounder(grid)
+  spec dividend = Int(sample) + rounder.bias
+  spec scale = 1 << rounder.shift
+  prove 0 <= dividend < 1 << dividend_bits
+  prove scale >= grid.step * (1 << dividend_bits)
+  prove rounder.multiplier == scale / grid.step + 1
+  reciprocal_is_exact(dividend, grid.step, scale)
+  prove (dividend * rounder.multiplier) >> rounder.shift == dividend / grid.step
+  prove rounder.level_of(sample) == dividend / grid.step + rounder.lowest_level
+  prove dividend / grid.step + rounder.lowest_level
+    == (Int(sample) + grid.step / 2).floor_div(grid.step)
+}
+
+// The reciprocal is too large by at most 1 / scale, which can't carry a quotient to the next one.
+proof fn reciprocal_is_exact(dividend: Int, divisor: Int, scale: Int) {
+  require 0 <= dividend, 0 < divisor, dividend * divisor < scale
+  claim dividend * (scale / divisor + 1) / scale == dividend / divisor
+
+  spec multiplier = scale / divisor + 1
+  spec quotient = dividend / divisor
+  prove scale < multiplier * divisor <= scale + divisor
+  prove quotient * scale <= dividend * multiplier
+  prove dividend * multiplier * divisor < (dividend + 1) * scale
+  prove (dividend + 1) * scale <= (quotient + 1) * divisor * scale
+  prove dividend * multiplier < (quotient + 1) * scale
+}
