@@ -149,6 +149,8 @@ simd fn subtract_from(changes: [i32], edit other: [i32]) {
 pub type Opened { pub readonly bytes: [u8], pub readonly header: Header, body: [u8] }
 
 pub fn open(bytes: [u8]) -> Opened fails Malformed {
+  claim never panics
+
   // A few bytes can't make the caller set aside a great deal of memory.
   claim if succeeds {
     result.header.sample_count() <= rice.max_numbers_per_byte * bytes.size
@@ -187,6 +189,7 @@ fn read_predictor(edit input: cursor.Cursor) -> Predictor {
 
 pub fn Opened.unpack(self, edit samples: [Sample]) fails Malformed {
   require samples.size == @header.sample_count()
+  claim never panics
 
   var input = cursor.new(@body)
   read_channels(edit input, @header, edit samples) catch cursor.Error(_) { fail Malformed {} }

@@ -148,6 +148,8 @@ pub simd fn read(edit input: cursor.Cursor, edit numbers: [i32]) {
   highs = read_unary(edit input, modes.count(mode => mode != zeros_mode) * block_size)
   var done = 0
   for index, mode in modes {
+    invariant done == modes[..index].count(each => each != zeros_mode) * block_size
+
     edit block = numbers.chunk(index, block_size)
     if mode == zeros_mode {
       block.fill(0)
@@ -171,6 +173,8 @@ pub simd fn read(edit input: cursor.Cursor, edit numbers: [i32]) {
 }
 
 fn read_modes(edit input: cursor.Cursor, count: Size) -> List<Mode> {
+  claim if succeeds { result.size == count }
+
   var modes = List<Mode>(), mode: Mode = zeros_mode
   for code in read_unary(edit input, count) {
     mode = Mode.of(mode + from_code(code)) else fail Malformed {}
@@ -200,6 +204,8 @@ fn gaps_in(byte: u8) -> u64 {
 
 // Reads a run of unary numbers, taking all those that end in a byte at once.
 simd fn read_unary(edit input: cursor.Cursor, count: Size) -> List<u8> {
+  claim if succeeds { result.size == count }
+
   bytes = input.rest
   var numbers = List.filled(count + 8, u8(0))
   var found: Size = 0, used: Size = 0, zeros = 0
