@@ -203,3 +203,13 @@ test "an Encoder refuses to end in half a frame" {
   encoder.push(hum(1, 4999))
   expect encoder.finish() fails PartialFrame { extra_samples: 1 }
 }
+
+// Servers keep pieces under their ids. If this test fails, every user would upload everything
+// again.
+test "the cuts and the packed bytes are the same as in earlier releases" {
+  (left, right) = (hum(1, 40_000), hum(2, 40_000))
+  blend = List.filled_by(left.size, at => Sample(left[at] + right[at] / 8))
+  manifest = encode(interleaved([left, blend]), Settings { channels: 2, max_error: 8 }).manifest
+  expect manifest.entries.map(entry => "{entry.frames} {"{entry.id}"[..12]}")
+    == ["15569 c57a355f08e7", "10069 3027349367b3", "14362 6469beb06989"]
+}

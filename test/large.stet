@@ -1,0 +1,69 @@
+// Runs the optimized package, on all cores, at sizes that are too large for the ordinary tests.
+
+import random
+
+import stablesound { Encoder, Sample, Settings }
+
+import ../demo/music
+
+data Broken { rule: Text }
+
+fn check(holds: Bool, rule: Str) {
+  if not holds { fail Broken { rule } }
+}
+
+fn check_round_trip(samples: [Sample], settings: Settings) {
+  encoded = stablesound.encode(samples, settings)
+  decoded = stablesound.decode(encoded.manifest, encoded.pieces)
+  check(decoded.size == samples.size, "the count is the same")
+  for at, sample in samples {
+    check((decoded[at] - sample).abs() <= settings.max_error, "each sample meets the limit")
+  }
+
+  var start = 0
+  for entry in encoded.manifest.entries {
+    end = start + entry.frames * settings.channels
+    for frame in [start, end - settings.channels] {
+      frame_end = frame + settings.channels
+      check(decoded[frame..frame_end] == samples[frame..frame_end], "a piece's ends are exact")
+    }
+
+    start = end
+  }
+}
+
+fn check_ten_minutes() {
+  settings = Settings { channels: 2, max_error: 8 }
+  var samples = music.plucked(seconds: 600)
+  check_round_trip(samples, settings)
+
+  first = stablesound.encode(samples, settings)
+  var encoder = Encoder(settings)
+  for part in samples.chunks(99_999) { encoder.push(part) }
+  check(encoder.finish() == first, "an Encoder agrees with encode")
+
+  cuts = 20
+  for cut in reverse 0..cuts {
+    from = cut * 30 * music.rate
+    samples.remove_range(2 * from, 2 * (from + 1 + cut * 997))
+  }
+
+  new_count = stablesound.encode(samples, settings, first.manifest.ids()).manifest.new_ids().size
+  Console.print("{cuts} cuts changed {new_count} of {first.pieces.size} pieces")
+  check(new_count <= 3 * cuts, "a cut only changes the pieces beside it")
+}
+
+fn loudest_noise(size: Size) -> List<Sample> {
+  var rng = random.new(1)
+  List.filled_by(size, _ => Sample(rng.below(1 << 24) - (1 << 23)))
+}
+
+fn main() {
+  check_ten_minutes()
+
+  // The longest piece and the most channels that the format allows, and then the shortest pieces.
+  longest = Settings { channels: 1, max_error: 0, min_frames: 1 << 23, max_frames: 1 << 24 }
+  check_round_trip(loudest_noise(1 << 24), longest)
+  check_round_trip(loudest_noise(65_535 * 100), Settings { channels: 65_535, max_error: 1000 })
+  check_round_trip(loudest_noise(500_000), Settings { ..longest, min_frames: 1, max_frames: 2 })
+}
