@@ -13,3 +13,11 @@
 5. No piece is shorter than my minimum or longer than my maximum, unless the whole recording is shorter than the minimum.
 6. The manifest calls a piece supplied exactly when an earlier version had it, so I never skip an upload that's needed.
 7. A missing or damaged piece is reported. It's never played as sound, and never crashes my program.
+
+## Other rules
+- An empty recording has no pieces, and decodes to no samples.
+- A decoded sample is never beyond the lowest and highest of its piece, so a 16-bit recording still fits in 16 bits, and nothing clips.
+- All the channels of a piece share one rounding step, which is chosen from their joint extremes.
+- A piece that recurs has an entry each time, but is stored and uploaded once. Recurring doesn't mark it as supplied.
+- A sound that repeats exactly, with a period under the minimum length, has no anchors. An edit inside it may move all its later cuts, but they give the same pieces again if the maximum is at least three times the minimum.
+- The cuts and the packed bytes must not change between releases, or everyone would upload everything again.
