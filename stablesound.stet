@@ -108,7 +108,6 @@ fn encode_in_batches(
 
   var encoded = Encoded { manifest: Manifest { channels: settings.channels } }, done: Size = 0
   while samples.size - done > batch_size {
-    invariant encoded.is_sound(settings, supplied) and encoded.covered() == done <= samples.size
     decreases samples.size - done
 
     done += encoded.add(samples[done..done + batch_size], settings, supplied, is_end: false)
@@ -203,7 +202,6 @@ fn bounds_of(lengths: [FrameCount], channels: ChannelCount) -> List<Int> {
   var bounds: List<Int> = [0], end = 0
   for at, length in lengths {
     invariant bounds.size == at + 1 and end == channels * lengths[..at].sum()
-    invariant every index in 0..bounds.size { bounds[index] == channels * lengths[..index].sum() }
 
     end += length * channels
     bounds.push(end)

@@ -97,6 +97,8 @@ fn first_anchor(prints: [u32], lengths: Lengths) -> Size? {
   var at: Size = reach
   while at <= lengths.max_frames and at + reach <= prints.size {
     invariant at >= reach
+
+    // Each jump only skips frames that have an equal or greater fingerprint within reach.
     invariant every passed in 0..at { not is_anchor(prints, passed, reach) }
 
     peak = last_peak(prints, at, at + reach)

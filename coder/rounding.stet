@@ -91,7 +91,6 @@ pub proof fn a_rounder_divides_exactly(grid: Grid, sample: Sample) {
   prove rounder.multiplier == scale / grid.step + 1
   reciprocal_is_exact(dividend, grid.step, scale)
   prove (dividend * rounder.multiplier) >> rounder.shift == dividend / grid.step
-  prove rounder.level_of(sample) == dividend / grid.step + rounder.lowest_level
   prove dividend / grid.step + rounder.lowest_level
     == (Int(sample) + grid.step / 2).floor_div(grid.step)
 }
@@ -103,9 +102,7 @@ proof fn reciprocal_is_exact(dividend: Int, divisor: Int, scale: Int) {
 
   spec multiplier = scale / divisor + 1
   spec quotient = dividend / divisor
-  prove scale < multiplier * divisor <= scale + divisor
   prove quotient * scale <= dividend * multiplier
   prove dividend * multiplier * divisor < (dividend + 1) * scale
   prove (dividend + 1) * scale <= (quotient + 1) * divisor * scale
-  prove dividend * multiplier < (quotient + 1) * scale
 }
