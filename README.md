@@ -54,11 +54,11 @@ bench/main.stet times an hour of made-up 48 kHz 16-bit stereo, with a `max_error
 ## What's proved
 - Rounding a sample to the step that's chosen for its piece moves it by at most `max_error`.
 - The lengths that the cutter returns are within the minimum and maximum, unless it was given less than the minimum, and they add up to the whole recording.
-- No piece runs past an anchor, or ends too near one for that to start a piece too. This is proved for the fingerprints that the cutter is given. Computing them is only tested.
+- Given the fingerprints from a piece's start, the length that's chosen never runs past an anchor, or ends too near one for that to start a piece too. Computing the fingerprints, and passing the right ones, is only tested.
 - `encode` fails only for an incomplete frame. Its manifest adds up to exactly the samples that it was given, every entry has a piece under its id, and an entry is marked as supplied exactly when its id was.
 - `new_ids` has exactly the pieces that aren't marked as supplied, and a saved manifest reads back the same.
 - When `decode` succeeds, it returns exactly as many samples as the manifest adds up to, and no more than `max_samples`.
-- No bytes can make the reader of a piece panic, or make it ask for more than 256 samples for each byte.
+- No bytes can make the reader of a piece panic, and no piece that it opens stands for more than 256 samples for each byte. That it accepts what the packer wrote is only tested.
 
 ## What's only tested
 - Packing gives back the rounded samples, with exact ends. So the error limit from `encode` to `decode` is tested, against a plain version, and only its rounding is proved.
