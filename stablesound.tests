@@ -53,6 +53,19 @@ test "the default lengths" {
   check_promises(hum(1, 60_000) + silence(80_000), Settings { channels: 2, max_error: 8 })
 }
 
+// The samples swing by 64, so the step is 64 / min_levels, however loose the limit is.
+test "min_levels decides how finely a quiet piece is rounded" {
+  ramp = List.filled_by(65, i => Sample(i))
+  (min_levels, step) = each((1, 64), (4, 16), (32, 2), (64, 1))
+  settings = Settings { channels: 1, max_error: 1000, min_levels }
+  var encoder = Encoder(settings)
+  encoder.push(ramp)
+  for encoded in [encode(ramp, settings), encoder.finish()] {
+    expect decode(encoded.manifest, encoded.pieces)
+      == ramp.map(sample => Sample((sample + step / 2) / step * step))
+  }
+}
+
 test "an empty recording has no pieces" {
   expect encode([], stereo) == Encoded { manifest: Manifest { channels: 2 } }
   expect decode(Manifest { channels: 2 }, Map()) == []
@@ -212,4 +225,70 @@ test "the cuts and the packed bytes are the same as in earlier releases" {
   manifest = encode(interleaved([left, blend]), Settings { channels: 2, max_error: 8 }).manifest
   expect manifest.entries.map(entry => "{entry.frames} {"{entry.id}"[..12]}")
     == ["15569 c57a355f08e7", "10069 3027349367b3", "14362 6469beb06989"]
+}
+
+// Sums up every cut and every packed byte, in a form that doesn't depend on how a manifest is
+// saved.
+fn digest(samples: [Sample], settings: Settings) -> Text {
+  entries = encode(samples, settings).manifest.entries
+  listing = entries.map(entry => "{entry.frames} {entry.id}").join("\n")
+  "{entries.size} {"{PieceId.of_bytes(listing)}"[..12]}"
+}
+
+fn scaled(samples: [Sample], times: Int, over: Int = 1) -> List<Sample> {
+  samples.map(sample => Sample(Int(sample) * times / over))
+}
+
+test "the default settings are the same as in earlier releases" {
+  expect Settings { channels: 1, max_error: 8 }
+    == Settings { channels: 1, max_error: 8, min_levels: 32, min_frames: 4096, max_frames: 32_768 }
+}
+
+test "quiet and repeating sounds pack as in earlier releases" {
+  defaults = Settings { channels: 1, max_error: 8 }
+  expect [
+    digest(noise(1, 20_000, 100), defaults),
+    digest(silence(70_000), defaults),
+    digest(tone(70_000, 109), defaults),
+    digest(hum(1, 100), defaults),
+  ] == ["2 55c0bcd2d95c", "3 3187375ed566", "3 d7a85aab4498", "1 0d848b724669"]
+}
+
+// The predictor's precision falls as the sound gets louder.
+test "every loudness packs as in earlier releases" {
+  crescendo = List
+    .filled_by(19, bits => bits)
+    .flat_map(bits => { scaled(hum(u64(bits), 600), 1 << bits, over: 256) })
+
+  long_pieces = Settings { ..mono, min_frames: 300, max_frames: 900 }
+  expect [
+    digest(crescendo, Settings { ..mono, max_error: 0 }),
+    digest(crescendo, Settings { ..long_pieces, max_error: 0 }),
+    digest(crescendo, Settings { ..long_pieces, max_error: 1000 }),
+    digest(noise(1, 2000, rounding.max_sample), Settings { ..mono, max_error: 0 }),
+  ] == ["106 efd8e9ec09fb", "21 08b9ed7f22bb", "21 47b7ebb5d41a", "22 3645ec8948cb"]
+}
+
+// Subtracting a silent channel saves nothing and costs nothing, so that's a tie.
+test "alike, unlike and silent channels pack as in earlier releases" {
+  (voice, other, nothing) = (hum(1, 1500), hum(2, 1500), silence(1500))
+  expect [
+    digest(interleaved([voice, voice]), stereo),
+    digest(interleaved([voice, scaled(voice, -1)]), stereo),
+    digest(interleaved([voice, scaled(voice, 1, over: 2)]), stereo),
+    digest(interleaved([nothing, voice]), stereo),
+    digest(interleaved([voice, other, other, nothing, voice]), Settings { ..mono, channels: 5 }),
+  ]
+    == [
+      "12 8c132f1312b0", "17 00774dd08106", "13 4dfe2cb4d6a3", "14 7aa651ef0130", "15 075d160323b5",
+    ]
+}
+
+test "mixed sounds and the shortest pieces pack as in earlier releases" {
+  expect [
+    digest(medley(1), mono),
+    digest(medley(1), Settings { ..mono, channels: 3, min_levels: 1 }),
+    digest(medley(1), Settings { ..stereo, min_frames: 1, max_frames: 2 }),
+    digest(medley(1), Settings { ..mono, min_frames: 3, max_frames: 11 }),
+  ] == ["39 e6dc235eb259", "14 c101a3309d02", "2700 7d69281cdb28", "1024 e69cfc9b19ae"]
 }

@@ -25,3 +25,9 @@ test "a saved manifest reads back, unless it's cut short" {
   expect Manifest.from_bytes(saved) == sample()
   for size in 0..saved.size { expect Manifest.from_bytes(saved[..size]) is none }
 }
+
+test "a manifest that an earlier release saved still reads" {
+  (a, b) = (PieceId.of_bytes("a"), PieceId.of_bytes("b"))
+  saved = "829d93abed02a3033e49d85db791192c018114b95820{a}01058114b95820{b}00058114b95820{b}00"
+  expect Manifest.from_bytes(codec.from_hex(saved) else panic("it's hex")) == sample()
+}

@@ -119,3 +119,8 @@ test "no changed byte makes it panic" {
     }
   }
 }
+
+test "a channel is subtracted for the smallest saving, and not for none" {
+  expect resembles([0, 5], [0, 1])
+  expect not resembles([0, 5], [0, 0]) and not resembles([0, 5], [0, 10])
+}

@@ -51,3 +51,18 @@ test "noise isn't made worse" {
   var rng = random.new(1)
   expect mean_miss(List.filled_by(4000, _ => i32(rng.below(2001) - 1000))) <= 510
 }
+
+test "the weights lose a bit of precision for each bit of loudness over 18" {
+  for bits in 18..30 {
+    expect shift_for([0, i32((1 << bits) - 1), i32(-(1 << bits))]) == 30 - bits
+    expect shift_for([i32(1 << bits)]) == 29 - bits
+  }
+
+  expect shift_for([0]) == 12 and shift_for([i32.min_value()]) == 0
+}
+
+// Such a series is so predictable that each step of the fit is nearly unstable.
+test "a steady climb is fitted as in earlier releases" {
+  expect fit(with_history(List.filled(4000, i32(3))))
+    == Predictor { shift: 12, weights: [-1272, -480, 210, 431, 244, 1541, 1173, 2249] }
+}

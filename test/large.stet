@@ -2,7 +2,7 @@
 
 import random
 
-import stablesound { Encoder, Sample, Settings }
+import stablesound { Encoder, PieceId, Sample, Settings }
 
 import ../demo/music
 
@@ -58,7 +58,27 @@ fn loudest_noise(size: Size) -> List<Sample> {
   List.filled_by(size, _ => Sample(rng.below(1 << 24) - (1 << 23)))
 }
 
+// The ordinary tests pin the bytes of unoptimized code. Vectors mustn't round the fit differently.
+fn check_pinned_bytes() {
+  var level = 0
+  rumble = loudest_noise(2_400_000).map(push => {
+    level = level * 15 / 16 + push / 64
+    Sample(level)
+  })
+
+  digests = [1, 2, 3].map(channels => {
+    entries = stablesound.encode(rumble, Settings { channels, max_error: 8 }).manifest.entries
+    Text("{PieceId.of_bytes(entries.map(entry => "{entry.id}").join(" "))}"[..12])
+  })
+
+  check(
+    digests == ["7140c3eaec38", "225c0cf602bc", "223c88e86a8d"],
+    "the bytes are as in earlier releases",
+  )
+}
+
 fn main() {
+  check_pinned_bytes()
   check_ten_minutes()
 
   // The longest piece and the most channels that the format allows, and then the shortest pieces.
