@@ -196,8 +196,18 @@ fn Encoded.add(
 
 // Returns the sample at which each piece starts, and then where the last one ends.
 fn bounds_of(lengths: [FrameCount], channels: ChannelCount) -> List<Int> {
+  proved require channels * lengths.sum() <= Size.max_items()
   claim result.size == lengths.size + 1
   claim every index in 0..result.size { result[index] == channels * lengths[..index].sum() }
+  claim every index in 0..lengths.size {
+    result[index + 1] == result[index] + channels * lengths[index]
+  }
+
+  claim every later in 0..result.size {
+    every index in 0..later + 1 { 0 <= result[index] <= result[later] }
+  }
+
+  claim never panics
 
   var bounds: List<Int> = [0], end = 0
   for at, length in lengths {
@@ -230,39 +240,81 @@ pub fn decode(
   max_samples: Size = system.default_decode_limit,
 ) -> List<Sample> fails DecodeError {
   claim if succeeds { result.size == manifest.sample_count() <= max_samples }
+  claim never panics
+  claim terminates
 
-  if manifest.frame_count() > max_samples / manifest.channels {
-    fail DecodeError.too_long(max_samples)
-  }
+  limit = min(max_samples, Size.max_items())
+  if manifest.sample_count() > limit { fail DecodeError.too_long(limit) }
 
   // No memory is set aside until the pieces' own headers have agreed with the manifest.
-  opened = manifest.entries.map(entry => {
+  opened = open_all(manifest, pieces)
+  var samples = List.filled(manifest.sample_count(), Sample(0))
+  are_intact = unpack_all(manifest, opened, edit samples)
+  if are_intact.find(false) is some(index) {
+    fail DecodeError.damaged_piece(manifest.entries[index].id)
+  }
+
+  samples
+}
+
+// Each piece's header says what its entry does.
+spec fn headers_agree(manifest: Manifest, opened: [piece.Opened]) -> Bool {
+  opened.size == manifest.entries.size and every index in 0..opened.size {
+    opened[index].header.channels == manifest.channels
+      and opened[index].header.frames == manifest.entries[index].frames
+  }
+}
+
+fn open_all(manifest: Manifest, pieces: Pieces) -> List<piece.Opened> {
+  claim if succeeds { headers_agree(manifest, result) }
+  claim never panics
+
+  manifest.entries.map(entry => {
     bytes = pieces.get(entry.id) else fail DecodeError.missing_piece(entry.id)
     open_entry(entry, manifest.channels, bytes)
   })
+}
 
-  var samples = List.filled(manifest.sample_count(), Sample(0))
-  bounds = bounds_of(manifest.entries.map(entry => entry.frames), manifest.channels)
-  parallel.parts(edit samples, bounds, (index, edit part) => {
+// Returns whether each piece was intact. A proof can't follow a parallel pass that fails.
+fn unpack_all(manifest: Manifest, opened: [piece.Opened], edit samples: [Sample]) -> List<Bool> {
+  proved require headers_agree(manifest, opened)
+  proved require samples.size == manifest.channels * manifest.exact_frames()
+  claim result.size == opened.size
+  claim never panics
+
+  lengths = manifest.entries.map(entry => entry.frames)
+  prove lengths.sum() == manifest.exact_frames()
+  bounds = bounds_of(lengths, manifest.channels)
+  prove every index in 0..opened.size {
+    bounds[index + 1] - bounds[index] == opened[index].header.sample_count()
+  }
+
+  parallel.map_parts(edit samples, bounds, (index, edit part) => {
     unpack_checked(manifest.entries[index].id, opened[index], edit part)
   })
-
-  samples
 }
 
 // Decodes one entry of a manifest by itself, to seek, or to play a recording as it arrives.
 pub fn decode_piece(manifest: Manifest, index: Size, bytes: [u8]) -> List<Sample>
     fails DecodeError {
   require index < manifest.entries.size
+  claim never panics
+  claim terminates
 
   entry = manifest.entries[index]
   opened = open_entry(entry, manifest.channels, bytes)
   var samples = List.filled(opened.header.sample_count(), Sample(0))
-  unpack_checked(entry.id, opened, edit samples)
+  if not unpack_checked(entry.id, opened, edit samples) { fail DecodeError.damaged_piece(entry.id) }
   samples
 }
 
 fn open_entry(entry: Entry, channels: ChannelCount, bytes: [u8]) -> piece.Opened {
+  claim if succeeds {
+    result.header.channels == channels and result.header.frames == entry.frames
+  }
+
+  claim never panics
+
   opened = piece.open(bytes) catch Malformed(_) { fail DecodeError.damaged_piece(entry.id) }
   if opened.header.channels != channels or opened.header.frames != entry.frames {
     fail DecodeError.damaged_piece(entry.id)
@@ -271,7 +323,12 @@ fn open_entry(entry: Entry, channels: ChannelCount, bytes: [u8]) -> piece.Opened
   opened
 }
 
-fn unpack_checked(id: PieceId, opened: piece.Opened, edit samples: [Sample]) {
-  if PieceId.of_bytes(opened.bytes) != id { fail DecodeError.damaged_piece(id) }
-  opened.unpack(edit samples) catch Malformed(_) { fail DecodeError.damaged_piece(id) }
+// Returns false if the piece is damaged.
+fn unpack_checked(id: PieceId, opened: piece.Opened, edit samples: [Sample]) -> Bool {
+  require samples.size == opened.header.sample_count()
+  claim never panics
+
+  if PieceId.of_bytes(opened.bytes) != id { return false }
+  opened.unpack(edit samples) catch Malformed(_) { return false }
+  true
 }

@@ -292,3 +292,16 @@ test "mixed sounds and the shortest pieces pack as in earlier releases" {
     digest(medley(1), Settings { ..mono, min_frames: 3, max_frames: 11 }),
   ] == ["39 e6dc235eb259", "14 c101a3309d02", "2700 7d69281cdb28", "1024 e69cfc9b19ae"]
 }
+
+test "of several damaged pieces, the first is named" {
+  var encoded = encode(hum(1, 2000), mono)
+  ids = encoded.manifest.entries.map(entry => entry.id)
+  for index in [7, 3, 5] { encoded.pieces[ids[index]].push(0) }
+  expect decode(encoded.manifest, encoded.pieces) fails :damaged_piece(named) and named == ids[3]
+}
+
+test "a recording that no list could hold is refused, even with no limit" {
+  entry = Entry { id: PieceId.of_bytes([]), frames: piece.max_frames, is_supplied: false }
+  manifest = Manifest { channels: piece.max_channels, entries: List.filled(257, entry) }
+  expect decode(manifest, Map()) fails :too_long(limit) and limit == Size.max_items()
+}

@@ -32,11 +32,37 @@ pub fn Manifest.to_bytes(self) -> List<u8> {
 }
 
 // Returns none if the bytes aren't a manifest.
-pub fn Manifest.from_bytes(saved: [u8]) -> Manifest? { bytes.try_decode<Manifest>(saved) }
+pub fn Manifest.from_bytes(saved: [u8]) -> Manifest? {
+  claim never panics
+  claim terminates
 
-pub fn Manifest.frame_count(self) -> Int { @entries.sum(entry => Int(entry.frames)) }
+  bytes.try_decode<Manifest>(saved)
+}
 
-pub fn Manifest.sample_count(self) -> Int { @channels * @frame_count() }
+pub spec fn Manifest.exact_frames(self) -> Int { @entries.sum(entry => Int(entry.frames)) }
+
+// A manifest from outside can list more than an Int holds. Both counts then stop at the largest
+// Int, so that they can still be compared with a limit.
+pub fn Manifest.frame_count(self) -> Int {
+  claim result == min(@exact_frames(), Int.max_value())
+  claim never panics
+
+  var count = 0
+  for at, entry in @entries {
+    invariant count == min(@entries[..at].sum(each => Int(each.frames)), Int.max_value())
+
+    count = count.saturating_add(entry.frames)
+  }
+
+  count
+}
+
+pub fn Manifest.sample_count(self) -> Int {
+  claim result == min(@channels * @exact_frames(), Int.max_value())
+  claim never panics
+
+  @frame_count().saturating_mul(@channels)
+}
 
 // Returns every piece that this version uses, to pass when encoding the next.
 pub fn Manifest.ids(self) -> Set<PieceId> {

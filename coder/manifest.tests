@@ -31,3 +31,10 @@ test "a manifest that an earlier release saved still reads" {
   saved = "829d93abed02a3033e49d85db791192c018114b95820{a}01058114b95820{b}00058114b95820{b}00"
   expect Manifest.from_bytes(codec.from_hex(saved) else panic("it's hex")) == sample()
 }
+
+// About 350 MB of manifest, which a stranger could send.
+test "counting the samples of an absurdly long manifest doesn't overflow" {
+  longest = entry("a", piece.max_frames, false)
+  manifest = Manifest { channels: piece.max_channels, entries: List.filled(8_400_000, longest) }
+  expect manifest.sample_count() == Int.max_value()
+}
