@@ -13,8 +13,16 @@
 // Unary is that many 0 bits and then a 1, filling each byte from its lowest bit. Each of the two
 // unary runs is padded to a whole byte.
 
+part proofs/rice
+
 import cursor
 import cursor/low_bits
+
+import ./proofs/bits {
+  bits_of, bytes_hold_their_bits, bytes_of, is_set, number_in_run, one_more_byte, run_grows,
+  run_of_one, run_splits, runs_agree, runs_join, same_bits_same_byte, unary, unary_run, word_bits,
+  zero_bits,
+}
 
 pub const block_size = 32
 
@@ -52,23 +60,82 @@ inline fn mode_for(total: u64) -> Mode {
 // Collects bits in room that was set aside, so that writing them takes no call and no branch.
 type BitBuffer { bytes: List<u8>, size: Int = 0, word: u64 = 0, waiting: Int = 0 }
 
+spec fn BitBuffer.is_valid(self) -> Bool {
+  0 <= @size <= @bytes.size - 8
+    and 0 <= @waiting < 8
+    and low_bits.is_clean_word(@word, @waiting)
+    and @bytes[@size] == u8.wrap(@word)
+}
+
+spec fn BitBuffer.bits(self) -> [Bool] {
+  opaque
+
+  claim if @is_valid() { result.size == 8 * @size + @waiting }
+
+  if @is_valid() { stream(@bytes, @size, @word, @waiting) } else { [] }
+}
+
+// How many more bits fit.
+spec fn BitBuffer.room(self) -> Int { 8 * (@bytes.size - 8 - @size) - @waiting }
+
+// Whether this is an earlier buffer with some bits added.
+spec fn BitBuffer.extends(self, earlier: BitBuffer, added: [Bool]) -> Bool {
+  @is_valid() and @bits() == earlier.bits() + added and @room() == earlier.room() - added.size
+}
+
 fn BitBuffer.new(max_bits: Size) -> BitBuffer {
+  proved require max_bits <= 1 << 50
+  claim result.is_valid() and result.bits() == [] and result.room() >= max_bits
+  claim never panics
+
   BitBuffer { bytes: List.filled(max_bits / 8 + 16, u8(0)) }
 }
 
 inline fn BitBuffer.put(edit self, bits: u32, length: Int) {
   require 0 <= length <= 32
+  proved require @is_valid() and length <= @room()
+  claim @extends(old self, word_bits(bits, length))
+  claim never panics
 
+  proof bits_are_added(@word, @waiting, bits, length)
   low_bits.add_bits(edit @word, edit @waiting, bits, length)
+  spec full = self
   low_bits.flush_bytes(edit @bytes, edit @size, edit @word, edit @waiting)
+  proof bytes_are_flushed(@bytes, full.bytes, full.size, full.word, full.waiting)
+  prove full.waiting & 56 == 8 * (full.waiting / 8)
+  prove @is_valid()
+  proof {
+    unfold @bits()
+    unfold (old self).bits()
+  }
 }
 
 inline fn BitBuffer.put_unary(edit self, number: u32) {
-  for _ in 0..number / 32 { @put(0, 32) }
+  proved require @is_valid() and number < @room()
+  claim @extends(old self, unary(number))
+  claim never panics
+
+  proof zero_has_no_bits()
+  for words in 0..number / 32 {
+    invariant @extends(old self, zero_bits(32 * words))
+
+    prove zero_bits(32 * (words + 1)) == zero_bits(32 * words) + word_bits(0, 32)
+    @put(0, 32)
+  }
+
+  proof one_bit_is_unary(number % 32)
+  prove unary(number) == zero_bits(32 * (number / 32)) + unary(number % 32)
   @put(u32(1) << (number % 32), number % 32 + 1)
 }
 
-fn BitBuffer.padded(self) -> [u8] { @bytes[..@size + Int(@waiting > 0)] }
+fn BitBuffer.padded(self) -> [u8] {
+  proved require @is_valid()
+  claim result == bytes_of(@bits())
+  claim never panics
+
+  proof last_byte_is_padded(self)
+  @bytes[..@size + Int(@waiting > 0)]
+}
 
 pub simd fn write(numbers: [i32], edit out: List<u8>) {
   require numbers.size % block_size == 0
@@ -202,25 +269,74 @@ fn gaps_in(byte: u8) -> u64 {
   gaps
 }
 
+spec fn run_bytes(numbers: [Int]) -> [u8] { bytes_of(unary_run(numbers)) }
+
+spec fn starts_with_run(bytes: [u8], numbers: [Int]) -> Bool {
+  run_bytes(numbers).is_prefix_of(bytes)
+    and every number in numbers { 0 <= number < too_many_zeros }
+}
+
 // Reads a run of unary numbers, taking all those that end in a byte at once.
 simd fn read_unary(edit input: cursor.Cursor, count: Size) -> List<u8> {
   claim if succeeds { result.size == count }
+  claim every sent: List<Int> {
+    if sent.size == count and starts_with_run(old input.rest, sent) {
+      succeeds and result == sent and old input.rest == run_bytes(sent) + input.rest
+    }
+  }
 
   bytes = input.rest
   var numbers = List.filled(count + 8, u8(0))
   var found: Size = 0, used: Size = 0, zeros = 0
+  spec var seen: [Int] = []
+  proof nothing_is_read(bytes)
   while found < count {
+    invariant 0 <= zeros < too_many_zeros and used <= bytes.size and numbers.size == count + 8
+    invariant has_read(bytes, used, seen, zeros) and seen.size == found <= numbers.size
+    invariant every at in 0..found { seen[at] == numbers[at] }
+    invariant every sent: List<Int> {
+      if sent.size == count and starts_with_run(bytes, sent) { used <= run_bytes(sent).size }
+    }
+
+    prove every sent: List<Int> {
+      if sent.size == count and starts_with_run(bytes, sent) { used < run_bytes(sent).size }
+    } by {
+      reader_follows(bytes, used, seen, zeros, sent)
+    }
+
     byte = bytes.get(used) else fail Malformed {}
+    proof byte_is_read(bytes, used, seen, zeros)
     used += 1
     if byte == 0 {
+      prove seen + numbers_in(byte, zeros) == seen
       zeros += 8
+      prove every sent: List<Int> {
+        if sent.size == count and starts_with_run(bytes, sent) { zeros < too_many_zeros }
+      } by {
+        reader_follows(bytes, used, seen, zeros, sent)
+      }
+
       if zeros >= too_many_zeros { fail Malformed {} }
       continue
     }
 
+    proof {
+      gaps_are_the_numbers(byte, zeros)
+      table_has_the_gaps(byte)
+    }
+
+    spec seen = seen + numbers_in(byte, zeros)
     numbers.store_le64(found, gaps_in_byte[byte] +% u64(zeros))
     found += byte.count_ones()
     zeros = byte.leading_zeros()
+  }
+
+  prove every sent: List<Int> {
+    if sent.size == count and starts_with_run(bytes, sent) {
+      used == run_bytes(sent).size and seen[..count] == sent
+    }
+  } by {
+    reader_follows(bytes, used, seen, zeros, sent)
   }
 
   _ = input.bytes(used)
