@@ -237,3 +237,333 @@ proof fn reader_follows(bytes: [u8], used: Int, numbers: [Int], zeros: Int, sent
     run_splits(numbers, sent.size)
   }
 }
+
+// ## Writing blocks
+
+// The bits of some numbers in unary are one word's, if they fit.
+spec fn spells(word: u32, length: Int, numbers: [Int]) -> Bool {
+  opaque
+  length == unary_run(numbers).size
+    and length >= 1
+    and if length <= 32 {
+      u64(word) >> length == 0 and word_bits(word, length) == unary_run(numbers)
+    } else {
+      true
+    }
+}
+
+proof fn single_spells(number: u32) {
+  claim spells(u32(1) <<% Int(number & 31), number + 1, [number])
+
+  unfold spells(u32(1) <<% Int(number & 31), number + 1, [number])
+  run_of_one(number)
+  if number < 32 {
+    prove number & 31 == number
+    one_bit_is_unary(number)
+    prove u64(u32(1) <<% Int(number)) >> Int(number + 1) == 0 by bits
+  }
+}
+
+proof fn joined_bit(a: u32, length: Int, b: u32, at: Int) {
+  require 0 <= length < 32, u64(a) >> length == 0, 0 <= at < 32
+  claim has_bit(a | (b <<% length), at)
+    == if at < length { has_bit(a, at) } else { has_bit(b, at - length) } by bits
+}
+
+proof fn joined_is_clean(a: u32, a_length: Int, b: u32, b_length: Int) {
+  require 0 <= a_length < 32,
+    0 <= b_length <= 32 - a_length,
+    u64(a) >> a_length == 0,
+    u64(b) >> b_length == 0
+  claim u64(a | (b <<% a_length)) >> (a_length + b_length) == 0 by bits
+}
+
+proof fn pair_spells(a: u32, a_length: u32, first: [Int], b: u32, b_length: u32, second: [Int]) {
+  require spells(a, a_length, first), spells(b, b_length, second)
+
+  spec joined = a | (b <<% Int(a_length & 31))
+  claim spells(joined, Int(a_length) + b_length, first + second)
+
+  unfold spells(a, a_length, first)
+  unfold spells(b, b_length, second)
+  unfold spells(joined, Int(a_length) + b_length, first + second)
+  runs_join(first, second)
+  if Int(a_length) + b_length <= 32 {
+    prove a_length & 31 == a_length
+    joined_is_clean(a, a_length, b, b_length)
+    prove every at in 0..Int(a_length) + b_length {
+      has_bit(joined, at) == if at < a_length { has_bit(a, at) } else { has_bit(b, at - a_length) }
+    } by {
+      joined_bit(a, a_length, b, at)
+    }
+
+    prove word_bits(joined, Int(a_length) + b_length)
+      == word_bits(a, a_length) + word_bits(b, b_length)
+  }
+}
+
+// Each part spells the next `each` numbers.
+spec fn spell_groups(bits: [u32], lengths: [u32], numbers: [Int], each: Int) -> Bool {
+  opaque
+  each >= 1
+    and bits.size == lengths.size
+    and numbers.size == each * bits.size
+    and every i in 0..bits.size {
+      lengths[i] <= 64 * each and spells(bits[i], lengths[i], numbers[each * i..each * i + each])
+    }
+}
+
+spec fn are_joined(bits: [u32], lengths: [u32], part_bits: [u32], part_lengths: [u32]) -> Bool {
+  bits.size == lengths.size
+    and part_bits.size == part_lengths.size == 2 * bits.size
+    and every i in 0..bits.size {
+      bits[i] == part_bits[2 * i] | (part_bits[2 * i + 1] <<% Int(part_lengths[2 * i] & 31))
+        and lengths[i] == part_lengths[2 * i] +% part_lengths[2 * i + 1]
+    }
+}
+
+proof fn groups_join(
+  bits: [u32],
+  lengths: [u32],
+  part_bits: [u32],
+  part_lengths: [u32],
+  numbers: [Int],
+  each: Int,
+) {
+  require each == 1 or each == 2 or each == 4
+  require spell_groups(part_bits, part_lengths, numbers, each),
+    are_joined(bits, lengths, part_bits, part_lengths)
+  claim spell_groups(bits, lengths, numbers, 2 * each)
+
+  unfold spell_groups(part_bits, part_lengths, numbers, each)
+  unfold spell_groups(bits, lengths, numbers, 2 * each)
+  prove every i in 0..bits.size {
+    lengths[i] <= 128 * each
+      and spells(bits[i], lengths[i], numbers[2 * each * i..2 * each * i + 2 * each])
+  } by {
+    spec first = numbers[each * (2 * i)..each * (2 * i) + each]
+    spec second = numbers[each * (2 * i + 1)..each * (2 * i + 1) + each]
+    pair_spells(
+      part_bits[2 * i],
+      part_lengths[2 * i],
+      first,
+      part_bits[2 * i + 1],
+      part_lengths[2 * i + 1],
+      second,
+    )
+    prove first + second == numbers[2 * each * i..2 * each * i + 2 * each]
+  }
+}
+
+proof fn run_size(numbers: [Int]) {
+  require every number in numbers { number >= 0 }
+  decreases numbers.size
+  claim unary_run(numbers).size == numbers.sum() + numbers.size
+
+  unfold unary_run(numbers)
+  if numbers.size > 0 { run_size(numbers[..numbers.size - 1]) }
+}
+
+proof fn shifted_is_less(code: u32, width: Width) {
+  claim Int(code >> width) * (1 << width) <= code
+}
+
+proof fn high_parts_are_less(codes: [u32], width: Width) {
+  decreases codes.size
+  claim 0 <= high_parts(codes, width).sum() * (1 << width) <= codes.sum()
+
+  if codes.size > 0 {
+    spec rest = codes[..codes.size - 1]
+    high_parts_are_less(rest, width)
+    shifted_is_less(codes[codes.size - 1], width)
+    prove high_parts(codes, width)
+      == high_parts(rest, width) + [Int(codes[codes.size - 1] >> width)]
+  }
+}
+
+// This is why a click needs no escape code, and why the writer's buffer is large enough.
+proof fn high_parts_are_small(codes: [u32]) {
+  require codes.size == block_size, mode_of(codes) != zeros_mode
+
+  spec parts = high_parts(codes, mode_of(codes) - 1)
+  claim every part in parts { 0 <= part < 64 }
+  claim unary_run(parts).size < block_size + 64
+
+  high_parts_are_less(codes, mode_of(codes) - 1)
+  prove codes.sum() < 64 * (1 << (mode_of(codes) - 1))
+  prove parts.sum() < 64
+  run_size(parts)
+}
+
+proof fn step_is_small(step: Int) {
+  require -max_mode <= step <= max_mode
+  claim to_code(i32(step)) <= 2 * max_mode
+}
+
+proof fn steps_are_small(numbers: [i32], count: Int) {
+  claim every step in mode_steps(numbers, count) { 0 <= step <= 2 * max_mode }
+
+  prove every at in 0..count { 0 <= mode_steps(numbers, count)[at] <= 2 * max_mode } by {
+    step_is_small(mode_at(numbers, at) - mode_at(numbers, at - 1))
+  }
+}
+
+// ## Reading blocks
+
+// Takes in a code's low bits, from the highest down to `bit`.
+spec fn with_low_bits(part: u32, lows: [u8], width: Width, bit: Int, i: Int) -> u32 {
+  require 0 <= bit <= width, lows.size == 4 * width, 0 <= i < block_size
+  decreases width - bit
+
+  if bit == width { return part }
+  (with_low_bits(part, lows, width, bit + 1, i) <<% 1) | ((word_in(lows, bit) >> i) & 1)
+}
+
+spec fn word_in(lows: [u8], bit: Int) -> u32 {
+  require 0 <= bit < lows.size / 4
+
+  u32(little_endian(lows[4 * bit..4 * bit + 4]))
+}
+
+proof fn word_reads_back(codes: [u32], width: Width, bit: Int) {
+  require codes.size == block_size, 0 <= bit < width
+  decreases width
+  claim word_in(low_words(codes, width), bit) == bit_plane(codes, bit, codes.size)
+
+  unfold low_words(codes, width)
+  if bit < width - 1 {
+    word_reads_back(codes, width - 1, bit)
+    prove low_words(codes, width)[4 * bit..4 * bit + 4]
+      == low_words(codes, width - 1)[4 * bit..4 * bit + 4]
+  } else {
+    prove low_words(codes, width)[4 * bit..4 * bit + 4]
+      == word_bytes(bit_plane(codes, bit, codes.size))
+  }
+}
+
+proof fn one_more_low_bit(code: u32, bit: Int, word: u32, i: Int) {
+  require 0 <= bit < 31, 0 <= i < 32, has_bit32(word, i) == has_bit32(code, bit)
+  claim ((code >> (bit + 1)) <<% 1) | ((word >> i) & 1) == code >> bit by bits
+}
+
+proof fn code_reads_back(codes: [u32], width: Width, bit: Int, i: Int) {
+  require codes.size == block_size, 0 <= bit <= width, 0 <= i < block_size
+  decreases width - bit
+  claim with_low_bits(codes[i] >> width, low_words(codes, width), width, bit, i) == codes[i] >> bit
+
+  if bit < width {
+    code_reads_back(codes, width, bit + 1, i)
+    word_reads_back(codes, width, bit)
+    one_more_low_bit(codes[i], bit, bit_plane(codes, bit, block_size), i)
+  }
+}
+
+proof fn earlier_blocks_come_first(numbers: [i32], count: Int, total: Int) {
+  require 0 <= count <= total <= numbers.size / block_size
+  decreases total
+  claim all_high_parts(numbers, count).is_prefix_of(all_high_parts(numbers, total))
+  claim all_low_words(numbers, count).is_prefix_of(all_low_words(numbers, total))
+
+  if count < total {
+    earlier_blocks_come_first(numbers, count, total - 1)
+    block_is_added(numbers, total - 1)
+  }
+}
+
+proof fn block_is_added(numbers: [i32], index: Int) {
+  require 0 <= index < numbers.size / block_size
+
+  spec codes = block_codes(numbers, index)
+  spec mode = mode_of(codes)
+  claim mode_steps(numbers, index + 1)
+    == mode_steps(numbers, index) + [Int(to_code(i32(mode - mode_at(numbers, index - 1))))]
+  claim mode == mode_at(numbers, index)
+  claim if mode == zeros_mode {
+    all_high_parts(numbers, index + 1) == all_high_parts(numbers, index)
+      and all_low_words(numbers, index + 1) == all_low_words(numbers, index)
+  } else {
+    all_high_parts(numbers, index + 1)
+        == all_high_parts(numbers, index) + high_parts(codes, mode - 1)
+      and all_low_words(numbers, index + 1)
+        == all_low_words(numbers, index) + low_words(codes, mode - 1)
+  }
+
+  unfold mode_at(numbers, index)
+  unfold all_high_parts(numbers, index + 1)
+  unfold all_low_words(numbers, index + 1)
+}
+
+proof fn high_parts_are_counted(numbers: [i32], modes: [Int]) {
+  require modes.size <= numbers.size / block_size,
+    every at in 0..modes.size { modes[at] == mode_at(numbers, at) }
+  decreases modes.size
+  claim all_high_parts(numbers, modes.size).size
+    == modes.count(mode => mode != zeros_mode) * block_size
+  claim every part in all_high_parts(numbers, modes.size) { 0 <= part < 64 }
+
+  if modes.size > 0 {
+    high_parts_are_counted(numbers, modes[..modes.size - 1])
+    block_is_added(numbers, modes.size - 1)
+    if mode_at(numbers, modes.size - 1) != zeros_mode {
+      high_parts_are_small(block_codes(numbers, modes.size - 1))
+    }
+  } else {
+    unfold all_high_parts(numbers, 0)
+  }
+}
+
+// What the reader has in hand once it has read the two unary runs of `sent`.
+spec fn is_next(sent: [i32], modes: [Int], highs: [Int], lows: [u8]) -> Bool {
+  opaque
+  sent.size == modes.size * block_size
+    and (every at in 0..modes.size { modes[at] == mode_at(sent, at) })
+    and highs == all_high_parts(sent, modes.size)
+    and all_low_words(sent, modes.size).is_prefix_of(lows)
+}
+
+proof fn block_reads_back(sent: [i32], modes: [Int], highs: [Int], lows: [u8], index: Int) {
+  require is_next(sent, modes, highs, lows),
+    0 <= index < modes.size,
+    sent.size == modes.size * block_size
+
+  spec done = all_high_parts(sent, index).size
+  spec used = all_low_words(sent, index).size
+  spec width = modes[index] - 1
+  claim if modes[index] == zeros_mode {
+    all_high_parts(sent, index + 1).size == done
+      and all_low_words(sent, index + 1).size == used
+      and every i in 0..block_size { sent[index * block_size + i] == 0 }
+  } else {
+    0 <= width < max_mode
+      and all_high_parts(sent, index + 1).size == done + block_size <= highs.size
+      and all_low_words(sent, index + 1).size == used + 4 * width <= lows.size
+      and every i in 0..block_size {
+        0 <= highs[done + i] < 64
+          and sent[index * block_size + i] == from_code(
+            with_low_bits(u32(highs[done + i]), lows[used..used + 4 * width], width, 0, i)
+          )
+      }
+  }
+
+  spec codes = block_codes(sent, index)
+  unfold is_next(sent, modes, highs, lows)
+  block_is_added(sent, index)
+  earlier_blocks_come_first(sent, index + 1, modes.size)
+  prove every i in 0..block_size { from_code(codes[i]) == sent[index * block_size + i] }
+  if modes[index] == zeros_mode {
+    prove codes.sum() == 0
+    prove every i in 0..block_size { codes[i] == 0 }
+  } else {
+    high_parts_are_small(codes)
+    prove lows[used..used + 4 * width] == low_words(codes, width)
+    prove every i in 0..block_size {
+      highs[done + i] == high_parts(codes, width)[i] == codes[i] >> width
+    }
+
+    prove every i in 0..block_size {
+      with_low_bits(codes[i] >> width, low_words(codes, width), width, 0, i) == codes[i]
+    } by {
+      code_reads_back(codes, width, 0, i)
+    }
+  }
+}
