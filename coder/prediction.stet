@@ -17,26 +17,82 @@ pub data Predictor { shift: Shift, weights: [i32; order] }
 // Returns what's added to a weighted sum so that shifting it rounds to the nearest.
 inline fn Predictor.half(self) -> i32 { (i32(1) << @shift) >> 1 }
 
+// The weighted sum of the first `count` numbers of `recent`.
+spec fn Predictor.sum_of(self, recent: [i32], count: Int) -> i32 {
+  require 0 <= count <= order, recent.size == order
+
+  if count == 0 {
+    @half()
+  } else {
+    @sum_of(recent, count - 1) +% @weights[count - 1] *% recent[count - 1]
+  }
+}
+
+spec fn Predictor.guess(self, recent: [i32]) -> i32 {
+  opaque
+
+  require recent.size == order
+
+  @sum_of(recent, order) >> @shift
+}
+
+pub spec fn after_silence(numbers: [i32]) -> [i32] { [i32(0); order] + numbers }
+
+pub spec fn Predictor.misses(self, series: [i32]) -> [i32] {
+  opaque
+
+  require series.size >= order
+  claim result.size == series.size - order
+  claim every at in 0..result.size {
+    result[at] == series[at + order] -% @guess(series[at..at + order])
+  }
+
+  range_list(0, series.size - order).map(at => series[at + order] -% @guess(series[at..at + order]))
+}
+
+inline fn Predictor.guess_from(self, recent: [i32]) -> i32 {
+  require recent.size == order
+  claim result == @guess(recent)
+
+  var sum = @half()
+  for i in 0..order {
+    invariant sum == @sum_of(recent, i)
+
+    sum +%= @weights[i] *% recent[i]
+  }
+
+  proof unfold @guess(recent)
+  sum >> @shift
+}
+
 pub simd fn Predictor.find_misses(self, series: [i32], edit misses: [i32]) {
   require series.size == order + misses.size
+  claim misses == @misses(series)
 
-  weights = @weights
+  predictor = self
   for at in 0..misses.size {
-    var sum = @half()
-    for i in 0..order { sum +%= weights[i] *% series[at + i] }
-    misses[at] = series[at + order] -% (sum >> @shift)
+    misses[at] = series[at + order] -% predictor.guess_from(series[at..at + order])
   }
 }
 
 // Turns misses back into the numbers that they came from, taking the history to be zeros. Each
 // guess waits for the one before, so unrolling this, which vectorizes the sum, makes it slower.
 pub simd fn Predictor.restore(self, edit numbers: [i32]) {
-  weights = @weights
+  claim every sent: List<i32> {
+    if old numbers == @misses(after_silence(sent)) { numbers == sent }
+  }
+
+  predictor = self
   var recent = [i32(0); order]
-  for edit number in numbers {
-    var sum = @half()
-    for i in 0..order { sum +%= weights[i] *% recent[i] }
-    number +%= sum >> @shift
+  for at, edit number in numbers {
+    invariant numbers[at..] == (old numbers)[at..]
+    invariant every sent: List<i32> {
+      if old numbers == @misses(after_silence(sent)) {
+        numbers[..at] == sent[..at] and recent[..] == after_silence(sent)[at..at + order]
+      }
+    }
+
+    number +%= predictor.guess_from(recent)
     for i in 0..order - 1 { recent[i] = recent[i + 1] }
     recent[order - 1] = number
   }
@@ -46,6 +102,8 @@ pub simd fn Predictor.restore(self, edit numbers: [i32]) {
 // order, so every machine finds the same one.
 pub fn fit(series: [i32]) -> Predictor {
   require series.size >= order
+  claim never panics
+  claim terminates
 
   shift = shift_for(series)
   ideal = solve(autocorrelation(tapered(series[order..])))
@@ -53,8 +111,10 @@ pub fn fit(series: [i32]) -> Predictor {
   // Each weight makes up for the rounding of its neighbor, which matters most for low notes.
   var weights = [i32(0); order], owed = 0.0
   for i in 0..order {
+    invariant owed.abs() <= 1.0
+
     owed += ideal[order - 1 - i] * F64(1 << shift)
-    weights[i] = i32(owed.round().to_int() else panic("solve's weights are at most 70"))
+    weights[i] = i32(owed.round().to_int() else never)
     owed -= F64(weights[i])
   }
 
@@ -116,14 +176,20 @@ simd fn autocorrelation(padded: [F32]) -> [F64; order + 1] {
 // The Levinson-Durbin recursion. Returns the weights for the newest number first. It stops early
 // if a step wouldn't be stable, as for silence or a perfect tone, so no weight exceeds 70.
 fn solve(correlation: [F64; order + 1]) -> [F64; order] {
+  // A looser bound is easier to prove, and is enough for `fit` not to overflow.
+  claim every weight in result { weight.abs() <= 1000.0 }
+
   // The trace of added noise is about as large as the rounding errors in the correlation.
   var weights = [0.0; order], error = correlation[0] * (1.0 + 1.0e-7)
   for count in 0..order {
+    invariant every weight in weights { weight.abs() <= F64(3 << count) - 2.0 }
+
     var unexplained = correlation[count + 1]
     for i in 0..count { unexplained -= weights[i] * correlation[count - i] }
     if not unexplained.abs() < error { break }
 
     reflection = unexplained / error
+    prove reflection.abs() <= 1.0
     before = weights
     for i in 0..count { weights[i] = before[i] - reflection * before[count - 1 - i] }
     weights[count] = reflection
