@@ -21,10 +21,12 @@
 // What's predicted is each inner sample's *change*, which is its level on the grid less the level
 // of the sample before it.
 
+part proofs/piece
+
 import cursor
 import leb128
 
-import ./prediction { Predictor, order }
+import ./prediction { Predictor, after_silence, order }
 import ./rice { Malformed }
 import ./rounding { Grid, LevelCount, Rounder, Sample, Step }
 
@@ -45,6 +47,164 @@ pub fn Header.sample_count(self) -> Size { @channels * @frames }
 
 fn Header.inner_frames(self) -> Size { max(@frames - 2, 0) }
 
+// ## The format, as the proofs see it
+
+// What a piece is packed from.
+pub spec data Source { samples: [Sample], header: Header }
+  where samples.size == header.sample_count()
+
+pub spec fn Source.of(
+  samples: [Sample],
+  channels: ChannelCount,
+  max_error: Size,
+  min_levels: LevelCount,
+) -> Source {
+  require samples.size % channels == 0, channels <= samples.size <= channels * max_frames
+
+  grid = rounding.choose_grid(samples, max_error, min_levels)
+  Source { samples, header: Header { channels, frames: samples.size / channels, grid } }
+}
+
+// What the piece is packed to.
+pub spec fn Source.bytes(self) -> [u8] {
+  opaque
+  @header.bytes() + @channels_bytes(@header.channels)
+}
+
+// What it's unpacked to.
+pub spec fn Source.rounded(self) -> [Sample] {
+  opaque
+
+  claim result.size == @samples.size
+  claim every at in 0..@samples.size { result[at] == @rounded_at(at) }
+
+  range_list(0, @samples.size).map(at => @rounded_at(at))
+}
+
+pub spec fn Source.rounded_at(self, at: Int) -> Sample {
+  require 0 <= at < @samples.size
+
+  if at < @header.channels or at >= @samples.size - @header.channels { return @samples[at] }
+  @header.grid.sample_at(@header.grid.level_of(@samples[at]))
+}
+
+spec fn signed(number: Int) -> [u8] {
+  require Int.min_value() <= number <= Int.max_value()
+
+  leb128.encoding(leb128.zigzag(number))
+}
+
+spec fn Header.bytes(self) -> [u8] {
+  [u8(version)]
+    + leb128.encoding(@channels)
+    + leb128.encoding(@frames)
+    + leb128.encoding(@grid.step)
+    + signed(@grid.low)
+    + signed(@grid.high)
+}
+
+spec fn Source.sample(self, channel: Int, frame: Int) -> Sample {
+  opaque
+  @samples.get(frame * @header.channels + channel) else 0
+}
+
+spec fn Source.level(self, channel: Int, frame: Int) -> i32 {
+  @header.grid.level_of(@sample(channel, frame))
+}
+
+spec fn Source.changes(self, channel: Int) -> [i32] {
+  opaque
+
+  claim result.size == @header.inner_frames()
+  claim every at in 0..result.size { result[at] == @level(channel, at + 1) -% @level(channel, at) }
+
+  range_list(0, @header.inner_frames()).map(at => @level(channel, at + 1) -% @level(channel, at))
+}
+
+spec fn Source.is_relative(self, channel: Int) -> Bool {
+  opaque
+
+  claim if result { channel > 0 }
+
+  channel > 0 and resembles(after_silence(@changes(channel)), after_silence(@changes(channel - 1)))
+}
+
+// The numbers that are predicted.
+spec fn Source.series(self, channel: Int) -> [i32] {
+  opaque
+
+  claim result.size == @header.inner_frames()
+  claim every at in 0..result.size {
+    result[at]
+      == if @is_relative(channel) {
+        @changes(channel)[at] -% @changes(channel - 1)[at]
+      } else {
+        @changes(channel)[at]
+      }
+  }
+
+  if not @is_relative(channel) { return @changes(channel) }
+  range_list(0, @header.inner_frames())
+    .map(at => @changes(channel)[at] -% @changes(channel - 1)[at])
+}
+
+spec fn weights_bytes(weights: [i32]) -> [u8] { weights.flat_map(weight => signed(weight)) }
+
+spec fn predictor_bytes(predictor: Predictor) -> [u8] {
+  [u8(predictor.shift)] + weights_bytes(predictor.weights)
+}
+
+spec fn padded_misses(predictor: Predictor, series: [i32]) -> [i32] {
+  opaque
+
+  require series.size <= max_frames
+  claim result.size == series.size.round_up(rice.block_size)
+  claim result[..series.size] == predictor.misses(after_silence(series))
+  claim every at in series.size..result.size { result[at] == 0 }
+
+  padding = range_list(series.size, series.size.round_up(rice.block_size)).map(_ => i32(0))
+  predictor.misses(after_silence(series)) + padding
+}
+
+spec fn predictor_for(series: [i32]) -> Predictor {
+  opaque
+
+  require series.size <= max_frames
+
+  prediction.fit(after_silence(series))
+}
+
+spec fn series_bytes(series: [i32]) -> [u8] {
+  opaque
+
+  require series.size <= max_frames
+  claim series.size <= rice.max_numbers_per_byte * result.size
+
+  predictor_bytes(predictor_for(series))
+    + rice.encoding(padded_misses(predictor_for(series), series))
+}
+
+spec fn Source.inner_bytes(self, channel: Int) -> [u8] {
+  if @header.inner_frames() == 0 { return [] }
+  [u8(Int(@is_relative(channel)))] + series_bytes(@series(channel))
+}
+
+spec fn Source.channel_bytes(self, channel: Int) -> [u8] {
+  opaque
+  signed(@sample(channel, 0)) + signed(@sample(channel, @header.frames - 1)) + @inner_bytes(channel)
+}
+
+// The bytes of the first `count` channels.
+spec fn Source.channels_bytes(self, count: Int) -> [u8] {
+  opaque
+
+  claim if count <= 0 { result == [] }
+
+  if count <= 0 { [] } else { @channels_bytes(count - 1) + @channel_bytes(count - 1) }
+}
+
+// ## Packing
+
 pub fn pack(
   samples: [Sample],
   channels: ChannelCount,
@@ -52,63 +212,185 @@ pub fn pack(
   min_levels: LevelCount,
 ) -> List<u8> {
   require samples.size % channels == 0, channels <= samples.size <= channels * max_frames
+  claim result == Source.of(samples, channels, max_error, min_levels).bytes()
+  claim never panics
+  claim terminates
 
   grid = rounding.choose_grid(samples, max_error, min_levels)
   header = Header { channels, frames: samples.size / channels, grid }
   var out = List<u8>()
   header.write(edit out)
-
-  inner = header.inner_frames()
-  var changes = List.filled(order + inner, i32(0)), earlier = List.filled(order + inner, i32(0))
-  var misses = List.filled(inner.round_up(rice.block_size), i32(0))
-  for channel in 0..channels {
-    leb128.put_zigzag(edit out, samples[channel])
-    leb128.put_zigzag(edit out, samples[samples.size - channels + channel])
-    if inner == 0 { continue }
-
-    find_changes(samples[channel..], channels, Rounder(grid), edit changes[order..])
-    is_relative = channel > 0 and resembles(changes, earlier)
-    if is_relative { subtract_from(changes, edit earlier) }
-    series = if is_relative { earlier[..] } else { changes[..] }
-
-    predictor = prediction.fit(series)
-    predictor.find_misses(series, edit misses[..inner])
-    out.push(u8(Int(is_relative)))
-    write_predictor(predictor, edit out)
-    rice.write(misses, edit out)
-    swap(edit changes, edit earlier)
-  }
-
+  write_channels(samples, header, edit out)
+  proof unfold Source.of(samples, channels, max_error, min_levels).bytes()
   out
 }
 
 fn Header.write(self, edit out: List<u8>) {
+  claim out == old out + @bytes()
+
   out.push(version)
-  for count in [@channels, @frames, @grid.step] { leb128.put(edit out, u64(count)) }
-  for extreme in [@grid.low, @grid.high] { leb128.put_zigzag(edit out, extreme) }
+  leb128.put(edit out, u64(@channels))
+  leb128.put(edit out, u64(@frames))
+  leb128.put(edit out, u64(@grid.step))
+  write_signed(@grid.low, edit out)
+  write_signed(@grid.high, edit out)
+}
+
+fn write_signed(number: Int, edit out: List<u8>) {
+  claim out == old out + signed(number)
+
+  leb128.put_zigzag(edit out, number)
+}
+
+fn write_channels(samples: [Sample], header: Header, edit out: List<u8>) {
+  spec source = Source { samples, header }
+
+  require samples.size == header.sample_count()
+  claim out == old out + source.channels_bytes(header.channels)
+  claim never panics
+  claim terminates
+
+  inner = header.inner_frames()
+  var changes = List.filled(order + inner, i32(0)), earlier = List.filled(order + inner, i32(0))
+  var misses = List.filled(inner.round_up(rice.block_size), i32(0))
+  for channel in 0..header.channels {
+    invariant out == old out + source.channels_bytes(channel)
+    invariant is_series(changes, inner) and is_series(earlier, inner) and is_padded(misses, inner)
+    invariant if channel > 0 and inner > 0 { earlier == after_silence(source.changes(channel - 1)) }
+
+    proof {
+      channel_is_added(source, channel)
+      unfold source.channel_bytes(channel)
+    }
+
+    write_ends(samples, header, channel, edit out)
+    if inner == 0 { continue }
+
+    find_changes(samples, header, channel, edit changes[order..])
+    prove changes == after_silence(source.changes(channel))
+    write_changes(samples, header, channel, changes, edit earlier, edit misses, edit out)
+    swap(edit changes, edit earlier)
+  }
+}
+
+// It has room for `size` numbers, after a history of zeros.
+spec fn is_series(numbers: [i32], size: Int) -> Bool {
+  size >= 0 and numbers.size == order + size and every at in 0..order { numbers[at] == 0 }
+}
+
+// It has room for `size` numbers, and then zeros to the end of a block.
+spec fn is_padded(numbers: [i32], size: Size) -> Bool {
+  numbers.size == size.round_up(rice.block_size)
+    and every at in size..numbers.size { numbers[at] == 0 }
+}
+
+fn write_ends(samples: [Sample], header: Header, channel: Size, edit out: List<u8>) {
+  spec source = Source { samples, header }
+
+  require samples.size == header.sample_count(), channel < header.channels
+  claim out
+    == old out
+      + signed(source.sample(channel, 0))
+      + signed(source.sample(channel, header.frames - 1))
+  claim never panics
+
+  proof {
+    unfold source.sample(channel, 0)
+    unfold source.sample(channel, header.frames - 1)
+  }
+
+  write_signed(samples[channel], edit out)
+  write_signed(samples[samples.size - header.channels + channel], edit out)
+}
+
+// `earlier` has the previous channel's changes, and is overwritten.
+fn write_changes(
+  samples: [Sample],
+  header: Header,
+  channel: Size,
+  changes: [i32],
+  edit earlier: [i32],
+  edit misses: [i32],
+  edit out: List<u8>,
+) {
+  spec source = Source { samples, header }
+  spec inner = header.inner_frames()
+
+  proved require samples.size == header.sample_count() and inner > 0
+  proved require changes == after_silence(source.changes(channel))
+    and is_series(earlier, inner)
+    and is_padded(misses, inner)
+  proved require if channel > 0 { earlier == after_silence(source.changes(channel - 1)) }
+  claim out == old out + source.inner_bytes(channel)
+  claim is_series(earlier, inner) and is_padded(misses, inner)
+  claim never panics
+  claim terminates
+
+  is_relative = channel > 0 and resembles(changes, earlier)
+  prove is_relative == source.is_relative(channel) by { unfold source.is_relative(channel) }
+  out.push(u8(Int(is_relative)))
+  if is_relative { subtract_from(changes, edit earlier) }
+  series = if is_relative { earlier[..] } else { changes[..] }
+  prove series == after_silence(source.series(channel))
+  prove series[order..] == source.series(channel)
+  write_series(series, edit misses, edit out)
+}
+
+fn write_series(series: [i32], edit misses: [i32], edit out: List<u8>) {
+  require order <= series.size <= order + max_frames
+  proved require is_series(series, series.size - order) and is_padded(misses, series.size - order)
+  claim out == old out + series_bytes(series[order..]) and is_padded(misses, series.size - order)
+  claim never panics
+  claim terminates
+
+  prove after_silence(series[order..]) == series
+  predictor = prediction.fit(series)
+  prove predictor == predictor_for(series[order..]) by { unfold predictor_for(series[order..]) }
+  predictor.find_misses(series, edit misses[..series.size - order])
+  prove misses == padded_misses(predictor, series[order..])
+  write_predictor(predictor, edit out)
+  rice.write(misses, edit out)
+  proof unfold series_bytes(series[order..])
 }
 
 fn write_predictor(predictor: Predictor, edit out: List<u8>) {
+  claim out == old out + predictor_bytes(predictor)
+
   out.push(u8(predictor.shift))
-  for weight in predictor.weights { leb128.put_zigzag(edit out, weight) }
+  for at, weight in predictor.weights {
+    invariant out == old out + [u8(predictor.shift)] + weights_bytes(predictor.weights[..at])
+
+    write_signed(weight, edit out)
+  }
 }
 
-// Finds the changes of the channel that `samples` starts with.
-simd fn find_changes(
-  samples: [Sample],
-  channels: ChannelCount,
-  rounder: Rounder,
-  edit changes: [i32],
-) {
-  require changes.size * channels < samples.size
+simd fn find_changes(samples: [Sample], header: Header, channel: Size, edit changes: [i32]) {
+  spec source = Source { samples, header }
+
+  require samples.size == header.sample_count(),
+    channel < header.channels,
+    changes.size == header.inner_frames()
+  claim changes == source.changes(channel)
+  claim never panics
 
   var levels = List.filled(changes.size + 1, i32(0))
+  rounder = Rounder(header.grid)
 
   // Vectors can only load a channel's samples if the distance between them is a literal.
-  match channels {
-    1 => find_levels(samples, 1, rounder, edit levels)
-    2 => find_levels(samples, 2, rounder, edit levels)
-    else => find_levels(samples, channels, rounder, edit levels)
+  proof place_in_frames(changes.size, channel, header.channels, header.frames)
+  match header.channels {
+    1 => find_levels(samples[channel..], 1, rounder, edit levels)
+    2 => find_levels(samples[channel..], 2, rounder, edit levels)
+    else => find_levels(samples[channel..], header.channels, rounder, edit levels)
+  }
+
+  prove every at in 0..levels.size { levels[at] == source.level(channel, at) } by {
+    place_in_frames(at, channel, header.channels, header.frames)
+    prove source.sample(channel, at) == samples[channel..][at * header.channels] by {
+      unfold source.sample(channel, at)
+    }
+
+    rounding.a_rounder_divides_exactly(header.grid, source.sample(channel, at))
   }
 
   for at in 0..changes.size { changes[at] = levels[at + 1] -% levels[at] }
@@ -121,6 +403,7 @@ inline fn find_levels(
   edit levels: [i32],
 ) {
   require (levels.size - 1) * channels < samples.size
+  claim every at in 0..levels.size { levels[at] == rounder.level_of(samples[at * channels]) }
 
   for at in 0..levels.size { levels[at] = rounder.level_of(samples[at * channels]) }
 }
@@ -128,6 +411,7 @@ inline fn find_levels(
 // Whether a channel gets smoother, and so cheaper, when the other is subtracted from it.
 simd fn resembles(changes: [i32], other: [i32]) -> Bool {
   require changes.size == other.size
+  claim never panics
 
   var saving = 0
   for at in 1..changes.size {
@@ -141,6 +425,7 @@ simd fn resembles(changes: [i32], other: [i32]) -> Bool {
 
 simd fn subtract_from(changes: [i32], edit other: [i32]) {
   require changes.size == other.size
+  claim every at in 0..other.size { other[at] == changes[at] -% (old other)[at] }
 
   for at in 0..other.size { other[at] = changes[at] -% other[at] }
 }
