@@ -47,6 +47,41 @@ pub fn Header.sample_count(self) -> Size { @channels * @frames }
 
 fn Header.inner_frames(self) -> Size { max(@frames - 2, 0) }
 
+// What the spec promises of one piece: the same number of samples, each within the limit, and the
+// first and last frames exact. No sample is beyond the piece's own extremes either.
+pub spec fn is_faithful(
+  decoded: [Sample],
+  original: [Sample],
+  channels: Int,
+  max_error: Int,
+) -> Bool {
+  decoded.size == original.size and every at in 0..original.size {
+    (Int(decoded[at]) - original[at]).abs() <= max_error
+      and (channels <= at < original.size - channels or decoded[at] == original[at])
+      and original.any(sample => sample <= decoded[at])
+      and original.any(sample => sample >= decoded[at])
+  }
+}
+
+// `pack` writes a source's `bytes`, and `unpack` turns those into its `rounded` samples.
+pub proof fn rounding_is_faithful(
+  samples: [Sample],
+  channels: ChannelCount,
+  max_error: Size,
+  min_levels: LevelCount,
+) {
+  require samples.size % channels == 0, channels <= samples.size <= channels * max_frames
+
+  spec source = Source.of(samples, channels, max_error, min_levels)
+  claim is_faithful(source.rounded(), samples, channels, max_error)
+
+  prove every at in 0..samples.size {
+    (Int(source.rounded()[at]) - samples[at]).abs() <= max_error
+  } by {
+    rounding.rounding_meets_the_limit(samples, max_error, min_levels, at)
+  }
+}
+
 // ## The format, as the proofs see it
 
 // What a piece is packed from.
@@ -154,15 +189,19 @@ spec fn predictor_bytes(predictor: Predictor) -> [u8] {
   [u8(predictor.shift)] + weights_bytes(predictor.weights)
 }
 
+spec fn whole_blocks(size: Int) -> Int {
+  (size + rice.block_size - 1) / rice.block_size * rice.block_size
+}
+
 spec fn padded_misses(predictor: Predictor, series: [i32]) -> [i32] {
   opaque
 
   require series.size <= max_frames
-  claim result.size == series.size.round_up(rice.block_size)
+  claim result.size == whole_blocks(series.size)
   claim result[..series.size] == predictor.misses(after_silence(series))
   claim every at in series.size..result.size { result[at] == 0 }
 
-  padding = range_list(series.size, series.size.round_up(rice.block_size)).map(_ => i32(0))
+  padding = range_list(series.size, whole_blocks(series.size)).map(_ => i32(0))
   predictor.misses(after_silence(series)) + padding
 }
 
@@ -280,8 +319,7 @@ spec fn is_series(numbers: [i32], size: Int) -> Bool {
 
 // It has room for `size` numbers, and then zeros to the end of a block.
 spec fn is_padded(numbers: [i32], size: Size) -> Bool {
-  numbers.size == size.round_up(rice.block_size)
-    and every at in size..numbers.size { numbers[at] == 0 }
+  numbers.size == whole_blocks(size) and every at in size..numbers.size { numbers[at] == 0 }
 }
 
 fn write_ends(samples: [Sample], header: Header, channel: Size, edit out: List<u8>) {
@@ -430,15 +468,41 @@ simd fn subtract_from(changes: [i32], edit other: [i32]) {
   for at in 0..other.size { other[at] = changes[at] -% other[at] }
 }
 
+// ## Unpacking
+//
+// Each reader claims that if a part of some source's bytes comes next, it returns that part and
+// moves past it.
+
 // A piece whose header has been read.
 pub type Opened { pub readonly bytes: [u8], pub readonly header: Header, body: [u8] }
 
+// Whether it's the packed form of this source.
+pub spec fn Opened.holds(self, source: Source) -> Bool {
+  @header == source.header and @body == source.channels_bytes(source.header.channels)
+}
+
 pub fn open(bytes: [u8]) -> Opened fails Malformed {
   claim never panics
+  claim if succeeds { result.bytes == bytes }
 
   // A few bytes can't make the caller set aside a great deal of memory.
   claim if succeeds {
     result.header.sample_count() <= rice.max_numbers_per_byte * bytes.size
+  }
+
+  claim every source: Source {
+    if bytes == source.bytes() { succeeds and result.holds(source) }
+  }
+
+  prove every source: Source {
+    if bytes == source.bytes() {
+      bytes == source.header.bytes() + source.channels_bytes(source.header.channels)
+        and source.header.bytes().is_prefix_of(bytes)
+        and source.header.sample_count() <= rice.max_numbers_per_byte * bytes.size
+    }
+  } by {
+    unfold source.bytes()
+    channels_take_room(source, source.header.channels)
   }
 
   var input = cursor.new(bytes)
@@ -448,25 +512,81 @@ pub fn open(bytes: [u8]) -> Opened fails Malformed {
 }
 
 fn read_header(edit input: cursor.Cursor) -> Header {
+  claim every sent: Header {
+    if sent.bytes().is_prefix_of(old input.rest) {
+      succeeds and result == sent and old input.rest == sent.bytes() + input.rest
+    }
+  }
+
   if input.u8() != version { fail Malformed {} }
-  channels = ChannelCount.of(input.varint_size()) else fail Malformed {}
-  frames = FrameCount.of(input.varint_size()) else fail Malformed {}
-  step = Step.of(input.varint_size()) else fail Malformed {}
+  channels = ChannelCount.of(read_size(edit input)) else fail Malformed {}
+  frames = FrameCount.of(read_size(edit input)) else fail Malformed {}
+  step = Step.of(read_size(edit input)) else fail Malformed {}
   low = read_sample(edit input)
   high = read_sample(edit input)
   if low > high { fail Malformed {} }
   Header { channels, frames, grid: Grid { step, low, high } }
 }
 
+fn read_size(edit input: cursor.Cursor) -> Size {
+  claim every sent: Size {
+    if leb128.encoding(sent).is_prefix_of(old input.rest) {
+      succeeds and result == sent and old input.rest == leb128.encoding(sent) + input.rest
+    }
+  }
+
+  input.varint_size()
+}
+
+fn read_signed(edit input: cursor.Cursor) -> Int {
+  claim every sent: Int {
+    if signed(sent).is_prefix_of(old input.rest) {
+      succeeds and result == sent and old input.rest == signed(sent) + input.rest
+    }
+  }
+
+  input.zigzag_varint()
+}
+
 fn read_sample(edit input: cursor.Cursor) -> Sample {
-  Sample.of(input.zigzag_varint()) else fail Malformed {}
+  claim every sent: Sample {
+    if signed(sent).is_prefix_of(old input.rest) {
+      succeeds and result == sent and old input.rest == signed(sent) + input.rest
+    }
+  }
+
+  Sample.of(read_signed(edit input)) else fail Malformed {}
 }
 
 fn read_predictor(edit input: cursor.Cursor) -> Predictor {
+  claim every sent: Predictor {
+    if predictor_bytes(sent).is_prefix_of(old input.rest) {
+      succeeds and result == sent and old input.rest == predictor_bytes(sent) + input.rest
+    }
+  }
+
   shift = prediction.Shift.of(input.u8()) else fail Malformed {}
   var weights = [i32(0); order]
-  for edit weight in weights {
-    weight = i32.of(input.zigzag_varint()) else fail Malformed {}
+  for at in 0..order {
+    invariant every sent: Predictor {
+      if predictor_bytes(sent).is_prefix_of(old input.rest) {
+        shift == sent.shift
+          and weights[..at] == sent.weights[..at]
+          and old input.rest == [u8(shift)] + weights_bytes(sent.weights[..at]) + input.rest
+      }
+    }
+
+    prove every sent: Predictor {
+      if predictor_bytes(sent).is_prefix_of(old input.rest) {
+        signed(sent.weights[at]).is_prefix_of(input.rest)
+          and weights_bytes(sent.weights[..at + 1])
+            == weights_bytes(sent.weights[..at]) + signed(sent.weights[at])
+      }
+    } by {
+      earlier_weights_come_first(sent.weights, at)
+    }
+
+    weights[at] = i32.of(read_signed(edit input)) else fail Malformed {}
   }
 
   Predictor { shift, weights }
@@ -475,51 +595,291 @@ fn read_predictor(edit input: cursor.Cursor) -> Predictor {
 pub fn Opened.unpack(self, edit samples: [Sample]) fails Malformed {
   require samples.size == @header.sample_count()
   claim never panics
+  claim every source: Source {
+    if @holds(source) { succeeds and samples == source.rounded() }
+  }
 
   var input = cursor.new(@body)
   read_channels(edit input, @header, edit samples) catch cursor.Error(_) { fail Malformed {} }
   if not input.is_at_end() { fail Malformed {} }
 }
 
+// Whether the first `count` channels have been unpacked.
+spec fn Source.is_rounded_in(self, samples: [Sample], count: Int) -> Bool {
+  opaque
+  samples.size == @samples.size and every at in 0..samples.size {
+    if at % @header.channels < count { samples[at] == @rounded()[at] }
+  }
+}
+
 fn read_channels(edit input: cursor.Cursor, header: Header, edit samples: [Sample]) {
   require samples.size == header.sample_count()
+  claim never panics
+  claim every source: Source {
+    if source.header == header and old input.rest == source.channels_bytes(header.channels) {
+      succeeds and input.rest == [] and samples == source.rounded()
+    }
+  }
 
-  channels = header.channels
+  spec body = input.rest
   inner = header.inner_frames()
   var changes = List.filled(inner.round_up(rice.block_size), i32(0)), earlier = copy changes
-  for channel in 0..channels {
-    samples[channel] = read_sample(edit input)
-    samples[samples.size - channels + channel] = read_sample(edit input)
-    if inner == 0 { continue }
+  prove every source: Source {
+    if source.header == header { source.is_rounded_in(samples, 0) }
+  } by {
+    unfold source.is_rounded_in(samples, 0)
+  }
 
-    is_relative = match input.u8() {
-      0 => false
-      1 if channel > 0 => true
-      else => fail Malformed {}
+  for channel in 0..header.channels {
+    invariant changes.size == earlier.size == whole_blocks(inner)
+    invariant every source: Source {
+      if source.header == header and body == source.channels_bytes(header.channels) {
+        body == source.channels_bytes(channel) + input.rest
+          and source.is_rounded_in(samples, channel)
+          and (channel == 0 or earlier[..inner] == source.changes(channel - 1))
+      }
     }
 
-    predictor = read_predictor(edit input)
-    rice.read(edit input, edit changes)
-    predictor.restore(edit changes[..inner])
-    if is_relative { add_to(edit changes, earlier) }
-    apply_changes(changes[..inner], header.grid, channels, edit samples[channel..])
+    prove every source: Source {
+      if source.header == header and body == source.channels_bytes(header.channels) {
+        source.channel_bytes(channel).is_prefix_of(input.rest)
+          and source.channels_bytes(channel + 1)
+            == source.channels_bytes(channel) + source.channel_bytes(channel)
+      }
+    } by {
+      channel_is_added(source, channel)
+      earlier_channels_come_first(source, channel + 1, header.channels)
+    }
+
+    spec before = samples
+    (first, last) = read_channel(edit input, header, channel, earlier, edit changes)
+    fill_channel(header, channel, first, last, changes[..inner], edit samples)
+    prove every source: Source {
+      if source.header == header and body == source.channels_bytes(header.channels) {
+        source.is_rounded_in(samples, channel + 1)
+      }
+    } by {
+      channel_is_rounded(source, channel, before, samples)
+    }
+
     swap(edit changes, edit earlier)
   }
+
+  prove every source: Source {
+    if source.header == header and source.is_rounded_in(samples, header.channels) {
+      samples == source.rounded()
+    }
+  } by {
+    unfold source.is_rounded_in(samples, header.channels)
+  }
+}
+
+// Returns a channel's first and last samples. `earlier` has the previous channel's changes.
+fn read_channel(
+  edit input: cursor.Cursor,
+  header: Header,
+  channel: Size,
+  earlier: [i32],
+  edit changes: [i32],
+) -> (Sample, Sample) {
+  spec inner = header.inner_frames()
+
+  require changes.size == earlier.size == header.inner_frames().round_up(rice.block_size)
+  claim never panics
+  claim every source: Source {
+    if source.header == header
+        and source.channel_bytes(channel).is_prefix_of(old input.rest)
+        and (channel == 0 or earlier[..inner] == source.changes(channel - 1)) {
+      succeeds
+        and old input.rest == source.channel_bytes(channel) + input.rest
+        and result == (source.sample(channel, 0), source.sample(channel, header.frames - 1))
+        and changes[..inner] == source.changes(channel)
+    }
+  }
+
+  prove every source: Source {
+    source.channel_bytes(channel)
+      == signed(source.sample(channel, 0))
+        + signed(source.sample(channel, source.header.frames - 1))
+        + source.inner_bytes(channel)
+  } by {
+    unfold source.channel_bytes(channel)
+  }
+
+  first = read_sample(edit input)
+  last = read_sample(edit input)
+  if header.inner_frames() > 0 {
+    read_changes(edit input, header, channel, earlier, edit changes)
+  }
+
+  (first, last)
+}
+
+fn read_changes(
+  edit input: cursor.Cursor,
+  header: Header,
+  channel: Size,
+  earlier: [i32],
+  edit changes: [i32],
+) {
+  spec inner = header.inner_frames()
+
+  require changes.size == earlier.size == header.inner_frames().round_up(rice.block_size)
+  proved require inner > 0
+  claim never panics
+  claim every source: Source {
+    if source.header == header
+        and source.inner_bytes(channel).is_prefix_of(old input.rest)
+        and (channel == 0 or earlier[..inner] == source.changes(channel - 1)) {
+      succeeds
+        and old input.rest == source.inner_bytes(channel) + input.rest
+        and changes[..inner] == source.changes(channel)
+    }
+  }
+
+  is_relative = match input.u8() {
+    0 => false
+    1 if channel > 0 => true
+    else => fail Malformed {}
+  }
+
+  prove every source: Source {
+    if source.header == header and source.inner_bytes(channel).is_prefix_of(old input.rest) {
+      is_relative == source.is_relative(channel)
+        and series_bytes(source.series(channel)).is_prefix_of(input.rest)
+    }
+  }
+
+  read_series(edit input, header.inner_frames(), edit changes)
+  if is_relative { add_to(edit changes, earlier) }
+}
+
+fn read_series(edit input: cursor.Cursor, size: Size, edit numbers: [i32]) {
+  require size <= max_frames, numbers.size == size.round_up(rice.block_size)
+  claim never panics
+  claim every sent: List<i32> {
+    if sent.size == size and series_bytes(sent).is_prefix_of(old input.rest) {
+      succeeds and old input.rest == series_bytes(sent) + input.rest and numbers[..size] == sent
+    }
+  }
+
+  prove every sent: List<i32> {
+    if sent.size == size {
+      series_bytes(sent)
+        == predictor_bytes(predictor_for(sent))
+          + rice.encoding(padded_misses(predictor_for(sent), sent))
+    }
+  } by {
+    unfold series_bytes(sent)
+  }
+
+  predictor = read_predictor(edit input)
+  prove every sent: List<i32> {
+    if sent.size == size and series_bytes(sent).is_prefix_of(old input.rest) {
+      predictor == predictor_for(sent)
+        and rice.encoding(padded_misses(predictor, sent)).is_prefix_of(input.rest)
+    }
+  }
+
+  rice.read(edit input, edit numbers)
+  prove every sent: List<i32> {
+    if sent.size == size and series_bytes(sent).is_prefix_of(old input.rest) {
+      numbers[..size] == predictor.misses(after_silence(sent))
+    }
+  }
+
+  predictor.restore(edit numbers[..size])
 }
 
 simd fn add_to(edit changes: [i32], other: [i32]) {
   require changes.size == other.size
+  claim every at in 0..changes.size { changes[at] == (old changes)[at] +% other[at] }
 
   for at in 0..changes.size { changes[at] +%= other[at] }
 }
 
-// Fills in the inner samples of the channel that `samples` starts with, whose first is in place.
-fn apply_changes(changes: [i32], grid: Grid, channels: ChannelCount, edit samples: [Sample]) {
-  require changes.size * channels < samples.size
-
-  var level = grid.level_of(samples[0])
-  for at, change in changes {
-    level +%= change
-    samples[(at + 1) * channels] = grid.sample_at(level)
+// The level that the first `count` changes lead to.
+spec fn level_after(start: i32, changes: [i32], count: Int) -> i32 {
+  if 0 < count <= changes.size {
+    level_after(start, changes, count - 1) +% changes[count - 1]
+  } else {
+    start
   }
+}
+
+// Whether one channel has been filled in, and the others left as they were.
+spec fn is_filled(
+  samples: [Sample],
+  before: [Sample],
+  header: Header,
+  channel: Int,
+  first: Sample,
+  last: Sample,
+  changes: [i32],
+) -> Bool {
+  opaque
+  samples.size == before.size and every at in 0..samples.size {
+    samples[at]
+      == if at % header.channels != channel {
+        before[at]
+      } else if at / header.channels == header.frames - 1 {
+        last
+      } else if at / header.channels == 0 {
+        first
+      } else {
+        header.grid.sample_at(
+          level_after(header.grid.level_of(first), changes, at / header.channels)
+        )
+      }
+  }
+}
+
+fn fill_channel(
+  header: Header,
+  channel: Size,
+  first: Sample,
+  last: Sample,
+  changes: [i32],
+  edit samples: [Sample],
+) {
+  require samples.size == header.sample_count(),
+    channel < header.channels,
+    changes.size == header.inner_frames()
+  claim is_filled(samples, old samples, header, channel, first, last, changes)
+  claim never panics
+
+  Header { channels, frames, grid } = header
+  proof {
+    place_in_frames(0, channel, channels, frames)
+    place_in_frames(frames - 1, channel, channels, frames)
+  }
+
+  samples[channel] = first
+  var level = grid.level_of(first)
+  for frame, change in changes {
+    invariant level == level_after(grid.level_of(first), changes, frame)
+    invariant every at in 0..samples.size {
+      samples[at]
+        == if at % channels != channel or at / channels > frame {
+          (old samples)[at]
+        } else if at / channels == 0 {
+          first
+        } else {
+          grid.sample_at(level_after(grid.level_of(first), changes, at / channels))
+        }
+    }
+
+    proof place_in_frames(frame + 1, channel, channels, frames)
+    level +%= change
+    samples[(frame + 1) * channels + channel] = grid.sample_at(level)
+  }
+
+  samples[(frames - 1) * channels + channel] = last
+  prove every at in 0..samples.size {
+    at / channels < frames and at == at / channels * channels + at % channels
+  } by {
+    frame_of_place(at, channels, frames)
+  }
+
+  proof unfold is_filled(samples, old samples, header, channel, first, last, changes)
 }

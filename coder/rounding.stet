@@ -19,11 +19,14 @@ pub data Grid { step: Step, low: Sample, high: Sample } where low <= high
 pub simd fn choose_grid(samples: [Sample], max_error: Size, min_levels: LevelCount) -> Grid {
   require samples.size > 0
   claim every sample in samples { result.low <= sample <= result.high }
+  claim samples.has(result.low) and samples.has(result.high)
   claim result.step / 2 <= max_error
   claim result.step == 1 or result.step * min_levels <= result.high - result.low
 
   var low = samples[0], high = samples[0]
   for sample in samples {
+    invariant samples.has(low) and samples.has(high)
+
     low = min(low, sample)
     high = max(high, sample)
   }
