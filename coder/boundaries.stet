@@ -10,7 +10,9 @@
 // silence or a test tone, so there are none there. If a piece reaches max_frames without one, it's
 // cut at its best fingerprint. That's at the same phase of a tone each time, so the pieces repeat.
 
-import ./fingerprint
+part proofs/boundaries
+
+import ./fingerprint { prints_of }
 import ./piece { ChannelCount, FrameCount }
 import ./rounding { Sample }
 
@@ -20,6 +22,104 @@ pub data Lengths { min_frames: FrameCount, max_frames: FrameCount }
 
 // How many frames from its start can affect where a piece ends.
 pub fn Lengths.lookahead(self) -> Size { @max_frames + 2 * @min_frames }
+
+// ## Where the cuts belong
+
+spec fn is_anchor(prints: [u32], at: Int, reach: Int) -> Bool {
+  0 < reach <= at <= prints.size - reach
+    and every other in at - reach + 1..at + reach { other == at or prints[other] < prints[at] }
+}
+
+pub spec fn has_anchor_at(
+  samples: [Sample],
+  channels: ChannelCount,
+  lengths: Lengths,
+  frame: Int,
+) -> Bool {
+  is_anchor(prints_of(samples, channels, lengths.min_frames), frame, lengths.min_frames)
+}
+
+spec fn earliest_anchor(prints: [u32], reach: Int, limit: Int) -> Int? {
+  opaque
+
+  claim if result is some(at) { at <= limit and is_anchor(prints, at, reach) }
+  claim every at in 0..(result else limit + 1) { not is_anchor(prints, at, reach) }
+
+  if limit < 0 { return none }
+  if earliest_anchor(prints, reach, limit - 1) is some(at) { return at }
+  if is_anchor(prints, limit, reach) { limit } else { none }
+}
+
+spec fn peak_in(prints: [u32], from: Int, to: Int) -> Int {
+  opaque
+
+  require 0 <= from < to <= prints.size
+  claim from <= result < to
+  claim every at in from..to { prints[at] <= prints[result] }
+  claim every at in result + 1..to { prints[at] < prints[result] }
+
+  if to == from + 1 { return from }
+  earlier = peak_in(prints, from, to - 1)
+  if prints[to - 1] >= prints[earlier] { to - 1 } else { earlier }
+}
+
+spec fn first_cut(prints: [u32], lengths: Lengths) -> Int {
+  opaque
+  spec frames = prints.size + lengths.min_frames - 1
+
+  require prints.size > 0
+
+  claim lengths.min_frames <= result <= lengths.max_frames
+  claim result == frames or result + lengths.min_frames <= frames
+
+  // The piece never runs past an anchor, or ends too near one for that to start a piece too.
+  claim every at in 0..prints.size {
+    if is_anchor(prints, at, lengths.min_frames) {
+      at == result or at >= result + lengths.min_frames
+    }
+  }
+
+  if earliest_anchor(prints, lengths.min_frames, lengths.max_frames) is some(anchor) {
+    return anchor
+  }
+
+  left = prints.size + lengths.min_frames - 1
+  if left <= lengths.max_frames { return left }
+  peak_in(prints, lengths.min_frames, lengths.max_frames - lengths.min_frames + 1)
+}
+
+// How many frames the first piece has.
+spec fn first_piece(samples: [Sample], channels: ChannelCount, lengths: Lengths) -> Int {
+  opaque
+  spec frames = samples.size / channels
+
+  require samples.size / channels > 0
+
+  claim min(lengths.min_frames, frames) <= result <= min(lengths.max_frames, frames)
+  claim result == frames or result + lengths.min_frames <= frames
+  claim 0 < result * channels <= samples.size
+
+  if samples.size / channels < lengths.min_frames { return samples.size / channels }
+  first_cut(prints_of(samples, channels, lengths.min_frames), lengths)
+}
+
+// The number of frames in each piece, as `split` returns them.
+pub spec fn cuts_of(
+  samples: [Sample],
+  channels: ChannelCount,
+  lengths: Lengths,
+  is_end: Bool,
+) -> [Int] {
+  opaque
+
+  decreases samples.size
+
+  if samples.size / channels < if is_end { 1 } else { lengths.lookahead() } { return [] }
+  length = first_piece(samples, channels, lengths)
+  [length] + cuts_of(samples[length * channels..], channels, lengths, is_end)
+}
+
+// ## Finding them
 
 // Returns the number of frames in each piece. If more of the recording follows, it leaves out the
 // pieces that this could still affect, and the next call should start with those.
@@ -31,6 +131,7 @@ pub fn split(
 ) -> List<FrameCount> {
   spec frames = samples.size / channels
 
+  claim result == cuts_of(samples, channels, lengths, is_end)
   claim if is_end {
     result.sum() == frames
   } else {
@@ -41,39 +142,42 @@ pub fn split(
     min(lengths.min_frames, frames) <= length <= lengths.max_frames
   }
 
+  claim never panics
+  claim terminates
+
   prints = fingerprint.of_windows(samples, channels, lengths.min_frames)
   needed = if is_end { 1 } else { lengths.lookahead() }
   var pieces = List<FrameCount>(), start: Size = 0, left: Size = samples.size / channels
   while left >= needed {
+    invariant start + left == frames and start == pieces.sum()
+    invariant start == 0 or left == 0 or left >= lengths.min_frames
+    invariant pieces + cuts_of(samples[start * channels..], channels, lengths, is_end)
+      == cuts_of(samples, channels, lengths, is_end)
+    decreases left
+
+    proof {
+      piece_from(samples, channels, lengths, start)
+      unfold cuts_of(samples[start * channels..], channels, lengths, is_end)
+    }
+
     length = if left < lengths.min_frames { left } else { first_length(prints[start..], lengths) }
+    prove samples[start * channels..][length * channels..] == samples[(start + length) * channels..]
     pieces.push(length)
     start += length
     left -= length
   }
 
+  prove samples[start * channels..].size / channels == left
+  proof unfold cuts_of(samples[start * channels..], channels, lengths, is_end)
   pieces
-}
-
-spec fn is_anchor(prints: [u32], at: Int, reach: Int) -> Bool {
-  0 < reach <= at <= prints.size - reach
-    and every other in at - reach + 1..at + reach { other == at or prints[other] < prints[at] }
 }
 
 // Returns the length of the piece that starts at the first of these fingerprints.
 fn first_length(prints: [u32], lengths: Lengths) -> FrameCount {
-  spec frames = prints.size + lengths.min_frames - 1
-
   require prints.size > 0
-  claim lengths.min_frames <= result <= lengths.max_frames
-  claim result == frames or result + lengths.min_frames <= frames
+  claim result == first_cut(prints, lengths)
 
-  // The piece never runs past an anchor, or ends too near one for that to start a piece too.
-  claim every at in 0..prints.size {
-    if is_anchor(prints, at, lengths.min_frames) {
-      at == result or at >= result + lengths.min_frames
-    }
-  }
-
+  proof unfold first_cut(prints, lengths)
   Lengths { min_frames, max_frames } = lengths
   left = prints.size + min_frames - 1
   if first_anchor(prints, lengths) is some(anchor) { return anchor }
@@ -120,6 +224,7 @@ simd fn last_peak(prints: [u32], from: Size, to: Size) -> Size {
   claim from <= result < to
   claim every at in from..to { prints[at] <= prints[result] }
   claim every at in result + 1..to { prints[at] < prints[result] }
+  claim never panics
 
   best = greatest(prints[from..to])
   var end = to
@@ -146,4 +251,92 @@ simd fn beats_all(print: u32, others: [u32]) -> Bool {
   claim result == every other in others { other < print }
 
   others.is_empty() or greatest(others) < print
+}
+
+// ## What an edit leaves alone
+
+// The cuts that the start of a recording settles are the whole recording's, whatever follows.
+pub proof fn early_cuts_are_final(
+  samples: [Sample],
+  channels: ChannelCount,
+  lengths: Lengths,
+  size: Int,
+) {
+  require 0 <= size <= samples.size
+  decreases size
+
+  spec early = cuts_of(samples[..size], channels, lengths, false)
+  claim 0 <= early.sum() * channels <= size and size / channels - early.sum() < lengths.lookahead()
+  claim cuts_of(samples, channels, lengths, true)
+    == early + cuts_of(samples[early.sum() * channels..], channels, lengths, true)
+
+  unfold cuts_of(samples[..size], channels, lengths, false)
+  if size / channels >= lengths.lookahead() {
+    lookahead_settles_a_piece(samples, channels, lengths, size)
+    unfold cuts_of(samples, channels, lengths, true)
+    spec first = first_piece(samples, channels, lengths)
+    spec rest = samples[first * channels..]
+    early_cuts_are_final(rest, channels, lengths, size - first * channels)
+    prove samples[..size][first * channels..] == rest[..size - first * channels]
+    spec later = cuts_of(rest[..size - first * channels], channels, lengths, false)
+    prove early == [first] + later and early.sum() == first + later.sum()
+    prove (size - first * channels) / channels == size / channels - first
+    prove rest[later.sum() * channels..] == samples[early.sum() * channels..]
+  }
+}
+
+// Every anchor starts a piece, and from there on the cuts are those of that ending alone. This
+// returns the cuts before it.
+pub spec fn cuts_before(
+  samples: [Sample],
+  channels: ChannelCount,
+  lengths: Lengths,
+  anchor: Int,
+) -> [Int] {
+  opaque
+
+  require has_anchor_at(samples, channels, lengths, anchor)
+  decreases samples.size
+  claim 0 < anchor * channels < samples.size and result.sum() == anchor
+  claim cuts_of(samples, channels, lengths, true)
+    == result + cuts_of(samples[anchor * channels..], channels, lengths, true)
+
+  first = first_piece(samples, channels, lengths)
+  proof {
+    unfold first_piece(samples, channels, lengths)
+    unfold cuts_of(samples, channels, lengths, true)
+  }
+
+  if first == anchor { return [first] }
+
+  rest = samples[first * channels..]
+  prove anchor >= first + lengths.min_frames
+  proof anchors_are_local(samples, channels, lengths, first, anchor - first)
+  prove rest[(anchor - first) * channels..] == samples[anchor * channels..]
+  [first] + cuts_before(rest, channels, lengths, anchor - first)
+}
+
+// What comes min_frames or more before a frame has no say in whether that's an anchor.
+pub proof fn anchors_are_local(
+  samples: [Sample],
+  channels: ChannelCount,
+  lengths: Lengths,
+  skipped: Int,
+  at: Int,
+) {
+  require 0 <= skipped <= samples.size / channels, at >= lengths.min_frames
+  claim has_anchor_at(samples[skipped * channels..], channels, lengths, at)
+    == has_anchor_at(samples, channels, lengths, skipped + at)
+
+  prove samples[skipped * channels..].size / channels == samples.size / channels - skipped
+
+  if skipped + lengths.min_frames <= samples.size / channels {
+    piece_from(samples, channels, lengths, skipped)
+    anchor_moves_with_its_sound(
+      prints_of(samples, channels, lengths.min_frames),
+      skipped,
+      at,
+      lengths.min_frames,
+    )
+  }
 }
