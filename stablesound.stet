@@ -5,12 +5,14 @@
 
 pub module
 
+part proofs/stablesound
+
 import parallel
 import system
 
 import ./coder/boundaries { Lengths }
-import ./coder/manifest as manifests
-import ./coder/piece
+import ./coder/manifest as manifests { id_of }
+import ./coder/piece { Source }
 import ./coder/rice { Malformed }
 import ./coder/rounding
 
@@ -52,15 +54,72 @@ fn Settings.lengths(self) -> Lengths {
 pub data Encoded { manifest: Manifest, pieces: Pieces = Map() }
 
 // How many samples the manifest's entries add up to.
-spec fn Encoded.covered(self) -> Int {
-  @manifest.channels * @manifest.entries.sum(entry => Int(entry.frames))
-}
+spec fn Encoded.covered(self) -> Int { @manifest.channels * @manifest.exact_frames() }
 
 // Each entry has its piece, and is marked as supplied exactly when it was.
 spec fn Encoded.is_sound(self, settings: Settings, supplied: Set<PieceId>) -> Bool {
   @manifest.channels == settings.channels and every entry in @manifest.entries {
     @pieces.has(entry.id) and entry.is_supplied == supplied.has(entry.id)
   }
+}
+
+// Each piece is stored under the SHA-256 of its own bytes.
+spec fn are_under_their_hashes(pieces: Pieces) -> Bool {
+  every id, bytes in pieces { id == id_of(bytes) }
+}
+
+spec fn Settings.cuts_of(self, samples: [Sample], is_end: Bool) -> [FrameCount] {
+  boundaries.cuts_of(samples, @channels, @lengths(), is_end)
+}
+
+// The samples of one piece.
+spec fn Settings.part_of(self, samples: [Sample], cuts: [FrameCount], index: Int) -> [Sample] {
+  opaque
+  if not 0 <= index < cuts.size { return [] }
+  (from, to) = (@channels * cuts[..index].sum(), @channels * cuts[..index + 1].sum())
+  if 0 <= from <= to <= samples.size { samples[from..to] } else { [] }
+}
+
+spec fn Settings.is_one_piece(self, part: [Sample]) -> Bool {
+  part.size % @channels == 0 and @channels <= part.size <= @channels * piece.max_frames
+}
+
+spec fn Settings.source_of(self, part: [Sample]) -> Source {
+  require @is_one_piece(part)
+
+  Source.of(part, @channels, @max_error, @min_levels)
+}
+
+// A piece's bytes depend on its own samples and the settings, and on nothing else.
+spec fn Settings.packed(self, part: [Sample]) -> [u8] {
+  opaque
+  if @is_one_piece(part) { @source_of(part).bytes() } else { [] }
+}
+
+spec fn Settings.entries_for(
+  self,
+  samples: [Sample],
+  cuts: [FrameCount],
+  supplied: Set<PieceId>,
+) -> [Entry] {
+  opaque
+
+  claim result.size == cuts.size
+  claim every index, entry in result {
+    entry.id == id_of(@packed(@part_of(samples, cuts, index)))
+      and entry.frames == cuts[index]
+      and entry.is_supplied == supplied.has(entry.id)
+  }
+
+  range_list(0, cuts.size).map(index => {
+    id = id_of(@packed(@part_of(samples, cuts, index)))
+    Entry { id, frames: cuts[index], is_supplied: supplied.has(id) }
+  })
+}
+
+// The entries of a whole recording's manifest.
+spec fn Settings.entries_of(self, samples: [Sample], supplied: Set<PieceId>) -> [Entry] {
+  @entries_for(samples, @cuts_of(samples, true), supplied)
 }
 
 // The number of samples isn't a multiple of the number of channels.
@@ -80,7 +139,13 @@ fn Settings.check_whole_frames(self, samples: [Sample]) {
 // About this many samples are cut and packed at a time. It has no effect on the result.
 const batch_samples = 1 << 21
 
+spec fn Settings.allows_batch(self, size: Int) -> Bool {
+  size % @channels == 0 and size >= @channels * @lengths().lookahead()
+}
+
 fn Settings.batch_size(self, wanted: Size) -> Size {
+  claim @allows_batch(result) and result <= max(wanted, 1 << 42)
+
   @channels * max(wanted / @channels, 2 * @lengths().lookahead())
 }
 
@@ -88,6 +153,19 @@ fn Settings.batch_size(self, wanted: Size) -> Size {
 // Manifest.ids. It only affects which entries are marked as supplied.
 pub fn encode(samples: [Sample], settings: Settings, supplied: Set<PieceId> = Set()) -> Encoded
     fails PartialFrame {
+  claim fails == (samples.size % settings.channels != 0)
+  claim if succeeds {
+    result.is_sound(settings, supplied) and result.covered() == samples.size
+  }
+
+  claim if succeeds {
+    result.manifest.entries == settings.entries_of(samples, supplied)
+      and are_under_their_hashes(result.pieces)
+  }
+
+  claim never panics
+  claim terminates
+
   encode_in_batches(samples, settings, supplied, settings.batch_size(batch_samples))
 }
 
@@ -104,13 +182,30 @@ fn encode_in_batches(
     result.is_sound(settings, supplied) and result.covered() == samples.size
   }
 
+  claim if succeeds {
+    result.manifest.entries == settings.entries_of(samples, supplied)
+      and are_under_their_hashes(result.pieces)
+  }
+
+  claim never panics
+  claim terminates
+
   settings.check_whole_frames(samples)
 
   var encoded = Encoded { manifest: Manifest { channels: settings.channels } }, done: Size = 0
   while samples.size - done > batch_size {
+    invariant done <= samples.size and done % settings.channels == 0 and encoded.covered() == done
+    invariant encoded.is_sound(settings, supplied) and are_under_their_hashes(encoded.pieces)
+    invariant settings.entries_of(samples, supplied)
+      == encoded.manifest.entries + settings.entries_of(samples[done..], supplied)
     decreases samples.size - done
 
-    done += encoded.add(samples[done..done + batch_size], settings, supplied, is_end: false)
+    spec rest = samples[done..]
+    proof early_entries_are_final(settings, rest, batch_size, supplied)
+    prove rest[..batch_size] == samples[done..done + batch_size]
+    used = encoded.add(samples[done..done + batch_size], settings, supplied, is_end: false)
+    prove rest[used..] == samples[done + used..]
+    done += used
   }
 
   _ = encoded.add(samples[done..], settings, supplied, is_end: true)
@@ -168,9 +263,19 @@ fn Encoded.add(
   supplied: Set<PieceId>,
   is_end: Bool,
 ) -> Size {
+  spec cuts = settings.cuts_of(samples, is_end)
+
   require samples.size % settings.channels == 0, @manifest.channels == settings.channels
   claim @manifest.channels == settings.channels and @covered() == (old self).covered() + result
+  claim @manifest.entries == old @manifest.entries + settings.entries_for(samples, cuts, supplied)
   claim if (old self).is_sound(settings, supplied) { @is_sound(settings, supplied) }
+  claim if are_under_their_hashes(old @pieces) { are_under_their_hashes(@pieces) }
+  claim every id: PieceId {
+    if (old @pieces).has(id) { @pieces.has(id) }
+  }
+
+  claim every entry in settings.entries_for(samples, cuts, supplied) { @pieces.has(entry.id) }
+  claim result == settings.channels * cuts.sum()
   claim result <= samples.size and result % settings.channels == 0
   claim if is_end {
     result == samples.size
@@ -178,20 +283,47 @@ fn Encoded.add(
     samples.size - result < settings.channels * settings.lengths().lookahead()
   }
 
+  claim never panics
+  claim terminates
+
   lengths = boundaries.split(samples, settings.channels, settings.lengths(), is_end)
+  prove settings.channels * lengths.sum() <= samples.size
   bounds = bounds_of(lengths, settings.channels)
   packed = parallel.filled_by(lengths.size, index => {
-    part = samples[bounds[index]..bounds[index + 1]]
-    bytes = piece.pack(part, settings.channels, settings.max_error, settings.min_levels)
-    (PieceId.of_bytes(bytes), bytes)
+    settings.pack(samples[bounds[index]..bounds[index + 1]])
   })
 
+  spec added = settings.entries_for(samples, lengths, supplied)
+  prove every index in 0..lengths.size {
+    packed[index].0 == added[index].id == id_of(packed[index].1)
+  } by {
+    unfold settings.part_of(samples, lengths, index)
+  }
+
   for index, (id, bytes) in take packed {
+    invariant @manifest.channels == settings.channels
+    invariant @manifest.entries == old @manifest.entries + added[..index]
+    invariant @manifest.exact_frames() == (old @manifest).exact_frames() + lengths[..index].sum()
+    invariant if are_under_their_hashes(old @pieces) { are_under_their_hashes(@pieces) }
+    invariant every earlier: PieceId {
+      if (old @pieces).has(earlier) { @pieces.has(earlier) }
+    }
+
+    invariant every done in 0..index { @pieces.has(added[done].id) }
+
     @manifest.entries.push(Entry { id, frames: lengths[index], is_supplied: supplied.has(id) })
     @pieces[id] = bytes
   }
 
   bounds[lengths.size]
+}
+
+fn Settings.pack(self, part: [Sample]) -> (PieceId, List<u8>) {
+  claim result.1 == @packed(part) and result.0 == id_of(result.1)
+
+  bytes = piece.pack(part, @channels, @max_error, @min_levels)
+  proof unfold @packed(part)
+  (PieceId.of_bytes(bytes), bytes)
 }
 
 // Returns the sample at which each piece starts, and then where the last one ends.

@@ -109,14 +109,21 @@ pub spec fn cuts_of(
   channels: ChannelCount,
   lengths: Lengths,
   is_end: Bool,
-) -> [Int] {
+) -> [FrameCount] {
   opaque
+  spec frames = samples.size / channels
 
   decreases samples.size
 
+  claim 0 <= result.sum() <= frames and (not is_end or result.sum() == frames)
+  claim every length in result {
+    min(lengths.min_frames, frames) <= length <= lengths.max_frames
+  }
+
   if samples.size / channels < if is_end { 1 } else { lengths.lookahead() } { return [] }
   length = first_piece(samples, channels, lengths)
-  [length] + cuts_of(samples[length * channels..], channels, lengths, is_end)
+  prove samples[length * channels..].size / channels == samples.size / channels - length
+  [FrameCount(length)] + cuts_of(samples[length * channels..], channels, lengths, is_end)
 }
 
 // ## Finding them
@@ -292,7 +299,7 @@ pub spec fn cuts_before(
   channels: ChannelCount,
   lengths: Lengths,
   anchor: Int,
-) -> [Int] {
+) -> [FrameCount] {
   opaque
 
   require has_anchor_at(samples, channels, lengths, anchor)
@@ -307,13 +314,13 @@ pub spec fn cuts_before(
     unfold cuts_of(samples, channels, lengths, true)
   }
 
-  if first == anchor { return [first] }
+  if first == anchor { return [FrameCount(first)] }
 
   rest = samples[first * channels..]
   prove anchor >= first + lengths.min_frames
   proof anchors_are_local(samples, channels, lengths, first, anchor - first)
   prove rest[(anchor - first) * channels..] == samples[anchor * channels..]
-  [first] + cuts_before(rest, channels, lengths, anchor - first)
+  [FrameCount(first)] + cuts_before(rest, channels, lengths, anchor - first)
 }
 
 // What comes min_frames or more before a frame has no say in whether that's an anchor.

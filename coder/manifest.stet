@@ -9,7 +9,21 @@ import ./piece { ChannelCount, FrameCount }
 // The SHA-256 of a piece's packed bytes. It's shown in hex, which suits a file name or a URL.
 pub data PieceId { hash: [u8; 32] }
 
-pub fn PieceId.of_bytes(packed: [u8]) -> PieceId { PieceId { hash: sha256.sha256(packed) } }
+pub fn PieceId.of_bytes(packed: [u8]) -> PieceId {
+  claim result == id_of(packed)
+
+  PieceId { hash: sha256.sha256(packed) }
+}
+
+pub spec fn id_of(packed: [u8]) -> PieceId {
+  opaque
+
+  claim result.hash[..] == sha256.sha256_of(packed)
+
+  var hash = [u8(0); 32]
+  for at in 0..32 { hash[at] = sha256.sha256_of(packed)[at] }
+  PieceId { hash }
+}
 
 pub PieceId is Bytes
 

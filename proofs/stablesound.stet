@@ -1,0 +1,82 @@
+// Lemmas about how a recording's pieces fit together, for stablesound.stet and promises.stet.
+
+part of stablesound
+
+proof fn part_is_in_place(settings: Settings, samples: [Sample], cuts: [FrameCount], index: Int) {
+  require settings.channels * cuts.sum() <= samples.size, 0 <= index < cuts.size
+
+  spec from = settings.channels * cuts[..index].sum()
+  spec to = from + settings.channels * cuts[index]
+  claim 0 <= from < to <= samples.size and to == settings.channels * cuts[..index + 1].sum()
+  claim settings.part_of(samples, cuts, index) == samples[from..to]
+  claim settings.is_one_piece(samples[from..to])
+
+  prove cuts[..index].sum() + cuts[index] == cuts[..index + 1].sum() <= cuts.sum()
+  unfold settings.part_of(samples, cuts, index)
+}
+
+proof fn entries_join(
+  settings: Settings,
+  samples: [Sample],
+  size: Int,
+  early: [FrameCount],
+  late: [FrameCount],
+  supplied: Set<PieceId>,
+) {
+  spec used = settings.channels * early.sum()
+
+  require 0 <= used <= size <= samples.size, used + settings.channels * late.sum() <= samples.size
+
+  claim settings.entries_for(samples, early + late, supplied)
+    == settings.entries_for(samples[..size], early, supplied)
+      + settings.entries_for(samples[used..], late, supplied)
+
+  spec cuts = early + late
+  spec rest = samples[settings.channels * early.sum()..]
+  prove cuts.sum() == early.sum() + late.sum()
+  prove every index in 0..early.size {
+    settings.part_of(samples, cuts, index) == settings.part_of(samples[..size], early, index)
+  } by {
+    part_is_in_place(settings, samples, cuts, index)
+    part_is_in_place(settings, samples[..size], early, index)
+    prove cuts[..index] == early[..index]
+  }
+
+  prove every index in early.size..cuts.size {
+    settings.part_of(samples, cuts, index) == settings.part_of(rest, late, index - early.size)
+  } by {
+    part_is_in_place(settings, samples, cuts, index)
+    part_is_in_place(settings, rest, late, index - early.size)
+    prove cuts[..index] == early + late[..index - early.size]
+    prove cuts[..index].sum() == early.sum() + late[..index - early.size].sum()
+  }
+}
+
+// The entries that the start of a recording settles are the whole recording's, whatever follows.
+proof fn early_entries_are_final(
+  settings: Settings,
+  samples: [Sample],
+  size: Int,
+  supplied: Set<PieceId>,
+) {
+  require 0 <= size <= samples.size
+
+  spec early = settings.cuts_of(samples[..size], false)
+  spec used = settings.channels * early.sum()
+  claim 0 <= used <= size and size - used < settings.channels * settings.lengths().lookahead()
+  claim settings.entries_of(samples, supplied)
+    == settings.entries_for(samples[..size], early, supplied)
+      + settings.entries_of(samples[used..], supplied)
+
+  boundaries.early_cuts_are_final(samples, settings.channels, settings.lengths(), size)
+  spec rest = samples[settings.channels * settings.cuts_of(samples[..size], false).sum()..]
+  prove settings.channels * settings.cuts_of(rest, true).sum() <= rest.size
+  entries_join(
+    settings,
+    samples,
+    size,
+    settings.cuts_of(samples[..size], false),
+    settings.cuts_of(rest, true),
+    supplied,
+  )
+}
