@@ -220,39 +220,147 @@ pub unique type Encoder {
   batch_size: Size,
   waiting: List<Sample> = [],
   encoded: Encoded,
+
+  // All the samples that it has been given, and the pieces that take_pieces has returned.
+  pushed: ProofOnly<List<Sample>> = proof_only([]),
+  taken: ProofOnly<List<Pieces>> = proof_only([]),
+}
+  claim @settings.allows_batch(@batch_size) and @waiting.size <= @batch_size
+  claim is_in_step(@encoded, @waiting, @pushed, @settings, @supplied)
+  claim @encoded.has_pieces_besides(@taken) and are_under_their_hashes(@encoded.pieces)
+
+spec data Recording { samples: [Sample] }
+
+// However the recording goes on, the entries so far are its first, and the waiting samples are
+// next.
+spec fn is_in_step(
+  encoded: Encoded,
+  waiting: [Sample],
+  pushed: [Sample],
+  settings: Settings,
+  supplied: Set<PieceId>,
+) -> Bool {
+  opaque
+
+  claim if result {
+    encoded.manifest.channels == settings.channels
+      and encoded.covered() + waiting.size == pushed.size
+  }
+
+  done = pushed.size - waiting.size
+  encoded.manifest.channels == settings.channels
+    and 0 <= done == encoded.covered()
+    and waiting == pushed[done..]
+    and every whole: Recording {
+      if pushed.is_prefix_of(whole.samples) {
+        settings.entries_of(whole.samples, supplied)
+          == encoded.manifest.entries + settings.entries_of(whole.samples[done..], supplied)
+      }
+    }
+}
+
+// Each entry's piece is here, or among those that were taken.
+spec fn Encoded.has_pieces_besides(self, taken: [Pieces]) -> Bool {
+  every entry in @manifest.entries {
+    @pieces.has(entry.id) or any pieces in taken { pieces.has(entry.id) }
+  }
 }
 
 pub fn Encoder.new(settings: Settings, take supplied: Set<PieceId> = Set()) -> Encoder {
-  Encoder {
-    settings,
-    supplied,
-    batch_size: settings.batch_size(batch_samples),
-    encoded: Encoded { manifest: Manifest { channels: settings.channels } },
-  }
+  claim result.settings == settings and identical(result.supplied, supplied)
+  claim result.pushed == [] and result.taken.size == 0
+  claim never panics
+
+  encoded = Encoded { manifest: Manifest { channels: settings.channels } }
+  proof unfold is_in_step(encoded, [], [], settings, supplied)
+  Encoder { settings, supplied, batch_size: settings.batch_size(batch_samples), encoded }
 }
 
 // Adds the next samples, which needn't end on a whole frame.
 pub fn Encoder.push(edit self, samples: [Sample]) {
+  claim @pushed == old @pushed + samples and identical(@taken, old @taken)
+  claim @settings == old @settings and identical(@supplied, old @supplied)
+  claim never panics
+  claim terminates
+
   var rest = samples
   while @waiting.size + rest.size > @batch_size {
+    invariant @pushed + rest == old @pushed + samples and identical(@taken, old @taken)
+    invariant @settings == old @settings and identical(@supplied, old @supplied)
+    decreases @waiting.size + rest.size
+
     room = @batch_size - @waiting.size
-    @waiting.extend(rest[..room])
+    @hold(rest[..room])
     rest = rest[room..]
-    @waiting.remove_range(0, @encoded.add(@waiting, @settings, @supplied, is_end: false))
+    @pack_batch()
   }
 
-  @waiting.extend(rest)
+  @hold(rest)
+}
+
+fn Encoder.hold(edit self, samples: [Sample]) {
+  proved require @waiting.size + samples.size <= @batch_size
+  claim @pushed == old @pushed + samples and @waiting == old @waiting + samples
+
+  proof waiting_keeps_step(@encoded, @waiting, @pushed, @settings, @supplied, samples)
+  @waiting.extend(samples)
+  @pushed = proof_only(@pushed + samples)
+}
+
+fn Encoder.pack_batch(edit self) {
+  proved require @waiting.size == @batch_size
+  claim @waiting.size < @batch_size
+  claim never panics
+  claim terminates
+
+  used = @encoded.add(@waiting, @settings, @supplied, is_end: false)
+  proof packing_keeps_step(old @encoded, @encoded, @waiting, @pushed, @settings, @supplied, used)
+  @waiting.remove_range(0, used)
+  prove @waiting == (old @waiting)[used..]
 }
 
 // Hands over the pieces that are packed so far, so that they can be stored or sent. `finish` then
 // leaves them out, unless they recur.
-pub fn Encoder.take_pieces(edit self) -> Pieces { replace(edit @encoded.pieces, Map()) }
+pub fn Encoder.take_pieces(edit self) -> Pieces {
+  claim are_under_their_hashes(result) and identical(@taken, old @taken + [result])
+  claim @pushed == old @pushed
+    and @settings == old @settings
+    and identical(@supplied, old @supplied)
+  claim never panics
+
+  pieces = replace(edit @encoded.pieces, Map())
+  @taken = proof_only(@taken + [pieces])
+  proof {
+    unfold is_in_step(old @encoded, @waiting, @pushed, @settings, @supplied)
+    unfold is_in_step(@encoded, @waiting, @pushed, @settings, @supplied)
+  }
+
+  prove identical(@taken[@taken.size - 1], pieces)
+  pieces
+}
 
 // Returns the whole manifest, and the pieces that haven't been taken.
 pub fn Encoder.finish(take self) -> Encoded fails PartialFrame {
+  claim fails == (@pushed.size % @settings.channels != 0)
+
+  // This is the manifest that `encode` gives for all the samples at once.
+  claim if succeeds {
+    result.manifest.channels == @settings.channels
+      and result.manifest.entries == @settings.entries_of(@pushed, @supplied)
+  }
+
+  claim if succeeds {
+    result.has_pieces_besides(@taken) and are_under_their_hashes(result.pieces)
+  }
+
+  claim never panics
+  claim terminates
+
+  proof rest_is_waiting(@encoded, @waiting, @pushed, @settings, @supplied)
   @settings.check_whole_frames(@waiting)
-  _ = @encoded.add(@waiting, @settings, @supplied, is_end: true)
-  take @encoded
+  var encoded = take @encoded
+  _ = encoded.add(@waiting, @settings, @supplied, is_end: true)
+  encoded
 }
 
 // Adds the pieces that these samples settle, and returns how many samples went into them.

@@ -80,3 +80,68 @@ proof fn early_entries_are_final(
     supplied,
   )
 }
+
+proof fn waiting_keeps_step(
+  encoded: Encoded,
+  waiting: [Sample],
+  pushed: [Sample],
+  settings: Settings,
+  supplied: Set<PieceId>,
+  more: [Sample],
+) {
+  require is_in_step(encoded, waiting, pushed, settings, supplied)
+  claim is_in_step(encoded, waiting + more, pushed + more, settings, supplied)
+
+  unfold is_in_step(encoded, waiting, pushed, settings, supplied)
+  unfold is_in_step(encoded, waiting + more, pushed + more, settings, supplied)
+}
+
+proof fn packing_keeps_step(
+  before: Encoded,
+  after: Encoded,
+  waiting: [Sample],
+  pushed: [Sample],
+  settings: Settings,
+  supplied: Set<PieceId>,
+  used: Int,
+) {
+  spec cuts = settings.cuts_of(waiting, false)
+
+  require is_in_step(before, waiting, pushed, settings, supplied)
+  require used == settings.channels * cuts.sum(), 0 <= used <= waiting.size
+  require after.manifest.channels == settings.channels, after.covered() == before.covered() + used
+  require after.manifest.entries
+    == before.manifest.entries + settings.entries_for(waiting, cuts, supplied)
+
+  claim is_in_step(after, waiting[used..], pushed, settings, supplied)
+
+  spec done = pushed.size - waiting.size
+  unfold is_in_step(before, waiting, pushed, settings, supplied)
+  unfold is_in_step(after, waiting[used..], pushed, settings, supplied)
+  prove every whole: Recording {
+    if pushed.is_prefix_of(whole.samples) {
+      settings.entries_of(whole.samples, supplied)
+        == after.manifest.entries + settings.entries_of(whole.samples[done + used..], supplied)
+    }
+  } by {
+    early_entries_are_final(settings, whole.samples[done..], waiting.size, supplied)
+    prove whole.samples[done..][..waiting.size] == waiting
+    prove whole.samples[done..][used..] == whole.samples[done + used..]
+  }
+}
+
+proof fn rest_is_waiting(
+  encoded: Encoded,
+  waiting: [Sample],
+  pushed: [Sample],
+  settings: Settings,
+  supplied: Set<PieceId>,
+) {
+  require is_in_step(encoded, waiting, pushed, settings, supplied)
+  claim settings.entries_of(pushed, supplied)
+    == encoded.manifest.entries + settings.entries_of(waiting, supplied)
+  claim pushed.size % settings.channels == waiting.size % settings.channels
+
+  unfold is_in_step(encoded, waiting, pushed, settings, supplied)
+  prove pushed.is_prefix_of(Recording { samples: pushed }.samples)
+}
