@@ -472,6 +472,24 @@ DecodeError is Shown {
   }
 }
 
+// Whether these bytes are this source packed, and are what the entry describes.
+spec fn is_packing(bytes: [u8], source: Source, entry: Entry, channels: Int) -> Bool {
+  bytes == source.bytes()
+    and entry.id == id_of(bytes)
+    and source.header.channels == channels
+    and source.header.frames == entry.frames
+}
+
+spec fn has_packing(pieces: Pieces, source: Source, entry: Entry, channels: Int) -> Bool {
+  pieces.get(entry.id) is some(bytes) and is_packing(bytes, source, entry, channels)
+}
+
+spec fn is_complete(pieces: Pieces, manifest: Manifest) -> Bool {
+  every entry in manifest.entries {
+    any source: Source { has_packing(pieces, source, entry, manifest.channels) }
+  }
+}
+
 // Decodes a whole recording. `pieces` may also hold those of other versions. A short manifest can
 // repeat one long piece many times, so set max_samples if you don't trust it.
 pub fn decode(
@@ -480,6 +498,34 @@ pub fn decode(
   max_samples: Size = system.default_decode_limit,
 ) -> List<Sample> fails DecodeError {
   claim if succeeds { result.size == manifest.sample_count() <= max_samples }
+
+  // Nothing is played unless every piece is there, and has the hash that the manifest gives.
+  claim if succeeds {
+    every entry in manifest.entries {
+      pieces.get(entry.id) is some(bytes) and id_of(bytes) == entry.id
+    }
+  }
+
+  // It accepts whatever the packer wrote, and puts each piece's rounded samples in their place.
+  claim if is_complete(pieces, manifest)
+      and manifest.sample_count() <= min(max_samples, Size.max_items()) {
+    succeeds
+  }
+
+  claim if succeeds {
+    every index, entry in manifest.entries {
+      every source: Source {
+        if has_packing(pieces, source, entry, manifest.channels) {
+          manifest.part_of(result, index) == source.rounded()
+        }
+      }
+    }
+  }
+
+  claim if fails :missing_piece(id) {
+    not pieces.has(id) and manifest.entries.any(entry => entry.id == id)
+  }
+
   claim never panics
   claim terminates
 
@@ -507,6 +553,21 @@ spec fn headers_agree(manifest: Manifest, opened: [piece.Opened]) -> Bool {
 
 fn open_all(manifest: Manifest, pieces: Pieces) -> List<piece.Opened> {
   claim if succeeds { headers_agree(manifest, result) }
+  claim if succeeds {
+    every index, entry in manifest.entries {
+      pieces.get(entry.id) is some(bytes)
+        and result[index].bytes == bytes
+        and every source: Source {
+          if bytes == source.bytes() { result[index].holds(source) }
+        }
+    }
+  }
+
+  claim if is_complete(pieces, manifest) { succeeds }
+  claim if fails :missing_piece(id) {
+    not pieces.has(id) and manifest.entries.any(entry => entry.id == id)
+  }
+
   claim never panics
 
   manifest.entries.map(entry => {
@@ -520,16 +581,37 @@ fn unpack_all(manifest: Manifest, opened: [piece.Opened], edit samples: [Sample]
   proved require headers_agree(manifest, opened)
   proved require samples.size == manifest.channels * manifest.exact_frames()
   claim result.size == opened.size
+  claim every index, entry in manifest.entries {
+    if result[index] { id_of(opened[index].bytes) == entry.id }
+  }
+
+  claim every index, entry in manifest.entries {
+    every source: Source {
+      if opened[index].holds(source) and id_of(opened[index].bytes) == entry.id {
+        result[index] and manifest.part_of(samples, index) == source.rounded()
+      }
+    }
+  }
+
   claim never panics
 
   lengths = manifest.entries.map(entry => entry.frames)
   prove lengths.sum() == manifest.exact_frames()
   bounds = bounds_of(lengths, manifest.channels)
+  prove every index in 0..bounds.size { bounds[index] == manifest.start_of(index) }
   prove every index in 0..opened.size {
     bounds[index + 1] - bounds[index] == opened[index].header.sample_count()
   }
 
   parallel.map_parts(edit samples, bounds, (index, edit part) => {
+    invariant 0 <= index <= opened.size and every done in 0..index {
+      every source: Source {
+        if opened[done].holds(source) and id_of(opened[done].bytes) == manifest.entries[done].id {
+          samples[bounds[done]..bounds[done + 1]] == source.rounded()
+        }
+      }
+    }
+
     unpack_checked(manifest.entries[index].id, opened[index], edit part)
   })
 }
@@ -538,6 +620,17 @@ fn unpack_all(manifest: Manifest, opened: [piece.Opened], edit samples: [Sample]
 pub fn decode_piece(manifest: Manifest, index: Size, bytes: [u8]) -> List<Sample>
     fails DecodeError {
   require index < manifest.entries.size
+  claim if succeeds {
+    id_of(bytes) == manifest.entries[index].id
+      and result.size == manifest.channels * manifest.entries[index].frames
+  }
+
+  claim every source: Source {
+    if is_packing(bytes, source, manifest.entries[index], manifest.channels) {
+      succeeds and result == source.rounded()
+    }
+  }
+
   claim never panics
   claim terminates
 
@@ -545,12 +638,23 @@ pub fn decode_piece(manifest: Manifest, index: Size, bytes: [u8]) -> List<Sample
   opened = open_entry(entry, manifest.channels, bytes)
   var samples = List.filled(opened.header.sample_count(), Sample(0))
   if not unpack_checked(entry.id, opened, edit samples) { fail DecodeError.damaged_piece(entry.id) }
+
   samples
 }
 
 fn open_entry(entry: Entry, channels: ChannelCount, bytes: [u8]) -> piece.Opened {
   claim if succeeds {
     result.header.channels == channels and result.header.frames == entry.frames
+  }
+
+  claim if succeeds {
+    result.bytes == bytes and every source: Source {
+      if bytes == source.bytes() { result.holds(source) }
+    }
+  }
+
+  claim every source: Source {
+    if is_packing(bytes, source, entry, channels) { succeeds }
   }
 
   claim never panics
@@ -566,6 +670,11 @@ fn open_entry(entry: Entry, channels: ChannelCount, bytes: [u8]) -> piece.Opened
 // Returns false if the piece is damaged.
 fn unpack_checked(id: PieceId, opened: piece.Opened, edit samples: [Sample]) -> Bool {
   require samples.size == opened.header.sample_count()
+  claim if result { id_of(opened.bytes) == id }
+  claim every source: Source {
+    if opened.holds(source) and id_of(opened.bytes) == id { result and samples == source.rounded() }
+  }
+
   claim never panics
 
   if PieceId.of_bytes(opened.bytes) != id { return false }

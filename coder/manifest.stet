@@ -5,6 +5,7 @@ import codec
 import sha256
 
 import ./piece { ChannelCount, FrameCount }
+import ./rounding { Sample }
 
 // The SHA-256 of a piece's packed bytes. It's shown in hex, which suits a file name or a URL.
 pub data PieceId { hash: [u8; 32] }
@@ -54,6 +55,20 @@ pub fn Manifest.from_bytes(saved: [u8]) -> Manifest? {
 }
 
 pub spec fn Manifest.exact_frames(self) -> Int { @entries.sum(entry => Int(entry.frames)) }
+
+// The sample at which an entry starts. The one after the last is where the recording ends.
+pub spec fn Manifest.start_of(self, index: Int) -> Int {
+  require 0 <= index <= @entries.size
+
+  @channels * @entries[..index].sum(entry => Int(entry.frames))
+}
+
+// The samples of one entry.
+pub spec fn Manifest.part_of(self, samples: [Sample], index: Int) -> [Sample] {
+  if not 0 <= index < @entries.size { return [] }
+  (from, to) = (@start_of(index), @start_of(index + 1))
+  if 0 <= from <= to <= samples.size { samples[from..to] } else { [] }
+}
 
 // A manifest from outside can list more than an Int holds. Both counts then stop at the largest
 // Int, so that they can still be compared with a limit.
