@@ -5,7 +5,7 @@
 
 pub module
 
-part proofs/stablesound
+part promises, proofs/stablesound
 
 import parallel
 import system

@@ -145,3 +145,71 @@ proof fn rest_is_waiting(
   unfold is_in_step(encoded, waiting, pushed, settings, supplied)
   prove pushed.is_prefix_of(Recording { samples: pushed }.samples)
 }
+
+proof fn entry_describes_its_part(
+  manifest: Manifest,
+  samples: [Sample],
+  settings: Settings,
+  supplied: Set<PieceId>,
+  index: Int,
+) {
+  spec part = manifest.part_of(samples, index)
+
+  require manifest.channels == settings.channels,
+    manifest.entries == settings.entries_of(samples, supplied)
+  require 0 <= index < manifest.entries.size
+
+  claim settings.is_one_piece(part)
+    and part.size == settings.channels * manifest.entries[index].frames
+  claim is_packing(
+    settings.packed(part),
+    settings.source_of(part),
+    manifest.entries[index],
+    settings.channels,
+  )
+
+  spec cuts = settings.cuts_of(samples, true)
+  prove settings.channels * cuts.sum() <= samples.size
+  part_is_in_place(settings, samples, cuts, index)
+  prove manifest.entries[..index].sum(entry => Int(entry.frames)) == cuts[..index].sum()
+  prove manifest.entries[..index + 1].sum(entry => Int(entry.frames)) == cuts[..index + 1].sum()
+  prove manifest.part_of(samples, index) == settings.part_of(samples, cuts, index)
+  unfold settings.packed(manifest.part_of(samples, index))
+}
+
+proof fn parts_cover_the_recording(
+  manifest: Manifest,
+  decoded: [Sample],
+  samples: [Sample],
+  max_error: Int,
+  count: Int,
+) {
+  require decoded.size == samples.size,
+    0 <= count <= manifest.entries.size,
+    manifest.start_of(count) <= samples.size
+  require every index in 0..count {
+    piece.is_faithful(
+      manifest.part_of(decoded, index),
+      manifest.part_of(samples, index),
+      manifest.channels,
+      max_error,
+    )
+  }
+
+  decreases count
+  claim every at in 0..manifest.start_of(count) {
+    (Int(decoded[at]) - samples[at]).abs() <= max_error
+  }
+
+  if count > 0 {
+    spec from = manifest.start_of(count - 1)
+    prove 0 <= from <= manifest.start_of(count)
+    parts_cover_the_recording(manifest, decoded, samples, max_error, count - 1)
+    prove every at in from..manifest.start_of(count) {
+      (Int(decoded[at]) - samples[at]).abs() <= max_error
+    } by {
+      prove decoded[at] == manifest.part_of(decoded, count - 1)[at - from]
+      prove samples[at] == manifest.part_of(samples, count - 1)[at - from]
+    }
+  }
+}

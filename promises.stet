@@ -1,0 +1,188 @@
+// The spec's promises, stated of `encode` and `decode` themselves, and proved for all recordings
+// and settings.
+
+part of stablesound
+
+// ## What comes back
+
+// Every sample is back, within the limit, and each piece is faithful: its ends are exact, and
+// nothing is beyond its extremes.
+spec fn is_faithful(
+  decoded: [Sample],
+  samples: [Sample],
+  manifest: Manifest,
+  settings: Settings,
+) -> Bool {
+  decoded.size == samples.size == manifest.start_of(manifest.entries.size)
+    and (every at in 0..samples.size {
+      (Int(decoded[at]) - samples[at]).abs() <= settings.max_error
+    })
+    and every index in 0..manifest.entries.size {
+      piece.is_faithful(
+        manifest.part_of(decoded, index),
+        manifest.part_of(samples, index),
+        settings.channels,
+        settings.max_error,
+      )
+    }
+}
+
+// Two different strings of bytes with the same SHA-256. Nobody has found any, but they must exist.
+spec fn collide(a: [u8], b: [u8]) -> Bool { a != b and id_of(a) == id_of(b) }
+
+// Whether what's stored for one of this recording's pieces collides with that piece.
+spec fn has_collision(
+  pieces: Pieces,
+  samples: [Sample],
+  manifest: Manifest,
+  settings: Settings,
+) -> Bool {
+  any index in 0..manifest.entries.size {
+    pieces.get(manifest.entries[index].id) is some(stored)
+      and collide(stored, settings.packed(manifest.part_of(samples, index)))
+  }
+}
+
+pub proof fn decode_undoes_encode(samples: [Sample], settings: Settings, supplied: Set<PieceId>) {
+  require samples.size % settings.channels == 0
+
+  spec encoded = encode(samples, settings, supplied)
+  claim if not has_collision(encoded.pieces, samples, encoded.manifest, settings) {
+    is_faithful(decode(encoded.manifest, encoded.pieces), samples, encoded.manifest, settings)
+  }
+
+  any_full_store_decodes(samples, settings, supplied, encode(samples, settings, supplied).pieces)
+}
+
+// So does any store that has something under each id, and keeps every piece under its own hash.
+pub proof fn any_full_store_decodes(
+  samples: [Sample],
+  settings: Settings,
+  supplied: Set<PieceId>,
+  store: Pieces,
+) {
+  spec manifest = encode(samples, settings, supplied).manifest
+
+  require samples.size % settings.channels == 0, are_under_their_hashes(store)
+  require every entry in manifest.entries { store.has(entry.id) }
+
+  claim if not has_collision(store, samples, manifest, settings) {
+    is_faithful(decode(manifest, store), samples, manifest, settings)
+  }
+
+  spec listed = encode(samples, settings, supplied).manifest
+  if not has_collision(store, samples, listed, settings) {
+    prove every index in 0..listed.entries.size {
+      settings.is_one_piece(listed.part_of(samples, index))
+        and has_packing(
+          store,
+          settings.source_of(listed.part_of(samples, index)),
+          listed.entries[index],
+          settings.channels,
+        )
+    } by {
+      entry_describes_its_part(listed, samples, settings, supplied, index)
+    }
+
+    prove is_complete(store, listed)
+    nothing_wrong_is_played(samples, settings, supplied, store, system.default_decode_limit)
+  }
+}
+
+// A server that had the supplied pieces has them all, once it has been sent the new ones.
+pub proof fn no_needed_upload_is_skipped(
+  samples: [Sample],
+  settings: Settings,
+  supplied: Set<PieceId>,
+) {
+  require samples.size % settings.channels == 0
+
+  spec manifest = encode(samples, settings, supplied).manifest
+  claim every id: PieceId {
+    manifest.new_ids().has(id) == (manifest.ids().has(id) and not supplied.has(id))
+  }
+}
+
+// Whatever has happened to the store, `decode` either fails or gives the right sound.
+pub proof fn nothing_wrong_is_played(
+  samples: [Sample],
+  settings: Settings,
+  supplied: Set<PieceId>,
+  store: Pieces,
+  max_samples: Size,
+) {
+  require samples.size % settings.channels == 0
+
+  spec manifest = encode(samples, settings, supplied).manifest
+  claim if decode(manifest, store, max_samples) returns decoded
+      and not has_collision(store, samples, manifest, settings) {
+    is_faithful(decoded, samples, manifest, settings)
+  }
+
+  spec listed = encode(samples, settings, supplied).manifest
+  if decode(listed, store, max_samples) returns decoded
+      and not has_collision(store, samples, listed, settings) {
+    prove every index in 0..listed.entries.size {
+      piece.is_faithful(
+        listed.part_of(decoded, index),
+        listed.part_of(samples, index),
+        settings.channels,
+        settings.max_error,
+      )
+    } by {
+      spec part = listed.part_of(samples, index)
+      entry_describes_its_part(listed, samples, settings, supplied, index)
+      prove has_packing(store, settings.source_of(part), listed.entries[index], settings.channels)
+      piece.rounding_is_faithful(part, settings.channels, settings.max_error, settings.min_levels)
+    }
+
+    parts_cover_the_recording(listed, decoded, samples, settings.max_error, listed.entries.size)
+  }
+}
+
+// A piece's own bytes decode by themselves, and no others do, short of a collision.
+pub proof fn one_piece_decodes(
+  samples: [Sample],
+  settings: Settings,
+  supplied: Set<PieceId>,
+  index: Size,
+  bytes: [u8],
+) {
+  spec manifest = encode(samples, settings, supplied).manifest
+  spec part = manifest.part_of(samples, index)
+
+  require samples.size % settings.channels == 0, index < manifest.entries.size
+
+  claim if bytes == settings.packed(part) {
+    piece.is_faithful(
+      decode_piece(manifest, index, bytes),
+      part,
+      settings.channels,
+      settings.max_error,
+    )
+  } else {
+    collide(bytes, settings.packed(part)) or decode_piece(manifest, index, bytes) fails _
+  }
+
+  spec listed = encode(samples, settings, supplied).manifest
+  entry_describes_its_part(listed, samples, settings, supplied, index)
+  piece.rounding_is_faithful(
+    listed.part_of(samples, index),
+    settings.channels,
+    settings.max_error,
+    settings.min_levels,
+  )
+}
+
+pub proof fn pieces_have_allowed_lengths(
+  samples: [Sample],
+  settings: Settings,
+  supplied: Set<PieceId>,
+) {
+  require samples.size % settings.channels == 0
+  claim every entry in encode(samples, settings, supplied).manifest.entries {
+    min(settings.min_frames, samples.size / settings.channels)
+      <= entry.frames
+      <= settings.max_frames
+  }
+}
