@@ -186,3 +186,98 @@ pub proof fn pieces_have_allowed_lengths(
       <= settings.max_frames
   }
 }
+
+// ## What an edit leaves alone
+
+// Two pieces with the same samples have the same id, wherever they are in any two recordings.
+pub proof fn same_samples_pack_the_same(
+  first: [Sample],
+  second: [Sample],
+  settings: Settings,
+  supplied: Set<PieceId>,
+  in_first: Size,
+  in_second: Size,
+) {
+  spec one = encode(first, settings).manifest
+  spec other = encode(second, settings, supplied).manifest
+
+  require first.size % settings.channels == 0, second.size % settings.channels == 0
+  require in_first < one.entries.size, in_second < other.entries.size
+  require one.part_of(first, in_first) == other.part_of(second, in_second)
+
+  claim one.entries[in_first].id == other.entries[in_second].id
+
+  entry_describes_its_part(encode(first, settings).manifest, first, settings, Set(), in_first)
+  entry_describes_its_part(
+    encode(second, settings, supplied).manifest,
+    second,
+    settings,
+    supplied,
+    in_second,
+  )
+}
+
+// If two versions begin with the same `kept` samples, they begin with the same pieces. Those are
+// all that start at least max_frames + 2 * min_frames frames before the versions part.
+pub proof fn pieces_before_an_edit_survive(
+  original: [Sample],
+  edited: [Sample],
+  settings: Settings,
+  supplied: Set<PieceId>,
+  kept: Size,
+) {
+  spec before = encode(original, settings, supplied).manifest
+  spec after = encode(edited, settings, supplied).manifest
+  spec margin = settings.channels * (settings.max_frames + 2 * settings.min_frames)
+
+  require original.size % settings.channels == 0, edited.size % settings.channels == 0
+  require kept <= min(original.size, edited.size), original[..kept] == edited[..kept]
+
+  claim every index, entry in before.entries {
+    if before.start_of(index) + margin <= kept { after.entries.get(index) == entry }
+  }
+
+  spec cuts = settings.cuts_of(original[..kept], false)
+  spec early = settings.entries_for(original[..kept], cuts, supplied)
+  spec listed = encode(original, settings, supplied).manifest
+  early_entries_are_final(settings, original, kept, supplied)
+  early_entries_are_final(settings, edited, kept, supplied)
+  prove listed.entries[..early.size] == early
+  prove listed.start_of(early.size) == settings.channels * cuts.sum()
+  prove every index in early.size..listed.entries.size {
+    listed.start_of(index) >= listed.start_of(early.size)
+  }
+}
+
+// If two versions end with the same samples, they end with the same pieces, from any anchor of that
+// ending on. The sizes of the two beginnings needn't be related.
+pub proof fn pieces_after_an_edit_survive(
+  original: [Sample],
+  edited: [Sample],
+  ending: [Sample],
+  settings: Settings,
+  supplied: Set<PieceId>,
+  anchor: Size,
+) {
+  spec before = encode(original, settings, supplied).manifest
+  spec after = encode(edited, settings, supplied).manifest
+
+  require original.size % settings.channels == 0,
+    edited.size % settings.channels == 0,
+    ending.size % settings.channels == 0
+  require ends_with(original, ending), ends_with(edited, ending)
+  require boundaries.has_anchor_at(ending, settings.channels, settings.lengths(), anchor)
+
+  spec kept = settings.entries_of(ending[anchor * settings.channels..], supplied)
+  claim kept.sum(entry => Int(entry.frames)) == ending.size / settings.channels - anchor
+  claim kept.size <= min(before.entries.size, after.entries.size)
+  claim before.entries[before.entries.size - kept.size..] == kept
+  claim after.entries[after.entries.size - kept.size..] == kept
+
+  entries_resume_at_an_anchor(original, ending, settings, supplied, anchor)
+  entries_resume_at_an_anchor(edited, ending, settings, supplied, anchor)
+}
+
+spec fn ends_with(samples: [Sample], ending: [Sample]) -> Bool {
+  ending.size <= samples.size and samples[samples.size - ending.size..] == ending
+}

@@ -213,3 +213,37 @@ proof fn parts_cover_the_recording(
     }
   }
 }
+
+proof fn entries_resume_at_an_anchor(
+  samples: [Sample],
+  ending: [Sample],
+  settings: Settings,
+  supplied: Set<PieceId>,
+  anchor: Int,
+) {
+  require samples.size % settings.channels == 0,
+    ending.size % settings.channels == 0,
+    ends_with(samples, ending)
+  require samples.size <= Size.max_items()
+  require boundaries.has_anchor_at(ending, settings.channels, settings.lengths(), anchor)
+
+  spec kept = settings.entries_of(ending[anchor * settings.channels..], supplied)
+  spec all = settings.entries_of(samples, supplied)
+  claim 0 <= anchor * settings.channels < ending.size
+  claim kept.size <= all.size and all[all.size - kept.size..] == kept
+  claim kept.sum(entry => Int(entry.frames)) == ending.size / settings.channels - anchor
+
+  spec channels = settings.channels
+  spec skipped = samples.size / channels - ending.size / channels
+  prove skipped * channels == samples.size - ending.size
+  prove samples[skipped * channels..] == ending
+  boundaries.anchors_are_local(samples, channels, settings.lengths(), skipped, anchor)
+  spec early = boundaries.cuts_before(samples, channels, settings.lengths(), skipped + anchor)
+  spec rest = samples[(skipped + anchor) * channels..]
+  spec late = settings.cuts_of(rest, true)
+  prove rest == ending[anchor * channels..] and rest == samples[channels * early.sum()..]
+  prove channels * late.sum() <= rest.size
+  entries_join(settings, samples, samples.size, early, late, supplied)
+  prove late.sum() == ending.size / channels - anchor
+  prove settings.entries_of(rest, supplied).sum(entry => Int(entry.frames)) == late.sum()
+}
