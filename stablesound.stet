@@ -5,6 +5,10 @@
 
 pub module
 
+// Every index, sum and conversion here, and in the modules that this imports, has to be proved
+// safe.
+must not panic
+
 part promises, proofs/stablesound
 
 import parallel

@@ -47,6 +47,11 @@ pub fn Header.sample_count(self) -> Size { @channels * @frames }
 
 fn Header.inner_frames(self) -> Size { max(@frames - 2, 0) }
 
+// Rounds a count of numbers up to whole blocks of the Rice code.
+fn whole_blocks(size: Size) -> Int {
+  (size + rice.block_size - 1) / rice.block_size * rice.block_size
+}
+
 // What the spec promises of one piece: the same number of samples, each within the limit, and the
 // first and last frames exact. No sample is beyond the piece's own extremes either.
 pub spec fn is_faithful(
@@ -189,10 +194,6 @@ spec fn predictor_bytes(predictor: Predictor) -> [u8] {
   [u8(predictor.shift)] + weights_bytes(predictor.weights)
 }
 
-spec fn whole_blocks(size: Int) -> Int {
-  (size + rice.block_size - 1) / rice.block_size * rice.block_size
-}
-
 spec fn padded_misses(predictor: Predictor, series: [i32]) -> [i32] {
   opaque
 
@@ -291,7 +292,7 @@ fn write_channels(samples: [Sample], header: Header, edit out: List<u8>) {
 
   inner = header.inner_frames()
   var changes = List.filled(order + inner, i32(0)), earlier = List.filled(order + inner, i32(0))
-  var misses = List.filled(inner.round_up(rice.block_size), i32(0))
+  var misses = List.filled(whole_blocks(inner), i32(0))
   for channel in 0..header.channels {
     invariant out == old out + source.channels_bytes(channel)
     invariant is_series(changes, inner) and is_series(earlier, inner) and is_padded(misses, inner)
@@ -623,7 +624,7 @@ fn read_channels(edit input: cursor.Cursor, header: Header, edit samples: [Sampl
 
   spec body = input.rest
   inner = header.inner_frames()
-  var changes = List.filled(inner.round_up(rice.block_size), i32(0)), earlier = copy changes
+  var changes = List.filled(whole_blocks(inner), i32(0)), earlier = copy changes
   prove every source: Source {
     if source.header == header { source.is_rounded_in(samples, 0) }
   } by {
@@ -684,7 +685,7 @@ fn read_channel(
 ) -> (Sample, Sample) {
   spec inner = header.inner_frames()
 
-  require changes.size == earlier.size == header.inner_frames().round_up(rice.block_size)
+  require changes.size == earlier.size == whole_blocks(header.inner_frames())
   claim never panics
   claim every source: Source {
     if source.header == header
@@ -724,7 +725,7 @@ fn read_changes(
 ) {
   spec inner = header.inner_frames()
 
-  require changes.size == earlier.size == header.inner_frames().round_up(rice.block_size)
+  require changes.size == earlier.size == whole_blocks(header.inner_frames())
   proved require inner > 0
   claim never panics
   claim every source: Source {
@@ -755,7 +756,7 @@ fn read_changes(
 }
 
 fn read_series(edit input: cursor.Cursor, size: Size, edit numbers: [i32]) {
-  require size <= max_frames, numbers.size == size.round_up(rice.block_size)
+  require size <= max_frames, numbers.size == whole_blocks(size)
   claim never panics
   claim every sent: List<i32> {
     if sent.size == size and series_bytes(sent).is_prefix_of(old input.rest) {
