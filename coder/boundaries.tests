@@ -42,9 +42,9 @@ fn check_split(samples: [Sample], channels: ChannelCount, limits: Lengths) {
     == plain_split(samples, channels, limits)
 }
 
-fn pieces_of(samples: [Sample]) -> List<List<Sample>> {
+fn pieces_of(samples: [Sample], limits: Lengths = lengths) -> List<List<Sample>> {
   var start = 0
-  split(samples, 1, lengths, true).map(length => {
+  split(samples, 1, limits, true).map(length => {
     start += length
     copy samples[start - length..start]
   })
@@ -130,4 +130,22 @@ test "trimming any amount from the front of any kind of sound costs only a piece
     tone(4000, 33),
   )
   for trimmed in 1..200 { expect new_frames(original, original[trimmed..]) <= 2 * 160 }
+}
+
+// Such a sound has no anchors, so the proofs about edits say nothing of what follows one.
+test "a short period gives the same pieces again, with the least maximum that NOTES.md allows" {
+  limits = Lengths { min_frames: 12, max_frames: 36 }
+  original = tone(400, each(1..12))
+  known = Set.of(pieces_of(original, limits))
+  for removed in 1..40 {
+    parts = pieces_of(original[removed..], limits)
+    expect parts[1..parts.size - 1].all(part => known.has(part))
+  }
+}
+
+// The proofs about edits would still hold if there were no anchors at all.
+test "noise of any kind has an anchor about every two minimums" (seed: u64) {
+  for samples in [hum(seed, 4000), noise(seed, 4000, 1), noise(seed, 4000, 8_000_000)] {
+    expect 75 <= plain_anchors(fingerprint.of_windows(samples, 1, 20), 20).size <= 125
+  }
 }
