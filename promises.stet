@@ -84,7 +84,6 @@ pub proof fn any_full_store_decodes(
       entry_describes_its_part(listed, samples, settings, supplied, index)
     }
 
-    prove is_complete(store, listed)
     nothing_wrong_is_played(samples, settings, supplied, store, system.default_decode_limit)
   }
 }

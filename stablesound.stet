@@ -198,18 +198,13 @@ fn encode_in_batches(
 
   var encoded = Encoded { manifest: Manifest { channels: settings.channels } }, done: Size = 0
   while samples.size - done > batch_size {
-    invariant done <= samples.size and done % settings.channels == 0 and encoded.covered() == done
     invariant encoded.is_sound(settings, supplied) and are_under_their_hashes(encoded.pieces)
     invariant settings.entries_of(samples, supplied)
       == encoded.manifest.entries + settings.entries_of(samples[done..], supplied)
     decreases samples.size - done
 
-    spec rest = samples[done..]
-    proof early_entries_are_final(settings, rest, batch_size, supplied)
-    prove rest[..batch_size] == samples[done..done + batch_size]
-    used = encoded.add(samples[done..done + batch_size], settings, supplied, is_end: false)
-    prove rest[used..] == samples[done + used..]
-    done += used
+    proof early_entries_are_final(settings, samples[done..], batch_size, supplied)
+    done += encoded.add(samples[done..done + batch_size], settings, supplied, is_end: false)
   }
 
   _ = encoded.add(samples[done..], settings, supplied, is_end: true)
@@ -276,7 +271,6 @@ pub fn Encoder.new(settings: Settings, take supplied: Set<PieceId> = Set()) -> E
   claim never panics
 
   encoded = Encoded { manifest: Manifest { channels: settings.channels } }
-  proof unfold is_in_step(encoded, [], [], settings, supplied)
   Encoder { settings, supplied, batch_size: settings.batch_size(batch_samples), encoded }
 }
 
@@ -289,8 +283,6 @@ pub fn Encoder.push(edit self, samples: [Sample]) {
 
   var rest = samples
   while @waiting.size + rest.size > @batch_size {
-    invariant @pushed + rest == old @pushed + samples and identical(@taken, old @taken)
-    invariant @settings == old @settings and identical(@supplied, old @supplied)
     decreases @waiting.size + rest.size
 
     room = @batch_size - @waiting.size
@@ -306,7 +298,6 @@ fn Encoder.hold(edit self, samples: [Sample]) {
   proved require @waiting.size + samples.size <= @batch_size
   claim @pushed == old @pushed + samples and @waiting == old @waiting + samples
 
-  proof waiting_keeps_step(@encoded, @waiting, @pushed, @settings, @supplied, samples)
   @waiting.extend(samples)
   @pushed = proof_only(@pushed + samples)
 }
@@ -320,7 +311,6 @@ fn Encoder.pack_batch(edit self) {
   used = @encoded.add(@waiting, @settings, @supplied, is_end: false)
   proof packing_keeps_step(old @encoded, @encoded, @waiting, @pushed, @settings, @supplied, used)
   @waiting.remove_range(0, used)
-  prove @waiting == (old @waiting)[used..]
 }
 
 // Hands over the pieces that are packed so far, so that they can be stored or sent. `finish` then
@@ -334,12 +324,6 @@ pub fn Encoder.take_pieces(edit self) -> Pieces {
 
   pieces = replace(edit @encoded.pieces, Map())
   @taken = proof_only(@taken + [pieces])
-  proof {
-    unfold is_in_step(old @encoded, @waiting, @pushed, @settings, @supplied)
-    unfold is_in_step(@encoded, @waiting, @pushed, @settings, @supplied)
-  }
-
-  prove identical(@taken[@taken.size - 1], pieces)
   pieces
 }
 
@@ -599,23 +583,10 @@ fn unpack_all(manifest: Manifest, opened: [piece.Opened], edit samples: [Sample]
 
   claim never panics
 
-  lengths = manifest.entries.map(entry => entry.frames)
-  prove lengths.sum() == manifest.exact_frames()
-  bounds = bounds_of(lengths, manifest.channels)
+  bounds = bounds_of(manifest.entries.map(entry => entry.frames), manifest.channels)
   prove every index in 0..bounds.size { bounds[index] == manifest.start_of(index) }
-  prove every index in 0..opened.size {
-    bounds[index + 1] - bounds[index] == opened[index].header.sample_count()
-  }
 
   parallel.map_parts(edit samples, bounds, (index, edit part) => {
-    invariant 0 <= index <= opened.size and every done in 0..index {
-      every source: Source {
-        if opened[done].holds(source) and id_of(opened[done].bytes) == manifest.entries[done].id {
-          samples[bounds[done]..bounds[done + 1]] == source.rounded()
-        }
-      }
-    }
-
     unpack_checked(manifest.entries[index].id, opened[index], edit part)
   })
 }

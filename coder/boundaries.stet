@@ -157,25 +157,19 @@ pub fn split(
   var pieces = List<FrameCount>(), start: Size = 0, left: Size = samples.size / channels
   while left >= needed {
     invariant start + left == frames and start == pieces.sum()
-    invariant start == 0 or left == 0 or left >= lengths.min_frames
     invariant pieces + cuts_of(samples[start * channels..], channels, lengths, is_end)
       == cuts_of(samples, channels, lengths, is_end)
     decreases left
 
-    proof {
-      piece_from(samples, channels, lengths, start)
-      unfold cuts_of(samples[start * channels..], channels, lengths, is_end)
-    }
+    proof piece_from(samples, channels, lengths, start)
 
     length = if left < lengths.min_frames { left } else { first_length(prints[start..], lengths) }
-    prove samples[start * channels..][length * channels..] == samples[(start + length) * channels..]
     pieces.push(length)
     start += length
     left -= length
   }
 
   prove samples[start * channels..].size / channels == left
-  proof unfold cuts_of(samples[start * channels..], channels, lengths, is_end)
   pieces
 }
 
@@ -184,7 +178,6 @@ fn first_length(prints: [u32], lengths: Lengths) -> FrameCount {
   require prints.size > 0
   claim result == first_cut(prints, lengths)
 
-  proof unfold first_cut(prints, lengths)
   Lengths { min_frames, max_frames } = lengths
   left = prints.size + min_frames - 1
   if first_anchor(prints, lengths) is some(anchor) { return anchor }
@@ -280,15 +273,12 @@ pub proof fn early_cuts_are_final(
   unfold cuts_of(samples[..size], channels, lengths, false)
   if size / channels >= lengths.lookahead() {
     lookahead_settles_a_piece(samples, channels, lengths, size)
-    unfold cuts_of(samples, channels, lengths, true)
     spec first = first_piece(samples, channels, lengths)
     spec rest = samples[first * channels..]
     early_cuts_are_final(rest, channels, lengths, size - first * channels)
-    prove samples[..size][first * channels..] == rest[..size - first * channels]
     spec later = cuts_of(rest[..size - first * channels], channels, lengths, false)
     prove early == [first] + later and early.sum() == first + later.sum()
     prove (size - first * channels) / channels == size / channels - first
-    prove rest[later.sum() * channels..] == samples[early.sum() * channels..]
   }
 }
 
@@ -335,15 +325,8 @@ pub proof fn anchors_are_local(
   claim has_anchor_at(samples[skipped * channels..], channels, lengths, at)
     == has_anchor_at(samples, channels, lengths, skipped + at)
 
-  prove samples[skipped * channels..].size / channels == samples.size / channels - skipped
-
+  // The later frames have the same fingerprints without the earlier ones.
   if skipped + lengths.min_frames <= samples.size / channels {
     piece_from(samples, channels, lengths, skipped)
-    anchor_moves_with_its_sound(
-      prints_of(samples, channels, lengths.min_frames),
-      skipped,
-      at,
-      lengths.min_frames,
-    )
   }
 }

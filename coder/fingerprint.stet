@@ -58,14 +58,6 @@ pub proof fn prints_are_local(
     == prints_of(samples, channels, window)[from..to - window + 1]
 
   frame_hashes_are_local(samples, channels, from, to)
-  prove every at in 0..to - from - window + 1 {
-    prints_of(stretch, channels, window)[at] == prints_of(samples, channels, window)[from + at]
-  } by {
-    unfold prints_of(stretch, channels, window)
-    unfold prints_of(samples, channels, window)
-    prove frame_hashes(stretch, channels)[at..at + window]
-      == frame_hashes(samples, channels)[from + at..from + at + window]
-  }
 }
 
 // Returns the fingerprint of the window that starts at each frame, for all the windows that fit.
@@ -117,7 +109,6 @@ inline fn roll(samples: [Sample], channels: ChannelCount, window: FrameCount, ed
   claim prints == prints_of(samples, channels, window)
   claim never panics
 
-  prove hashes.size == prints.size - 1 + window
   var hash: u64 = 0, oldest_weight = frame_base
   for at in 0..window - 1 {
     invariant hash == hash_of_window(hashes[..at]) and oldest_weight == weight_after(at + 1)
@@ -132,10 +123,7 @@ inline fn roll(samples: [Sample], channels: ChannelCount, window: FrameCount, ed
     invariant hash -% leaving == hash_of_window(hashes[at..at + window - 1])
     invariant every done in 0..at { prints[done] == prints_of(samples, channels, window)[done] }
 
-    proof {
-      window_rolls(hashes, at, window, hash, leaving)
-      unfold prints_of(samples, channels, window)
-    }
+    proof window_rolls(hashes, at, window, hash, leaving)
 
     samples.prefetch((at + window) * channels + prefetch_distance)
     hash = (hash +% (frame_hash(samples, channels, at + window - 1) -% leaving)) *% frame_base
@@ -155,6 +143,5 @@ inline fn frame_hash(samples: [Sample], channels: ChannelCount, frame: Size) -> 
     hash = hash *% channel_base +% u64.wrap(Int(samples[frame * channels + channel]))
   }
 
-  proof unfold frame_hashes(samples, channels)
   hash
 }

@@ -77,11 +77,7 @@ pub fn Manifest.frame_count(self) -> Int {
   claim never panics
 
   var count = 0
-  for at, entry in @entries {
-    invariant count == min(@entries[..at].sum(each => Int(each.frames)), Int.max_value())
-
-    count = count.saturating_add(entry.frames)
-  }
+  for entry in @entries { count = count.saturating_add(entry.frames) }
 
   count
 }

@@ -79,12 +79,6 @@ pub proof fn rounding_is_faithful(
 
   spec source = Source.of(samples, channels, max_error, min_levels)
   claim is_faithful(source.rounded(), samples, channels, max_error)
-
-  prove every at in 0..samples.size {
-    (Int(source.rounded()[at]) - samples[at]).abs() <= max_error
-  } by {
-    rounding.rounding_meets_the_limit(samples, max_error, min_levels, at)
-  }
 }
 
 // ## The format, as the proofs see it
@@ -261,7 +255,6 @@ pub fn pack(
   var out = List<u8>()
   header.write(edit out)
   write_channels(samples, header, edit out)
-  proof unfold Source.of(samples, channels, max_error, min_levels).bytes()
   out
 }
 
@@ -294,10 +287,6 @@ fn write_channels(samples: [Sample], header: Header, edit out: List<u8>) {
   var changes = List.filled(order + inner, i32(0)), earlier = List.filled(order + inner, i32(0))
   var misses = List.filled(whole_blocks(inner), i32(0))
   for channel in 0..header.channels {
-    invariant out == old out + source.channels_bytes(channel)
-    invariant is_series(changes, inner) and is_series(earlier, inner) and is_padded(misses, inner)
-    invariant if channel > 0 and inner > 0 { earlier == after_silence(source.changes(channel - 1)) }
-
     proof {
       channel_is_added(source, channel)
       unfold source.channel_bytes(channel)
@@ -307,7 +296,6 @@ fn write_channels(samples: [Sample], header: Header, edit out: List<u8>) {
     if inner == 0 { continue }
 
     find_changes(samples, header, channel, edit changes[order..])
-    prove changes == after_silence(source.changes(channel))
     write_changes(samples, header, channel, changes, edit earlier, edit misses, edit out)
     swap(edit changes, edit earlier)
   }
@@ -332,11 +320,6 @@ fn write_ends(samples: [Sample], header: Header, channel: Size, edit out: List<u
       + signed(source.sample(channel, 0))
       + signed(source.sample(channel, header.frames - 1))
   claim never panics
-
-  proof {
-    unfold source.sample(channel, 0)
-    unfold source.sample(channel, header.frames - 1)
-  }
 
   write_signed(samples[channel], edit out)
   write_signed(samples[samples.size - header.channels + channel], edit out)
@@ -366,12 +349,10 @@ fn write_changes(
   claim terminates
 
   is_relative = channel > 0 and resembles(changes, earlier)
-  prove is_relative == source.is_relative(channel) by { unfold source.is_relative(channel) }
   out.push(u8(Int(is_relative)))
   if is_relative { subtract_from(changes, edit earlier) }
   series = if is_relative { earlier[..] } else { changes[..] }
   prove series == after_silence(source.series(channel))
-  prove series[order..] == source.series(channel)
   write_series(series, edit misses, edit out)
 }
 
@@ -382,14 +363,11 @@ fn write_series(series: [i32], edit misses: [i32], edit out: List<u8>) {
   claim never panics
   claim terminates
 
-  prove after_silence(series[order..]) == series
   predictor = prediction.fit(series)
-  prove predictor == predictor_for(series[order..]) by { unfold predictor_for(series[order..]) }
+  prove predictor == predictor_for(series[order..])
   predictor.find_misses(series, edit misses[..series.size - order])
-  prove misses == padded_misses(predictor, series[order..])
   write_predictor(predictor, edit out)
   rice.write(misses, edit out)
-  proof unfold series_bytes(series[order..])
 }
 
 fn write_predictor(predictor: Predictor, edit out: List<u8>) {
@@ -424,11 +402,6 @@ simd fn find_changes(samples: [Sample], header: Header, channel: Size, edit chan
   }
 
   prove every at in 0..levels.size { levels[at] == source.level(channel, at) } by {
-    place_in_frames(at, channel, header.channels, header.frames)
-    prove source.sample(channel, at) == samples[channel..][at * header.channels] by {
-      unfold source.sample(channel, at)
-    }
-
     rounding.a_rounder_divides_exactly(header.grid, source.sample(channel, at))
   }
 
@@ -502,7 +475,6 @@ pub fn open(bytes: [u8]) -> Opened fails Malformed {
         and source.header.sample_count() <= rice.max_numbers_per_byte * bytes.size
     }
   } by {
-    unfold source.bytes()
     channels_take_room(source, source.header.channels)
   }
 
@@ -583,8 +555,6 @@ fn read_predictor(edit input: cursor.Cursor) -> Predictor {
           and weights_bytes(sent.weights[..at + 1])
             == weights_bytes(sent.weights[..at]) + signed(sent.weights[at])
       }
-    } by {
-      earlier_weights_come_first(sent.weights, at)
     }
 
     weights[at] = i32.of(read_signed(edit input)) else fail Malformed {}
@@ -625,14 +595,8 @@ fn read_channels(edit input: cursor.Cursor, header: Header, edit samples: [Sampl
   spec body = input.rest
   inner = header.inner_frames()
   var changes = List.filled(whole_blocks(inner), i32(0)), earlier = copy changes
-  prove every source: Source {
-    if source.header == header { source.is_rounded_in(samples, 0) }
-  } by {
-    unfold source.is_rounded_in(samples, 0)
-  }
 
   for channel in 0..header.channels {
-    invariant changes.size == earlier.size == whole_blocks(inner)
     invariant every source: Source {
       if source.header == header and body == source.channels_bytes(header.channels) {
         body == source.channels_bytes(channel) + input.rest
@@ -648,7 +612,6 @@ fn read_channels(edit input: cursor.Cursor, header: Header, edit samples: [Sampl
             == source.channels_bytes(channel) + source.channel_bytes(channel)
       }
     } by {
-      channel_is_added(source, channel)
       earlier_channels_come_first(source, channel + 1, header.channels)
     }
 
@@ -664,14 +627,6 @@ fn read_channels(edit input: cursor.Cursor, header: Header, edit samples: [Sampl
     }
 
     swap(edit changes, edit earlier)
-  }
-
-  prove every source: Source {
-    if source.header == header and source.is_rounded_in(samples, header.channels) {
-      samples == source.rounded()
-    }
-  } by {
-    unfold source.is_rounded_in(samples, header.channels)
   }
 }
 
@@ -703,8 +658,6 @@ fn read_channel(
       == signed(source.sample(channel, 0))
         + signed(source.sample(channel, source.header.frames - 1))
         + source.inner_bytes(channel)
-  } by {
-    unfold source.channel_bytes(channel)
   }
 
   first = read_sample(edit input)
@@ -744,13 +697,6 @@ fn read_changes(
     else => fail Malformed {}
   }
 
-  prove every source: Source {
-    if source.header == header and source.inner_bytes(channel).is_prefix_of(old input.rest) {
-      is_relative == source.is_relative(channel)
-        and series_bytes(source.series(channel)).is_prefix_of(input.rest)
-    }
-  }
-
   read_series(edit input, header.inner_frames(), edit changes)
   if is_relative { add_to(edit changes, earlier) }
 }
@@ -764,30 +710,9 @@ fn read_series(edit input: cursor.Cursor, size: Size, edit numbers: [i32]) {
     }
   }
 
-  prove every sent: List<i32> {
-    if sent.size == size {
-      series_bytes(sent)
-        == predictor_bytes(predictor_for(sent))
-          + rice.encoding(padded_misses(predictor_for(sent), sent))
-    }
-  } by {
-    unfold series_bytes(sent)
-  }
-
   predictor = read_predictor(edit input)
-  prove every sent: List<i32> {
-    if sent.size == size and series_bytes(sent).is_prefix_of(old input.rest) {
-      predictor == predictor_for(sent)
-        and rice.encoding(padded_misses(predictor, sent)).is_prefix_of(input.rest)
-    }
-  }
 
   rice.read(edit input, edit numbers)
-  prove every sent: List<i32> {
-    if sent.size == size and series_bytes(sent).is_prefix_of(old input.rest) {
-      numbers[..size] == predictor.misses(after_silence(sent))
-    }
-  }
 
   predictor.restore(edit numbers[..size])
 }
@@ -850,10 +775,6 @@ fn fill_channel(
   claim never panics
 
   Header { channels, frames, grid } = header
-  proof {
-    place_in_frames(0, channel, channels, frames)
-    place_in_frames(frames - 1, channel, channels, frames)
-  }
 
   samples[channel] = first
   var level = grid.level_of(first)
@@ -870,17 +791,9 @@ fn fill_channel(
         }
     }
 
-    proof place_in_frames(frame + 1, channel, channels, frames)
     level +%= change
     samples[(frame + 1) * channels + channel] = grid.sample_at(level)
   }
 
   samples[(frames - 1) * channels + channel] = last
-  prove every at in 0..samples.size {
-    at / channels < frames and at == at / channels * channels + at % channels
-  } by {
-    frame_of_place(at, channels, frames)
-  }
-
-  proof unfold is_filled(samples, old samples, header, channel, first, last, changes)
 }

@@ -55,13 +55,8 @@ inline fn Predictor.guess_from(self, recent: [i32]) -> i32 {
   claim result == @guess(recent)
 
   var sum = @half()
-  for i in 0..order {
-    invariant sum == @sum_of(recent, i)
+  for i in 0..order { sum +%= @weights[i] *% recent[i] }
 
-    sum +%= @weights[i] *% recent[i]
-  }
-
-  proof unfold @guess(recent)
   sum >> @shift
 }
 
@@ -85,7 +80,6 @@ pub simd fn Predictor.restore(self, edit numbers: [i32]) {
   predictor = self
   var recent = [i32(0); order]
   for at, edit number in numbers {
-    invariant numbers[at..] == (old numbers)[at..]
     invariant every sent: List<i32> {
       if old numbers == @misses(after_silence(sent)) {
         numbers[..at] == sent[..at] and recent[..] == after_silence(sent)[at..at + order]

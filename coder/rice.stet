@@ -208,11 +208,7 @@ inline fn BitBuffer.put(edit self, bits: u32, length: Int) {
   low_bits.flush_bytes(edit @bytes, edit @size, edit @word, edit @waiting)
   proof bytes_are_flushed(@bytes, full.bytes, full.size, full.word, full.waiting)
   prove full.waiting & 56 == 8 * (full.waiting / 8)
-  prove @is_valid()
-  proof {
-    unfold @bits()
-    unfold (old self).bits()
-  }
+  proof unfold (old self).bits()
 }
 
 inline fn BitBuffer.put_unary(edit self, number: u32) {
@@ -220,16 +216,12 @@ inline fn BitBuffer.put_unary(edit self, number: u32) {
   claim @extends(old self, unary(number))
   claim never panics
 
-  proof zero_has_no_bits()
   for words in 0..number / 32 {
     invariant @extends(old self, zero_bits(32 * words))
 
-    prove zero_bits(32 * (words + 1)) == zero_bits(32 * words) + word_bits(0, 32)
     @put(0, 32)
   }
 
-  proof one_bit_is_unary(number % 32)
-  prove unary(number) == zero_bits(32 * (number / 32)) + unary(number % 32)
   @put(u32(1) << (number % 32), number % 32 + 1)
 }
 
@@ -250,7 +242,6 @@ pub simd fn write(numbers: [i32], edit out: List<u8>) {
   blocks = numbers.size / block_size
   var modes = BitBuffer(blocks * (2 * max_mode + 1)), highs = BitBuffer(blocks * (block_size + 64))
   var lows = List<u8>(), previous: Mode = zeros_mode
-  proof unfold unary_run([])
   for index in 0..blocks {
     invariant modes.is_valid() and modes.bits() == unary_run(mode_steps(numbers, index))
     invariant highs.is_valid() and highs.bits() == unary_run(all_high_parts(numbers, index))
@@ -265,8 +256,6 @@ pub simd fn write(numbers: [i32], edit out: List<u8>) {
     proof {
       block_is_added(numbers, index)
       step_is_small(mode - previous)
-      runs_join(mode_steps(numbers, index), [Int(to_code(i32(mode - previous)))])
-      run_of_one(to_code(i32(mode - previous)))
     }
 
     modes.put_unary(to_code(i32(mode - previous)))
@@ -282,7 +271,6 @@ pub simd fn write(numbers: [i32], edit out: List<u8>) {
     write_low_bits(codes, mode - 1, edit lows)
   }
 
-  proof unfold encoding(numbers)
   out.extend(modes.padded())
   out.extend(highs.padded())
   out.extend(lows)
@@ -337,12 +325,6 @@ inline fn high_parts_by_eights(codes: [u32; block_size], width: Width) -> Unary<
     singles.lengths[i] <= 64 and spells(singles.bits[i], singles.lengths[i], parts[i..i + 1])
   } by {
     single_spells(codes[i] >> width)
-    prove parts[i] == codes[i] >> width
-    prove parts[i..i + 1] == [Int(codes[i] >> width)]
-  }
-
-  prove spell_groups(singles.bits, singles.lengths, parts, 1) by {
-    unfold spell_groups(singles.bits, singles.lengths, parts, 1)
   }
 
   twos = join_pairs<32, 16>(singles)
@@ -379,10 +361,7 @@ inline fn write_high_parts(codes: [u32; block_size], width: Width, edit highs: B
   claim never panics
 
   eights = high_parts_by_eights(codes, width)
-  proof {
-    unfold unary_run(parts[..0])
-    unfold spell_groups(eights.bits, eights.lengths, parts, 8)
-  }
+  proof unfold spell_groups(eights.bits, eights.lengths, parts, 8)
 
   for group in 0..4 {
     invariant highs.extends(old highs, unary_run(parts[..8 * group]))
@@ -394,7 +373,6 @@ inline fn write_high_parts(codes: [u32; block_size], width: Width, edit highs: B
         unfold spells(eights.bits[group], eights.lengths[group], eight)
         run_splits(parts, 8 * group + 8)
         runs_join(parts[..8 * group], eight)
-        prove parts[..8 * group] + eight == parts[..8 * group + 8]
       }
 
       highs.put(eights.bits[group], eights.lengths[group])
@@ -402,12 +380,8 @@ inline fn write_high_parts(codes: [u32; block_size], width: Width, edit highs: B
       for i in 8 * group..8 * group + 8 {
         invariant highs.extends(old highs, unary_run(parts[..i]))
 
-        proof {
-          run_grows(parts, i)
-          run_splits(parts, i + 1)
-        }
+        proof run_splits(parts, i + 1)
 
-        prove parts[i] == codes[i] >> width
         highs.put_unary(codes[i] >> width)
       }
     }
@@ -417,12 +391,7 @@ inline fn write_high_parts(codes: [u32; block_size], width: Width, edit highs: B
 inline fn write_low_bits(codes: [u32; block_size], width: Width, edit lows: List<u8>) {
   claim lows == old lows + low_words(codes, width)
 
-  for bit in 0..width {
-    invariant lows == old lows + low_words(codes, bit)
-
-    proof unfold low_words(codes, bit + 1)
-    lows.put_le32(gather_bit(codes, bit))
-  }
+  for bit in 0..width { lows.put_le32(gather_bit(codes, bit)) }
 }
 
 // Returns the same bit of each code, as one word.
@@ -432,9 +401,6 @@ inline fn gather_bit(codes: [u32; block_size], bit: Width) -> u32 {
   mask = u32(1) << bit
   var word: u32 = 0
   for i in 0..block_size {
-    invariant word == bit_plane(codes, bit, i)
-
-    prove (codes[i] & mask != 0) == has_bit32(codes[i], bit) by bits
     word |= if codes[i] & mask != 0 { u32(1) << i } else { 0 }
   }
 
@@ -458,17 +424,6 @@ pub fn read(edit input: cursor.Cursor, edit numbers: [i32]) {
 
   spec start = input.rest
   spec blocks = numbers.size / block_size
-  prove every sent: List<i32> {
-    if sent.size == numbers.size and encoding(sent).is_prefix_of(start) {
-      encoding(sent)
-          == run_bytes(mode_steps(sent, blocks))
-            + run_bytes(all_high_parts(sent, blocks))
-            + all_low_words(sent, blocks)
-        and run_bytes(mode_steps(sent, blocks)).is_prefix_of(start)
-    }
-  } by {
-    unfold encoding(sent)
-  }
 
   modes = read_modes(edit input, numbers.size / block_size)
   spec middle = input.rest
@@ -482,17 +437,6 @@ pub fn read(edit input: cursor.Cursor, edit numbers: [i32]) {
   }
 
   highs = read_unary(edit input, modes.count(mode => mode != zeros_mode) * block_size)
-  prove every sent: List<i32> {
-    if sent.size == numbers.size and encoding(sent).is_prefix_of(start) {
-      is_next(sent, modes, highs, input.rest)
-        and start
-          == run_bytes(mode_steps(sent, blocks))
-            + run_bytes(all_high_parts(sent, blocks))
-            + input.rest
-    }
-  } by {
-    unfold is_next(sent, modes, highs, input.rest)
-  }
 
   read_blocks(edit input, modes, highs, edit numbers)
 }
@@ -525,22 +469,11 @@ simd fn read_blocks(edit input: cursor.Cursor, modes: [Mode], highs: [u8], edit 
     }
 
     if mode == zeros_mode {
-      prove every sent: List<i32> {
-        if sent.size == numbers.size and is_next(sent, modes, highs, start) {
-          done == all_high_parts(sent, index + 1).size
-            and used == all_low_words(sent, index + 1).size
-            and every at in index * block_size..(index + 1) * block_size { sent[at] == 0 }
-        }
-      } by {
-        block_reads_back(sent, modes, highs, start, index)
-      }
-
       numbers.chunk(index, block_size).fill(0)
       continue
     }
 
     width = mode - 1
-    prove done + block_size <= highs.size
     prove every sent: List<i32> {
       if sent.size == numbers.size and is_next(sent, modes, highs, start) {
         done + block_size == all_high_parts(sent, index + 1).size
@@ -553,18 +486,9 @@ simd fn read_blocks(edit input: cursor.Cursor, modes: [Mode], highs: [u8], edit 
     }
 
     lows = input.bytes(4 * width)
-    prove lows == start[used..used + 4 * width]
     read_block(highs[done..done + block_size], lows, width, edit numbers.chunk(index, block_size))
     done += block_size
     spec used += 4 * width
-  }
-
-  prove every sent: List<i32> {
-    if sent.size == numbers.size and is_next(sent, modes, highs, start) {
-      all_low_words(sent, modes.size).is_prefix_of(start)
-    }
-  } by {
-    unfold is_next(sent, modes, highs, start)
   }
 }
 
@@ -585,14 +509,7 @@ inline fn read_block(parts: [u8], lows: [u8], width: Width, edit block: [i32]) {
     invariant every i in 0..block_size { codes[i] == with_low_bits(parts[i], lows, width, bit, i) }
 
     word = lows.load_le32(4 * bit)
-    prove word == word_in(lows, bit) by { loads_32(lows, 4 * bit) }
-    for i in 0..block_size {
-      invariant every k in 0..block_size {
-        codes[k] == with_low_bits(parts[k], lows, width, if k < i { bit } else { bit + 1 }, k)
-      }
-
-      codes[i] = (codes[i] <<% 1) | ((word >> i) & 1)
-    }
+    for i in 0..block_size { codes[i] = (codes[i] <<% 1) | ((word >> i) & 1) }
   }
 
   for i in 0..block_size { block[i] = from_code(codes[i]) }
@@ -622,9 +539,6 @@ fn read_modes(edit input: cursor.Cursor, count: Size) -> List<Mode> {
 
   var modes = List<Mode>(), mode: Mode = zeros_mode
   codes = read_unary(edit input, count)
-  prove every sent: List<i32> {
-    if run_bytes(mode_steps(sent, count)).is_prefix_of(start) { codes == mode_steps(sent, count) }
-  }
 
   for index, code in codes {
     invariant modes.size == index
@@ -632,12 +546,6 @@ fn read_modes(edit input: cursor.Cursor, count: Size) -> List<Mode> {
       if codes == mode_steps(sent, count) {
         mode == mode_at(sent, index - 1) and every at in 0..index { modes[at] == mode_at(sent, at) }
       }
-    }
-
-    prove every sent: List<i32> {
-      if codes == mode_steps(sent, count) { mode + from_code(code) == mode_at(sent, index) }
-    } by {
-      prove code == to_code(i32(mode_at(sent, index) - mode_at(sent, index - 1)))
     }
 
     mode = Mode.of(mode + from_code(code)) else fail Malformed {}
@@ -686,9 +594,7 @@ simd fn read_unary(edit input: cursor.Cursor, count: Size) -> List<u8> {
   var numbers = List.filled(count + 8, u8(0))
   var found: Size = 0, used: Size = 0, zeros = 0
   spec var seen: [Int] = []
-  proof nothing_is_read(bytes)
   while found < count {
-    invariant 0 <= zeros < too_many_zeros and used <= bytes.size and numbers.size == count + 8
     invariant has_read(bytes, used, seen, zeros) and seen.size == found <= numbers.size
     invariant every at in 0..found { seen[at] == numbers[at] }
     invariant every sent: List<Int> {
@@ -705,13 +611,7 @@ simd fn read_unary(edit input: cursor.Cursor, count: Size) -> List<u8> {
     proof byte_is_read(bytes, used, seen, zeros)
     used += 1
     if byte == 0 {
-      prove seen + numbers_in(byte, zeros) == seen
       zeros += 8
-      prove every sent: List<Int> {
-        if sent.size == count and starts_with_run(bytes, sent) { zeros < too_many_zeros }
-      } by {
-        reader_follows(bytes, used, seen, zeros, sent)
-      }
 
       if zeros >= too_many_zeros { fail Malformed {} }
       continue
@@ -726,14 +626,6 @@ simd fn read_unary(edit input: cursor.Cursor, count: Size) -> List<u8> {
     numbers.store_le64(found, gaps_in_byte[byte] +% u64(zeros))
     found += byte.count_ones()
     zeros = byte.leading_zeros()
-  }
-
-  prove every sent: List<Int> {
-    if sent.size == count and starts_with_run(bytes, sent) {
-      used == run_bytes(sent).size and seen[..count] == sent
-    }
-  } by {
-    reader_follows(bytes, used, seen, zeros, sent)
   }
 
   _ = input.bytes(used)

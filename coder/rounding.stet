@@ -25,8 +25,6 @@ pub simd fn choose_grid(samples: [Sample], max_error: Size, min_levels: LevelCou
 
   var low = samples[0], high = samples[0]
   for sample in samples {
-    invariant samples.has(low) and samples.has(high)
-
     low = min(low, sample)
     high = max(high, sample)
   }

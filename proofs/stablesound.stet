@@ -10,9 +10,6 @@ proof fn part_is_in_place(settings: Settings, samples: [Sample], cuts: [FrameCou
   claim 0 <= from < to <= samples.size and to == settings.channels * cuts[..index + 1].sum()
   claim settings.part_of(samples, cuts, index) == samples[from..to]
   claim settings.is_one_piece(samples[from..to])
-
-  prove cuts[..index].sum() + cuts[index] == cuts[..index + 1].sum() <= cuts.sum()
-  unfold settings.part_of(samples, cuts, index)
 }
 
 proof fn entries_join(
@@ -37,18 +34,13 @@ proof fn entries_join(
   prove every index in 0..early.size {
     settings.part_of(samples, cuts, index) == settings.part_of(samples[..size], early, index)
   } by {
-    part_is_in_place(settings, samples, cuts, index)
     part_is_in_place(settings, samples[..size], early, index)
-    prove cuts[..index] == early[..index]
   }
 
   prove every index in early.size..cuts.size {
     settings.part_of(samples, cuts, index) == settings.part_of(rest, late, index - early.size)
   } by {
-    part_is_in_place(settings, samples, cuts, index)
     part_is_in_place(settings, rest, late, index - early.size)
-    prove cuts[..index] == early + late[..index - early.size]
-    prove cuts[..index].sum() == early.sum() + late[..index - early.size].sum()
   }
 }
 
@@ -70,7 +62,6 @@ proof fn early_entries_are_final(
 
   boundaries.early_cuts_are_final(samples, settings.channels, settings.lengths(), size)
   spec rest = samples[settings.channels * settings.cuts_of(samples[..size], false).sum()..]
-  prove settings.channels * settings.cuts_of(rest, true).sum() <= rest.size
   entries_join(
     settings,
     samples,
@@ -79,21 +70,6 @@ proof fn early_entries_are_final(
     settings.cuts_of(rest, true),
     supplied,
   )
-}
-
-proof fn waiting_keeps_step(
-  encoded: Encoded,
-  waiting: [Sample],
-  pushed: [Sample],
-  settings: Settings,
-  supplied: Set<PieceId>,
-  more: [Sample],
-) {
-  require is_in_step(encoded, waiting, pushed, settings, supplied)
-  claim is_in_step(encoded, waiting + more, pushed + more, settings, supplied)
-
-  unfold is_in_step(encoded, waiting, pushed, settings, supplied)
-  unfold is_in_step(encoded, waiting + more, pushed + more, settings, supplied)
 }
 
 proof fn packing_keeps_step(
@@ -116,8 +92,6 @@ proof fn packing_keeps_step(
   claim is_in_step(after, waiting[used..], pushed, settings, supplied)
 
   spec done = pushed.size - waiting.size
-  unfold is_in_step(before, waiting, pushed, settings, supplied)
-  unfold is_in_step(after, waiting[used..], pushed, settings, supplied)
   prove every whole: Recording {
     if pushed.is_prefix_of(whole.samples) {
       settings.entries_of(whole.samples, supplied)
@@ -125,8 +99,6 @@ proof fn packing_keeps_step(
     }
   } by {
     early_entries_are_final(settings, whole.samples[done..], waiting.size, supplied)
-    prove whole.samples[done..][..waiting.size] == waiting
-    prove whole.samples[done..][used..] == whole.samples[done + used..]
   }
 }
 
@@ -141,9 +113,6 @@ proof fn rest_is_waiting(
   claim settings.entries_of(pushed, supplied)
     == encoded.manifest.entries + settings.entries_of(waiting, supplied)
   claim pushed.size % settings.channels == waiting.size % settings.channels
-
-  unfold is_in_step(encoded, waiting, pushed, settings, supplied)
-  prove pushed.is_prefix_of(Recording { samples: pushed }.samples)
 }
 
 proof fn entry_describes_its_part(
@@ -169,12 +138,9 @@ proof fn entry_describes_its_part(
   )
 
   spec cuts = settings.cuts_of(samples, true)
-  prove settings.channels * cuts.sum() <= samples.size
   part_is_in_place(settings, samples, cuts, index)
   prove manifest.entries[..index].sum(entry => Int(entry.frames)) == cuts[..index].sum()
   prove manifest.entries[..index + 1].sum(entry => Int(entry.frames)) == cuts[..index + 1].sum()
-  prove manifest.part_of(samples, index) == settings.part_of(samples, cuts, index)
-  unfold settings.packed(manifest.part_of(samples, index))
 }
 
 proof fn parts_cover_the_recording(
@@ -202,15 +168,7 @@ proof fn parts_cover_the_recording(
   }
 
   if count > 0 {
-    spec from = manifest.start_of(count - 1)
-    prove 0 <= from <= manifest.start_of(count)
     parts_cover_the_recording(manifest, decoded, samples, max_error, count - 1)
-    prove every at in from..manifest.start_of(count) {
-      (Int(decoded[at]) - samples[at]).abs() <= max_error
-    } by {
-      prove decoded[at] == manifest.part_of(decoded, count - 1)[at - from]
-      prove samples[at] == manifest.part_of(samples, count - 1)[at - from]
-    }
   }
 }
 
@@ -235,15 +193,10 @@ proof fn entries_resume_at_an_anchor(
 
   spec channels = settings.channels
   spec skipped = samples.size / channels - ending.size / channels
-  prove skipped * channels == samples.size - ending.size
-  prove samples[skipped * channels..] == ending
   boundaries.anchors_are_local(samples, channels, settings.lengths(), skipped, anchor)
   spec early = boundaries.cuts_before(samples, channels, settings.lengths(), skipped + anchor)
   spec rest = samples[(skipped + anchor) * channels..]
   spec late = settings.cuts_of(rest, true)
   prove rest == ending[anchor * channels..] and rest == samples[channels * early.sum()..]
-  prove channels * late.sum() <= rest.size
   entries_join(settings, samples, samples.size, early, late, supplied)
-  prove late.sum() == ending.size / channels - anchor
-  prove settings.entries_of(rest, supplied).sum(entry => Int(entry.frames)) == late.sum()
 }

@@ -79,11 +79,6 @@ pub proof fn same_bits_same_byte(a: u8, b: u8) {
 pub proof fn bytes_hold_their_bits(bytes: [u8], bits: [Bool]) {
   require bytes_of(bits).is_prefix_of(bytes)
   claim bits.is_prefix_of(bits_of(bytes))
-
-  prove every at in 0..bits.size { bits_of(bytes)[at] == bits[at] } by {
-    prove bytes[at / 8] == bytes_of(bits)[at / 8]
-    prove has_bit(bytes_of(bits)[at / 8], at % 8) == is_set(bits, 8 * (at / 8) + at % 8)
-  }
 }
 
 pub proof fn one_more_byte(bytes: [u8], at: Int) {
@@ -102,35 +97,23 @@ pub spec fn unary_run(numbers: [Int]) -> [Bool] {
   unary_run(numbers[..numbers.size - 1]) + unary(last)
 }
 
-pub proof fn run_of_one(number: Int) {
-  claim unary_run([number]) == unary(number) by { unfold unary_run([number]) 2 }
-}
+pub proof fn run_of_one(number: Int) { claim unary_run([number]) == unary(number) }
 
 pub proof fn run_grows(numbers: [Int], at: Int) {
   require 0 <= at < numbers.size
   claim unary_run(numbers[..at + 1]) == unary_run(numbers[..at]) + unary(numbers[at])
-
-  unfold unary_run(numbers[..at + 1])
 }
 
 pub proof fn runs_join(a: [Int], b: [Int]) {
   decreases b.size
   claim unary_run(a + b) == unary_run(a) + unary_run(b)
 
-  unfold unary_run(b)
-  if b.size > 0 {
-    runs_join(a, b[..b.size - 1])
-    unfold unary_run(a + b)
-    prove (a + b)[..a.size + b.size - 1] == a + b[..b.size - 1]
-  }
+  if b.size > 0 { runs_join(a, b[..b.size - 1]) }
 }
 
 pub proof fn run_splits(numbers: [Int], at: Int) {
   require 0 <= at <= numbers.size
   claim unary_run(numbers) == unary_run(numbers[..at]) + unary_run(numbers[at..])
-
-  runs_join(numbers[..at], numbers[at..])
-  prove numbers[..at] + numbers[at..] == numbers
 }
 
 // Where a number of a run lies in the bits that start with that run.
@@ -140,9 +123,6 @@ pub proof fn number_in_run(bits: [Bool], numbers: [Int], at: Int) {
   spec start = unary_run(numbers[..at]).size
   claim start + numbers[at] < unary_run(numbers).size and bits[start + numbers[at]]
   claim every place in start..start + numbers[at] { not bits[place] }
-
-  run_splits(numbers, at + 1)
-  run_grows(numbers, at)
 }
 
 // Bits can be read as a run in only one way.
@@ -156,6 +136,5 @@ pub proof fn runs_agree(bits: [Bool], a: [Int], b: [Int], count: Int) {
     runs_agree(bits, a, b, count - 1)
     number_in_run(bits, a, count - 1)
     number_in_run(bits, b, count - 1)
-    prove a[count - 1] == b[count - 1]
   }
 }

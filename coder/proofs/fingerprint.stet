@@ -7,16 +7,6 @@ proof fn frame_hashes_are_local(samples: [Sample], channels: ChannelCount, from:
 
   spec stretch = samples[from * channels..to * channels]
   claim frame_hashes(stretch, channels) == frame_hashes(samples, channels)[from..to]
-
-  prove stretch.size / channels == to - from
-  prove every at in 0..to - from {
-    frame_hashes(stretch, channels)[at] == frame_hashes(samples, channels)[from + at]
-  } by {
-    unfold frame_hashes(stretch, channels)
-    unfold frame_hashes(samples, channels)
-    prove stretch[at * channels..(at + 1) * channels]
-      == samples[(from + at) * channels..(from + at + 1) * channels]
-  }
 }
 
 // What the first of this many frames is multiplied by.
@@ -38,7 +28,6 @@ proof fn first_frame_splits_off(hashes: [u64]) {
   if hashes.size > 1 {
     spec earlier = hashes[..hashes.size - 1]
     first_frame_splits_off(earlier)
-    prove earlier[1..] == hashes[1..][..hashes.size - 2]
     step_distributes(
       hash_of_window(earlier[1..]),
       hashes[0],
@@ -57,8 +46,5 @@ proof fn window_rolls(hashes: [u64], at: Int, window: Int, hash: u64, leaving: u
   claim next -% hashes[at] *% weight_after(window) == hash_of_window(hashes[at + 1..at + window])
 
   spec inside = hashes[at..at + window]
-  prove hash +% (hashes[at + window - 1] -% leaving) == (hash -% leaving) +% hashes[at + window - 1]
-  prove inside[..window - 1] == hashes[at..at + window - 1]
-  prove inside[1..] == hashes[at + 1..at + window]
   first_frame_splits_off(inside)
 }

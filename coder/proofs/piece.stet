@@ -13,8 +13,6 @@ proof fn channel_is_added(source: Source, channel: Int) {
   require 0 <= channel < source.header.channels
   claim source.channels_bytes(channel + 1)
     == source.channels_bytes(channel) + source.channel_bytes(channel)
-
-  unfold source.channels_bytes(channel + 1)
 }
 
 proof fn frame_of_place(at: Int, channels: Int, frames: Int) {
@@ -29,10 +27,7 @@ proof fn earlier_channels_come_first(source: Source, count: Int, total: Int) {
   decreases total
   claim source.channels_bytes(count).is_prefix_of(source.channels_bytes(total))
 
-  if count < total {
-    earlier_channels_come_first(source, count, total - 1)
-    channel_is_added(source, total - 1)
-  }
+  if count < total { earlier_channels_come_first(source, count, total - 1) }
 }
 
 // So the limit on how much a few bytes may stand for never refuses a real piece.
@@ -42,14 +37,7 @@ proof fn channels_take_room(source: Source, count: Int) {
   claim count * source.header.frames
     <= rice.max_numbers_per_byte * source.channels_bytes(count).size
 
-  if count > 0 {
-    channels_take_room(source, count - 1)
-    channel_is_added(source, count - 1)
-    prove source.header.frames
-        <= rice.max_numbers_per_byte * source.channel_bytes(count - 1).size by {
-      unfold source.channel_bytes(count - 1)
-    }
-  }
+  if count > 0 { channels_take_room(source, count - 1) }
 }
 
 proof fn changes_add_up(source: Source, channel: Int, count: Int) {
@@ -76,36 +64,13 @@ proof fn channel_is_rounded(source: Source, channel: Int, before: [Sample], samp
   claim source.is_rounded_in(samples, channel + 1)
 
   spec channels = source.header.channels
-  unfold source.is_rounded_in(before, channel)
-  unfold source.is_rounded_in(samples, channel + 1)
-  unfold is_filled(
-    samples,
-    before,
-    source.header,
-    channel,
-    source.sample(channel, 0),
-    source.sample(channel, source.header.frames - 1),
-    source.changes(channel),
-  )
   prove every at in 0..samples.size {
     if at % channels == channel { samples[at] == source.rounded()[at] }
   } by {
     frame_of_place(at, channels, source.header.frames)
-    prove source.sample(channel, at / channels) == source.samples[at] by {
-      unfold source.sample(channel, at / channels)
-    }
 
     if 0 < at / channels < source.header.frames - 1 {
       changes_add_up(source, channel, at / channels)
     }
   }
-}
-
-proof fn earlier_weights_come_first(weights: [i32], at: Int) {
-  require 0 <= at < weights.size
-  claim weights_bytes(weights[..at + 1]) == weights_bytes(weights[..at]) + signed(weights[at])
-  claim weights_bytes(weights[..at + 1]).is_prefix_of(weights_bytes(weights))
-
-  flat_map_join(weights[..at + 1], weights[at + 1..], weight => signed(weight))
-  prove weights[..at + 1] + weights[at + 1..] == weights
 }

@@ -34,16 +34,6 @@ proof fn bits_are_added(word: u64, count: Int, value: u64, length: Int) {
   }
 }
 
-proof fn bit_of_byte(word: u64, at: Int) {
-  require 0 <= at < 64
-  claim has_bit(byte_of(word, at / 8), at % 8) == has_bit(word, at) by bits
-}
-
-proof fn bit_of_shifted(word: u64, shift: Int, at: Int) {
-  require 0 <= shift < 64, 0 <= at < 64 - shift
-  claim has_bit(word >> shift, at) == has_bit(word, shift + at) by bits
-}
-
 proof fn bytes_are_flushed(bytes: [u8], before: [u8], size: Int, word: u64, count: Int) {
   require 0 <= size <= bytes.size - 8, bytes.size == before.size, 0 <= count < 64
   require bytes[..size] == before[..size], every k in 0..8 { bytes[size + k] == byte_of(word, k) }
@@ -53,25 +43,7 @@ proof fn bytes_are_flushed(bytes: [u8], before: [u8], size: Int, word: u64, coun
   claim stream(bytes, size + moved, rest, count % 8) == stream(before, size, word, count)
   claim bytes[size + moved] == u8.wrap(rest)
 
-  prove bits_of(bytes[..size + moved]) == bits_of(before[..size]) + word_bits(word, 8 * moved) by {
-    prove every at in 0..8 * moved {
-      bits_of(bytes[..size + moved])[8 * size + at] == has_bit(word, at)
-    } by {
-      bit_of_byte(word, at)
-      prove bytes[size + at / 8] == byte_of(word, at / 8)
-    }
-  }
-
-  prove every at in 0..count % 8 { has_bit(rest, at) == has_bit(word, 8 * moved + at) } by {
-    bit_of_shifted(word, 8 * moved, at)
-  }
-
-  prove word_bits(word, count) == word_bits(word, 8 * moved) + word_bits(rest, count % 8)
-}
-
-proof fn bit_of_clean_byte(word: u64, count: Int, bit: Int) {
-  require 0 <= count < 8, low_bits.is_clean_word(word, count), 0 <= bit < 8
-  claim has_bit(u8.wrap(word), bit) == (bit < count and has_bit(word, bit)) by bits
+  prove bits_of(bytes[..size + moved]) == bits_of(before[..size]) + word_bits(word, 8 * moved)
 }
 
 proof fn last_byte_is_padded(buffer: BitBuffer) {
@@ -83,25 +55,8 @@ proof fn last_byte_is_padded(buffer: BitBuffer) {
     prove every bit in 0..8 {
       has_bit(buffer.bytes[at], bit) == is_set(buffer.bits(), 8 * at + bit)
     } by {
-      bit_of_clean_byte(buffer.word, buffer.waiting, bit)
       cases at < buffer.size
     }
-
-    same_bits_same_byte(buffer.bytes[at], expected[at])
-  }
-}
-
-proof fn single_bit(place: Int, at: Int) {
-  require 0 <= place < 32, 0 <= at < 32
-  claim has_bit(u32(1) <<% place, at) == (at == place) by bits
-}
-
-proof fn one_bit_is_unary(place: Int) {
-  require 0 <= place < 32
-  claim word_bits(u32(1) <<% place, place + 1) == unary(place)
-
-  prove every at in 0..place + 1 { has_bit(u32(1) <<% place, at) == (at == place) } by {
-    single_bit(place, at)
   }
 }
 
@@ -131,21 +86,14 @@ proof fn byte_is_a_run(byte: u8, zeros: Int, width: Int) {
   claim zero_bits(zeros) + word_bits(byte, width)
     == unary_run(numbers_in(byte, zeros)) + zero_bits(left)
 
-  if byte == 0 {
-    unfold unary_run(numbers_in(byte, zeros))
-    zero_has_no_bits()
-    return
-  }
+  if byte == 0 { return }
 
-  halved_byte(byte)
   prove word_bits(byte, width) == [byte % 2 == 1] + word_bits(byte / 2, width - 1)
   if byte % 2 == 0 {
     byte_is_a_run(byte / 2, zeros + 1, width - 1)
-    prove zero_bits(zeros + 1) == zero_bits(zeros) + [false]
   } else {
     byte_is_a_run(byte / 2, 0, width - 1)
     runs_join([zeros], numbers_in(byte / 2, 0))
-    run_of_one(zeros)
   }
 }
 
@@ -168,9 +116,7 @@ proof fn gaps_are_the_numbers(byte: u8, zeros: Int) {
   halved_byte(byte)
   gaps_of_halved_byte(byte)
   if byte % 2 == 0 {
-    prove (byte / 2).trailing_zeros() == byte.trailing_zeros() - 1 by bits
     gaps_are_the_numbers(byte / 2, zeros + 1)
-    prove gaps_in(byte) +% u64(zeros) == gaps_in(byte / 2) +% u64(zeros + 1)
   } else {
     gaps_are_the_numbers(byte / 2, 0)
     pushed_byte(gaps_in(byte / 2), u64(zeros))
@@ -191,13 +137,6 @@ spec fn has_read(bytes: [u8], used: Int, numbers: [Int], zeros: Int) -> Bool {
   0 <= used <= bytes.size and bits_of(bytes[..used]) == unary_run(numbers) + zero_bits(zeros)
 }
 
-proof fn nothing_is_read(bytes: [u8]) {
-  claim has_read(bytes, 0, [], 0)
-
-  unfold has_read(bytes, 0, [], 0)
-  unfold unary_run([])
-}
-
 proof fn byte_is_read(bytes: [u8], used: Int, numbers: [Int], zeros: Int) {
   require has_read(bytes, used, numbers, zeros), 0 <= used < bytes.size, zeros >= 0
 
@@ -206,8 +145,6 @@ proof fn byte_is_read(bytes: [u8], used: Int, numbers: [Int], zeros: Int) {
   claim has_read(bytes, used + 1, numbers + numbers_in(byte, zeros), left)
 
   unfold has_read(bytes, used, numbers, zeros)
-  unfold has_read(bytes, used + 1, numbers + numbers_in(byte, zeros), left)
-  one_more_byte(bytes, used)
   byte_is_a_run(byte, zeros, 8)
   runs_join(numbers, numbers_in(byte, zeros))
 }
@@ -223,17 +160,10 @@ proof fn reader_follows(bytes: [u8], used: Int, numbers: [Int], zeros: Int, sent
   }
 
   spec bits = bits_of(bytes)
-  unfold has_read(bytes, used, numbers, zeros)
-  bytes_hold_their_bits(bytes, unary_run(sent))
-  prove bits_of(bytes[..used]).is_prefix_of(bits)
-  prove unary_run(numbers).is_prefix_of(bits)
   runs_agree(bits, numbers, sent, min(numbers.size, sent.size))
   if numbers.size < sent.size {
-    prove sent[..numbers.size] == numbers
     number_in_run(bits, sent, numbers.size)
-    prove every at in unary_run(numbers).size..8 * used { not bits[at] }
   } else {
-    prove numbers[..sent.size] == sent
     run_splits(numbers, sent.size)
   }
 }
@@ -254,20 +184,6 @@ spec fn spells(word: u32, length: Int, numbers: [Int]) -> Bool {
 
 proof fn single_spells(number: u32) {
   claim spells(u32(1) <<% Int(number & 31), number + 1, [number])
-
-  unfold spells(u32(1) <<% Int(number & 31), number + 1, [number])
-  run_of_one(number)
-  if number < 32 {
-    prove number & 31 == number
-    one_bit_is_unary(number)
-    prove u64(u32(1) <<% Int(number)) >> Int(number + 1) == 0 by bits
-  }
-}
-
-proof fn joined_bit(a: u32, length: Int, b: u32, at: Int) {
-  require 0 <= length < 32, u64(a) >> length == 0, 0 <= at < 32
-  claim has_bit(a | (b <<% length), at)
-    == if at < length { has_bit(a, at) } else { has_bit(b, at - length) } by bits
 }
 
 proof fn joined_is_clean(a: u32, a_length: Int, b: u32, b_length: Int) {
@@ -284,22 +200,8 @@ proof fn pair_spells(a: u32, a_length: u32, first: [Int], b: u32, b_length: u32,
   spec joined = a | (b <<% Int(a_length & 31))
   claim spells(joined, Int(a_length) + b_length, first + second)
 
-  unfold spells(a, a_length, first)
-  unfold spells(b, b_length, second)
-  unfold spells(joined, Int(a_length) + b_length, first + second)
   runs_join(first, second)
-  if Int(a_length) + b_length <= 32 {
-    prove a_length & 31 == a_length
-    joined_is_clean(a, a_length, b, b_length)
-    prove every at in 0..Int(a_length) + b_length {
-      has_bit(joined, at) == if at < a_length { has_bit(a, at) } else { has_bit(b, at - a_length) }
-    } by {
-      joined_bit(a, a_length, b, at)
-    }
-
-    prove word_bits(joined, Int(a_length) + b_length)
-      == word_bits(a, a_length) + word_bits(b, b_length)
-  }
+  if Int(a_length) + b_length <= 32 { joined_is_clean(a, a_length, b, b_length) }
 }
 
 // Each part spells the next `each` numbers.
@@ -335,8 +237,6 @@ proof fn groups_join(
     are_joined(bits, lengths, part_bits, part_lengths)
   claim spell_groups(bits, lengths, numbers, 2 * each)
 
-  unfold spell_groups(part_bits, part_lengths, numbers, each)
-  unfold spell_groups(bits, lengths, numbers, 2 * each)
   prove every i in 0..bits.size {
     lengths[i] <= 128 * each
       and spells(bits[i], lengths[i], numbers[2 * each * i..2 * each * i + 2 * each])
@@ -351,7 +251,6 @@ proof fn groups_join(
       part_lengths[2 * i + 1],
       second,
     )
-    prove first + second == numbers[2 * each * i..2 * each * i + 2 * each]
   }
 }
 
@@ -360,12 +259,7 @@ proof fn run_size(numbers: [Int]) {
   decreases numbers.size
   claim unary_run(numbers).size == numbers.sum() + numbers.size
 
-  unfold unary_run(numbers)
   if numbers.size > 0 { run_size(numbers[..numbers.size - 1]) }
-}
-
-proof fn shifted_is_less(code: u32, width: Width) {
-  claim Int(code >> width) * (1 << width) <= code
 }
 
 proof fn high_parts_are_less(codes: [u32], width: Width) {
@@ -375,9 +269,6 @@ proof fn high_parts_are_less(codes: [u32], width: Width) {
   if codes.size > 0 {
     spec rest = codes[..codes.size - 1]
     high_parts_are_less(rest, width)
-    shifted_is_less(codes[codes.size - 1], width)
-    prove high_parts(codes, width)
-      == high_parts(rest, width) + [Int(codes[codes.size - 1] >> width)]
   }
 }
 
@@ -389,8 +280,9 @@ proof fn high_parts_are_small(codes: [u32]) {
   claim every part in parts { 0 <= part < 64 }
   claim unary_run(parts).size < block_size + 64
 
-  high_parts_are_less(codes, mode_of(codes) - 1)
+  // The width was chosen to make the codes' total less than 64 << width.
   prove codes.sum() < 64 * (1 << (mode_of(codes) - 1))
+  high_parts_are_less(codes, mode_of(codes) - 1)
   prove parts.sum() < 64
   run_size(parts)
 }
@@ -402,10 +294,6 @@ proof fn step_is_small(step: Int) {
 
 proof fn steps_are_small(numbers: [i32], count: Int) {
   claim every step in mode_steps(numbers, count) { 0 <= step <= 2 * max_mode }
-
-  prove every at in 0..count { 0 <= mode_steps(numbers, count)[at] <= 2 * max_mode } by {
-    step_is_small(mode_at(numbers, at) - mode_at(numbers, at - 1))
-  }
 }
 
 // ## Reading blocks
@@ -430,15 +318,7 @@ proof fn word_reads_back(codes: [u32], width: Width, bit: Int) {
   decreases width
   claim word_in(low_words(codes, width), bit) == bit_plane(codes, bit, codes.size)
 
-  unfold low_words(codes, width)
-  if bit < width - 1 {
-    word_reads_back(codes, width - 1, bit)
-    prove low_words(codes, width)[4 * bit..4 * bit + 4]
-      == low_words(codes, width - 1)[4 * bit..4 * bit + 4]
-  } else {
-    prove low_words(codes, width)[4 * bit..4 * bit + 4]
-      == word_bytes(bit_plane(codes, bit, codes.size))
-  }
+  if bit < width - 1 { word_reads_back(codes, width - 1, bit) }
 }
 
 proof fn one_more_low_bit(code: u32, bit: Int, word: u32, i: Int) {
@@ -464,10 +344,7 @@ proof fn earlier_blocks_come_first(numbers: [i32], count: Int, total: Int) {
   claim all_high_parts(numbers, count).is_prefix_of(all_high_parts(numbers, total))
   claim all_low_words(numbers, count).is_prefix_of(all_low_words(numbers, total))
 
-  if count < total {
-    earlier_blocks_come_first(numbers, count, total - 1)
-    block_is_added(numbers, total - 1)
-  }
+  if count < total { earlier_blocks_come_first(numbers, count, total - 1) }
 }
 
 proof fn block_is_added(numbers: [i32], index: Int) {
@@ -487,10 +364,6 @@ proof fn block_is_added(numbers: [i32], index: Int) {
       and all_low_words(numbers, index + 1)
         == all_low_words(numbers, index) + low_words(codes, mode - 1)
   }
-
-  unfold mode_at(numbers, index)
-  unfold all_high_parts(numbers, index + 1)
-  unfold all_low_words(numbers, index + 1)
 }
 
 proof fn high_parts_are_counted(numbers: [i32], modes: [Int]) {
@@ -503,12 +376,9 @@ proof fn high_parts_are_counted(numbers: [i32], modes: [Int]) {
 
   if modes.size > 0 {
     high_parts_are_counted(numbers, modes[..modes.size - 1])
-    block_is_added(numbers, modes.size - 1)
     if mode_at(numbers, modes.size - 1) != zeros_mode {
       high_parts_are_small(block_codes(numbers, modes.size - 1))
     }
-  } else {
-    unfold all_high_parts(numbers, 0)
   }
 }
 
@@ -556,9 +426,6 @@ proof fn block_reads_back(sent: [i32], modes: [Int], highs: [Int], lows: [u8], i
   } else {
     high_parts_are_small(codes)
     prove lows[used..used + 4 * width] == low_words(codes, width)
-    prove every i in 0..block_size {
-      highs[done + i] == high_parts(codes, width)[i] == codes[i] >> width
-    }
 
     prove every i in 0..block_size {
       with_low_bits(codes[i] >> width, low_words(codes, width), width, 0, i) == codes[i]
