@@ -52,19 +52,27 @@ A cut is made at each *anchor*, which is a frame whose rolling fingerprint beats
 bench/main.stet times an hour of made-up 48 kHz 16-bit stereo, with a `max_error` of 8. On four Xeon cores it encodes in 1.4 s and decodes in 1.1 s, and 691 MB packs to 142 MB. After a quarter of a second is cut out, 15 KB of pieces and a manifest of 864 KB have to be sent.
 
 ## What's proved
-- Rounding a sample to the step that's chosen for its piece moves it by at most `max_error`.
-- The lengths that the cutter returns are within the minimum and maximum, unless it was given less than the minimum, and they add up to the whole recording.
-- Given the fingerprints from a piece's start, the length that's chosen never runs past an anchor, or ends too near one for that to start a piece too. Computing the fingerprints, and passing the right ones, is only tested.
-- `encode` fails only for an incomplete frame. Its manifest adds up to exactly the samples that it was given, every entry has a piece under its id, and an entry is marked as supplied exactly when its id was.
-- `new_ids` has exactly the pieces that aren't marked as supplied, and a saved manifest reads back the same.
-- When `decode` succeeds, it returns exactly as many samples as the manifest adds up to, and no more than `max_samples`.
-- No bytes can make the reader of a piece panic, and no piece that it opens stands for more than 256 samples for each byte. That it accepts what the packer wrote is only tested.
+These hold for every recording and all settings. promises.stet states most of them, of `encode` and `decode` themselves.
+
+- **The round trip.** `decode` accepts what `encode` wrote, and returns exactly as many samples. Each is within `max_error`, each piece's first and last frames are exact, and no sample is beyond its piece's extremes. The same is true of one piece from `decode_piece`.
+- **Damage.** Whatever has happened to the pieces, decoding with the manifest that `encode` wrote either fails or gives a result as good as that. A piece that's called missing really is.
+- **Before an edit,** every piece that starts at least `max_frames + 2 * min_frames` frames earlier stays the same.
+- **After an edit,** every piece stays the same from the first anchor that's at least `min_frames` past it. How soon such an anchor comes depends on the sound, and is only tested. Silence and exact tones have none.
+- **Identical pieces** have the same id wherever they occur, and `encode` stores each piece under the SHA-256 of its own bytes.
+- **Lengths.** Each piece is within the minimum and maximum, unless the whole recording is shorter than the minimum.
+- **The manifest.** An entry is marked as supplied exactly when its id was, and `new_ids` has exactly the version's other pieces. A saved manifest reads back the same.
+- **An `Encoder`** gives the manifest that `encode` would, however the samples arrive. Every piece that it lists is handed over by `take_pieces` or `finish`, under its own hash. Both ways of encoding fail only for an incomplete frame.
+- **Nothing panics,** for any samples, pieces or manifest, and encoding, decoding and reading a manifest always end. `decode` returns no more than `max_samples`, and no piece stands for more than 256 samples for each of its bytes.
+
+Where the proofs stop:
+- The first two points assume that what's stored for a piece isn't a different string of bytes with the same SHA-256.
+- A manifest has no checksum. A damaged one can't cause a panic, but if it still lists real pieces, they're played.
+- They don't cover running out of memory, so set `max_samples` for a manifest that you don't trust.
+- A caller's own mistakes are checked at run time, and panic: an `index` that's past the manifest's end, or a setting or a sample that's out of its range.
+- They rely on the claims of Stet's own libraries, such as SHA-256 and the saved form of a manifest.
 
 ## What's only tested
-- Packing gives back the rounded samples, with exact ends. So the error limit from `encode` to `decode` is tested, against a plain version, and only its rounding is proved.
-- Distant pieces survive trims and splices, of noise, tones, silence and sparse clicks. All the test sounds are made up, and none is a real recording.
-- A piece packs to the same bytes wherever it occurs. The packer is given only the piece's samples and the settings, and one test pins its bytes.
-- An `Encoder` gives the same result as `encode`.
-- Missing and damaged pieces are refused. Each piece is checked against its id on every decode.
-
-Outside the reader of a piece, some indexes and sums are checked at run time.
+- The cuts and the packed bytes are the same as in earlier releases. Tests pin the default settings, and the results for loud, quiet, repeating and many-channel sounds, with test/large.stet doing so for optimized code. The proofs would allow another fingerprint, predictor or step.
+- An edit usually changes only one to three pieces. Noise has an anchor about every two minimums, and silence and tones give the same pieces again. All the test sounds are made up, and none is a real recording.
+- The pieces are small, and `min_levels` keeps a quiet piece's detail when it's decoded.
+- A `damaged_piece` failure names the right piece.
