@@ -57,7 +57,7 @@ These hold for every recording and all settings. promises.stet states most of th
 - **The round trip.** `decode` accepts what `encode` wrote, and returns exactly as many samples. Each is within `max_error`, each piece's first and last frames are exact, and no sample is beyond its piece's extremes. The same is true of one piece from `decode_piece`.
 - **Damage.** Whatever has happened to the pieces, decoding with the manifest that `encode` wrote either fails or gives a result as good as that. A piece that's called missing really is.
 - **Before an edit,** every piece that starts at least `max_frames + 2 * min_frames` frames earlier stays the same.
-- **After an edit,** every piece stays the same from the first anchor that's at least `min_frames` past it. How soon such an anchor comes depends on the sound, and is only tested. Silence and exact tones have none.
+- **After an edit,** every piece stays the same from the first anchor that's at least `min_frames` past it. How soon such an anchor comes depends on the sound, and is only tested. Silence has none, and nor does a sound that repeats exactly within `min_frames`.
 - **Identical pieces** have the same id wherever they occur, and `encode` stores each piece under the SHA-256 of its own bytes.
 - **Lengths.** Each piece is within the minimum and maximum, unless the whole recording is shorter than the minimum.
 - **The manifest.** An entry is marked as supplied exactly when its id was, and `new_ids` has exactly the version's other pieces. A saved manifest reads back the same.
