@@ -1,4 +1,4 @@
-import ./coder/sounds { hum, interleaved, noise, silence, tone }
+import ./coder/sounds { hum, interleaved, noise, roll, silence, tone }
 
 type Few = Int where 1 <= it <= 4
 
@@ -117,6 +117,14 @@ test "after a cut, only the pieces beside it are new, and they're all that a ser
   var server = first.pieces
   for id in second.manifest.new_ids() { server[id] = second.pieces[id] }
   expect decode(second.manifest, server) == decode(second.manifest, second.pieces)
+}
+
+test "a cut near the start of a drum roll leaves the rest of it alone" {
+  settings = Settings { channels: 1, max_error: 8 }
+  original = roll(1, 1_200_000, hit_size: 1000, gap: 3500, slack: 4)
+  first = encode(original, settings).manifest
+  second = encode(original[..100_000] + original[103_210..], settings, first.ids()).manifest
+  expect second.entries[10..].count(entry => not entry.is_supplied) == 0
 }
 
 test "a new version can draw on several earlier ones" {

@@ -26,6 +26,17 @@ pub fn tone(size: Size, period: Size) -> List<Sample> {
   List.filled_by(size, i => Sample(i % period * 50))
 }
 
+// A drum roll: the same hit every `gap` samples, with each gap longer by up to `slack`.
+pub fn roll(seed: u64, size: Size, hit_size: Size, gap: Size, slack: Size) -> List<Sample> {
+  var rng = random.new(seed), samples = List<Sample>()
+  hit = noise(seed, hit_size, 10_000)
+  while samples.size < size {
+    samples.extend(hit + silence(gap - hit_size + rng.below(slack + 1)))
+  }
+
+  samples
+}
+
 pub fn interleaved(channels: [List<Sample>]) -> List<Sample> {
   List.filled_by(
     channels.size * channels[0].size,
