@@ -1,9 +1,11 @@
 import random
 
-import ./sounds { hum, noise, silence, tone }
+import ./sounds { hum, noise, roll, silence, tone }
 
 type Small = Int where 0 <= it <= 12
 type Faint = Int where -1 <= it <= 1
+type Gap = Int where 1 <= it <= 30
+type Slack = Int where 1 <= it <= 4
 
 const lengths = Lengths { min_frames: 20, max_frames: 160 }
 
@@ -130,6 +132,20 @@ test "trimming any amount from the front of any kind of sound costs only a piece
     tone(4000, 33),
   )
   for trimmed in 1..200 { expect new_frames(original, original[trimmed..]) <= 2 * 160 }
+}
+
+// A hit that recurs within the minimum ties with itself, so there may be no anchor, however uneven
+// its timing is. Pieces that merely recur don't count here: the cuts have to be the same.
+test "the cuts get back in step after a trim, whatever a roll's hit and timing are" (
+  seed: u64,
+  hit_size: Gap,
+  gap: Gap,
+  slack: Slack,
+  trimmed: u8,
+) {
+  original = roll(seed, 30_000, min(hit_size, gap), gap, slack)
+  ending = split(original, 1, lengths, true).last_items(50)
+  expect split(original[trimmed..], 1, lengths, true).last_items(50) == ending
 }
 
 // Such a sound has no anchors, so the proofs about edits say nothing of what follows one.
