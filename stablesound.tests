@@ -262,6 +262,11 @@ test "quiet and repeating sounds pack as in earlier releases" {
   ] == ["2 55c0bcd2d95c", "3 3187375ed566", "3 d7a85aab4498", "1 0d848b724669"]
 }
 
+test "a roll with no anchors keeps its cuts from release to release" {
+  drums = roll(1, 400_000, hit_size: 1000, gap: 3500, slack: 4)
+  expect digest(drums, Settings { channels: 1, max_error: 8 }) == "18 69032bc1e687"
+}
+
 // The predictor's precision falls as the sound gets louder.
 test "every loudness packs as in earlier releases" {
   crescendo = List

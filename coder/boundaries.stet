@@ -6,9 +6,11 @@
 // cuts around it, they're back in step at the next anchor. Cutting at the first fingerprint that
 // passes some test, as file chunkers do, only makes that likely.
 //
-// Anchors are about 2 * min_frames apart. Fingerprints tie where the sound repeats exactly, as in
-// silence or a test tone, so there are none there. If a piece reaches max_frames without one, it's
-// cut at its best fingerprint. That's at the same phase of a tone each time, so the pieces repeat.
+// Anchors are about 2 * min_frames apart. Fingerprints tie where the same sound soon recurs, as in
+// silence, a test tone or a drum roll, so there may be none there. If a piece reaches max_frames
+// without one, it's cut at its best fingerprint. That's at the same phase of a tone each time, so
+// the pieces repeat. In a roll it's at the most uneven hit, so cuts that were moved soon meet
+// again.
 
 part proofs/boundaries
 
@@ -50,19 +52,6 @@ spec fn earliest_anchor(prints: [u32], reach: Int, limit: Int) -> Int? {
   if is_anchor(prints, limit, reach) { limit } else { none }
 }
 
-spec fn peak_in(prints: [u32], from: Int, to: Int) -> Int {
-  opaque
-
-  require 0 <= from < to <= prints.size
-  claim from <= result < to
-  claim every at in from..to { prints[at] <= prints[result] }
-  claim every at in result + 1..to { prints[at] < prints[result] }
-
-  if to == from + 1 { return from }
-  earlier = peak_in(prints, from, to - 1)
-  if prints[to - 1] >= prints[earlier] { to - 1 } else { earlier }
-}
-
 spec fn first_cut(prints: [u32], lengths: Lengths) -> Int {
   opaque
   spec frames = prints.size + lengths.min_frames - 1
@@ -85,7 +74,8 @@ spec fn first_cut(prints: [u32], lengths: Lengths) -> Int {
 
   left = prints.size + lengths.min_frames - 1
   if left <= lengths.max_frames { return left }
-  peak_in(prints, lengths.min_frames, lengths.max_frames - lengths.min_frames + 1)
+  candidates = prints[lengths.min_frames..lengths.max_frames - lengths.min_frames + 1]
+  lengths.min_frames + most_uneven_peak(candidates)
 }
 
 // How many frames the first piece has.
@@ -184,7 +174,7 @@ fn first_length(prints: [u32], lengths: Lengths) -> FrameCount {
   if left <= max_frames { return left }
 
   // Stopping this far short of the maximum leaves room for a piece before the next anchor.
-  last_peak(prints, min_frames, max_frames - min_frames + 1)
+  min_frames + most_uneven_peak(prints[min_frames..max_frames - min_frames + 1])
 }
 
 // Returns the first anchor that would give a piece an allowed length.
@@ -216,6 +206,35 @@ fn first_anchor(prints: [u32], lengths: Lengths) -> Size? {
   }
 
   none
+}
+
+// Returns the position of the greatest fingerprint. If that recurs, it's the one whose gap differs
+// most from the gap before, and the last of those. Simply taking the last would put the same number
+// of hits in each piece of a roll, so cuts that were once out of step would stay so.
+simd fn most_uneven_peak(prints: [u32]) -> Size {
+  require prints.size > 0
+  claim result < prints.size
+  claim every print in prints { print <= prints[result] }
+  claim never panics
+
+  best = greatest(prints)
+  var chosen: Size = 0, most_change = 0, peaks: Size = 0, previous: Size = 0, before: Size = 0
+  for at, print in prints {
+    invariant if peaks == 0 {
+      most_change == 0 and not prints[..at].has(best)
+    } else {
+      prints[chosen] == best
+    }
+
+    if print < best { continue }
+
+    change = if peaks < 2 { 0 } else { ((at - previous) - (previous - before)).abs() }
+    if change >= most_change { (chosen, most_change) = (at, change) }
+    (before, previous) = (previous, at)
+    peaks += 1
+  }
+
+  chosen
 }
 
 // Returns the position of the greatest fingerprint in from..to, and the last of them if they tie.

@@ -17,17 +17,26 @@ fn plain_anchors(prints: [u32], reach: Int) -> List<Int> {
   })
 }
 
+// Lists the greatest fingerprints in first..=last, and takes the last of the most uneven.
+fn plain_peak(prints: [u32], first: Int, last: Int) -> Int {
+  greatest_print = prints[first..last + 1].max()
+  peaks =
+    List.filled_by(last + 1 - first, i => first + i).filter(at => prints[at] == greatest_print)
+  ranks = List.filled_by(peaks.size, i => {
+    (if i < 2 { 0 } else { (peaks[i] - 2 * peaks[i - 1] + peaks[i - 2]).abs() }, peaks[i])
+  })
+
+  ranks.sorted()[ranks.size - 1].1
+}
+
 // Cuts at every anchor, and then divides the stretches that are too long.
 fn plain_split(samples: [Sample], channels: ChannelCount, limits: Lengths) -> List<Int> {
   prints = fingerprint.of_windows(samples, channels, limits.min_frames)
   var pieces = List<Int>(), start = 0
   for end in plain_anchors(prints, limits.min_frames) + [samples.size / channels] {
     while end - start > limits.max_frames {
-      var best = start + limits.min_frames
-      for at in best..=start + limits.max_frames - limits.min_frames {
-        if prints[at] >= prints[best] { best = at }
-      }
-
+      best =
+        plain_peak(prints, start + limits.min_frames, start + limits.max_frames - limits.min_frames)
       pieces.push(best - start)
       start = best
     }
@@ -84,6 +93,18 @@ test "it cuts each kind of sound where the definition says" (seed: u64) {
     check_split(medley(seed), channels, lengths)
     check_split(medley(seed), channels, Lengths { min_frames: 50, max_frames: 100 })
   }
+}
+
+test "it cuts a roll where the definition says" (seed: u64, gap: Gap, slack: Slack) {
+  check_split(roll(seed, 2000, 1, gap, slack), 1, lengths)
+}
+
+test "of equal peaks, the most uneven is chosen, and otherwise the last" {
+  expect most_uneven_peak([9, 0, 9, 0, 9, 0, 9, 0]) == 6
+  expect most_uneven_peak([0, 0, 0, 9, 9, 0]) == 4
+
+  // The gaps are 1, 4, 2 and 2.
+  expect most_uneven_peak([9, 9, 0, 0, 0, 9, 0, 9, 0, 9]) == 5
 }
 
 test "a short recording is one piece, and an empty one is none" {
