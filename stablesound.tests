@@ -172,6 +172,15 @@ test "a malformed piece is refused even if its id is right" {
   expect decode_piece(Manifest { channels: 1, entries: [entry] }, 0, bytes) fails :damaged_piece(_)
 }
 
+// Hashing the padding afresh for each entry would take minutes.
+test "a padded piece that's listed many times is refused at once" {
+  bytes: List<u8> = piece.pack([5], 1, 0, 1) + List.filled(4_000_000, u8(0))
+  entry = Entry { id: PieceId.of_bytes(bytes), frames: 1, is_supplied: false }
+  manifest = Manifest { channels: 1, entries: List.filled(100_000, entry) }
+  pieces = Map.of_pairs([(entry.id, bytes)])
+  expect decode(manifest, pieces, 100_000) fails :damaged_piece(named) and named == entry.id
+}
+
 test "max_samples limits what's decoded" {
   Encoded { manifest, pieces } = encode(silence(1000), stereo)
   expect decode(manifest, pieces, 1000).size == 1000
