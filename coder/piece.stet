@@ -449,6 +449,8 @@ simd fn subtract_from(changes: [i32], edit other: [i32]) {
 
 // A piece whose header has been read.
 pub type Opened { pub readonly bytes: [u8], pub readonly header: Header, body: [u8] }
+  // Whatever is done with its bytes takes time in proportion to its samples, which callers limit.
+  claim @bytes.size <= 5 * @header.sample_count() + 400 * @header.channels
 
 // Whether it's the packed form of this source.
 pub spec fn Opened.holds(self, source: Source) -> Bool {
