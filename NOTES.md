@@ -21,6 +21,7 @@
 - A piece that recurs has an entry each time, but is stored and uploaded once. Recurring doesn't mark it as supplied.
 - A sound that repeats exactly, with a period under the minimum length, has no anchors. An edit inside it may move all its later cuts, but they give the same pieces again if the maximum is at least three times the minimum.
 - A drum roll or click track whose identical hits are less than the minimum apart may have no anchors either. It's cut at its most uneven hits, so with the default lengths its cuts are usually back in step a few pieces after an edit.
+- A piece is damaged if it has more than 5 bytes for each sample and 400 for each channel, since no packed piece is that long.
 - `decode` refuses a manifest of more than 2^48 samples as too long, whatever `max_samples` is, since no list could hold them.
 - A manifest's `frame_count` and `sample_count` stop at the largest Int, if it lists more than that.
 - The cuts and the packed bytes must not change between releases, or everyone would upload everything again.

@@ -47,6 +47,10 @@ pub fn Header.sample_count(self) -> Size { @channels * @frames }
 
 fn Header.inner_frames(self) -> Size { max(@frames - 2, 0) }
 
+// No piece is packed to more than this. The 400 covers the header, a channel's ends and predictor,
+// and the zeros that fill its last block.
+fn Header.max_bytes(self) -> Size { @channels * (5 * @frames + 400) }
+
 // Rounds a count of numbers up to whole blocks of the Rice code.
 fn whole_blocks(size: Size) -> Int {
   (size + rice.block_size - 1) / rice.block_size * rice.block_size
@@ -475,14 +479,17 @@ pub fn open(bytes: [u8]) -> Opened fails Malformed {
       bytes == source.header.bytes() + source.channels_bytes(source.header.channels)
         and source.header.bytes().is_prefix_of(bytes)
         and source.header.sample_count() <= rice.max_numbers_per_byte * bytes.size
+        and bytes.size <= source.header.max_bytes()
     }
   } by {
     channels_take_room(source, source.header.channels)
+    source_fits(source)
   }
 
   var input = cursor.new(bytes)
   header = read_header(edit input) catch cursor.Error(_) { fail Malformed {} }
   if header.sample_count() > rice.max_numbers_per_byte * bytes.size { fail Malformed {} }
+  if bytes.size > header.max_bytes() { fail Malformed {} }
   Opened { bytes, header, body: input.rest }
 }
 

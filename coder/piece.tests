@@ -108,6 +108,12 @@ test "an impossible field is refused" {
   expect open([1, 1, 255, 255, 127, 1, 0, 0]) fails Malformed {}
 }
 
+test "a piece with more bytes than its samples could need isn't opened" {
+  bytes = pack([5], 1, 0, 1)
+  _ = open(bytes + List.filled(405 - bytes.size, u8(0)))
+  expect open(bytes + List.filled(406 - bytes.size, u8(0))) fails Malformed {}
+}
+
 test "no changed byte makes it panic" {
   bytes = pack(hum(1, 200), 2, 3, 32)
   for at in 0..bytes.size {

@@ -40,6 +40,71 @@ proof fn channels_take_room(source: Source, count: Int) {
   if count > 0 { channels_take_room(source, count - 1) }
 }
 
+// Nor does the limit on how many bytes a few samples may have.
+proof fn source_fits(source: Source) {
+  claim source.bytes().size <= source.header.max_bytes()
+
+  unfold source.bytes()
+  header_fits(source.header)
+  channels_fit(source, source.header.channels)
+}
+
+proof fn varint_fits(number: Int) {
+  require 0 <= number < 1 << 35
+  claim leb128.encoding(number).size <= 5
+}
+
+proof fn signed_fits(number: i32) {
+  claim signed(number).size <= 5
+
+  varint_fits(leb128.zigzag(number))
+}
+
+proof fn header_fits(header: Header) {
+  claim header.bytes().size <= 26
+
+  varint_fits(header.channels)
+  varint_fits(header.frames)
+  varint_fits(header.grid.step)
+  signed_fits(header.grid.low)
+  signed_fits(header.grid.high)
+}
+
+proof fn weights_fit(weights: [i32], count: Int) {
+  require 0 <= count <= weights.size
+  decreases count
+  claim weights_bytes(weights[..count]).size <= 5 * count
+
+  if count > 0 {
+    weights_fit(weights, count - 1)
+    signed_fits(weights[count - 1])
+  }
+}
+
+proof fn series_fits(series: [i32]) {
+  require series.size <= max_frames
+  claim series_bytes(series).size <= 5 * series.size + 200
+
+  unfold series_bytes(series)
+  weights_fit(predictor_for(series).weights, order)
+  rice.encoding_fits(padded_misses(predictor_for(series), series))
+}
+
+proof fn channels_fit(source: Source, count: Int) {
+  require 0 <= count <= source.header.channels
+  decreases count
+  claim source.channels_bytes(count).size <= count * (5 * source.header.frames + 211)
+
+  if count > 0 {
+    channels_fit(source, count - 1)
+    channel_is_added(source, count - 1)
+    unfold source.channel_bytes(count - 1)
+    signed_fits(source.sample(count - 1, 0))
+    signed_fits(source.sample(count - 1, source.header.frames - 1))
+    series_fits(source.series(count - 1))
+  }
+}
+
 proof fn changes_add_up(source: Source, channel: Int, count: Int) {
   require 0 <= channel < source.header.channels, 0 <= count <= source.header.inner_frames()
   decreases count

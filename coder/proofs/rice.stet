@@ -296,6 +296,33 @@ proof fn steps_are_small(numbers: [i32], count: Int) {
   claim every step in mode_steps(numbers, count) { 0 <= step <= 2 * max_mode }
 }
 
+pub proof fn encoding_fits(numbers: [i32]) {
+  claim encoding(numbers).size <= 5 * numbers.size + 2
+
+  unfold encoding(numbers)
+  blocks_fit(numbers, numbers.size / block_size)
+}
+
+proof fn blocks_fit(numbers: [i32], count: Int) {
+  require 0 <= count <= numbers.size / block_size
+  decreases count
+  claim unary_run(mode_steps(numbers, count)).size <= count * (2 * max_mode + 1)
+  claim unary_run(all_high_parts(numbers, count)).size <= count * (block_size + 64)
+  claim all_low_words(numbers, count).size <= count * 4 * (max_mode - 1)
+
+  if count > 0 {
+    blocks_fit(numbers, count - 1)
+    block_is_added(numbers, count - 1)
+    steps_are_small(numbers, count)
+    run_grows(mode_steps(numbers, count), count - 1)
+    spec codes = block_codes(numbers, count - 1)
+    if mode_of(codes) != zeros_mode {
+      high_parts_are_small(codes)
+      runs_join(all_high_parts(numbers, count - 1), high_parts(codes, mode_of(codes) - 1))
+    }
+  }
+}
+
 // ## Reading blocks
 
 // Takes in a code's low bits, from the highest down to `bit`.
