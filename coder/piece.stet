@@ -291,10 +291,7 @@ fn write_channels(samples: [Sample], header: Header, edit out: List<u8>) {
   var changes = List.filled(order + inner, i32(0)), earlier = List.filled(order + inner, i32(0))
   var misses = List.filled(whole_blocks(inner), i32(0))
   for channel in 0..header.channels {
-    proof {
-      channel_is_added(source, channel)
-      unfold source.channel_bytes(channel)
-    }
+    proof { channel_is_added(source, channel) }
 
     write_ends(samples, header, channel, edit out)
     if inner == 0 { continue }

@@ -208,7 +208,6 @@ inline fn BitBuffer.put(edit self, bits: u32, length: Int) {
   low_bits.flush_bytes(edit @bytes, edit @size, edit @word, edit @waiting)
   proof bytes_are_flushed(@bytes, full.bytes, full.size, full.word, full.waiting)
   prove full.waiting & 56 == 8 * (full.waiting / 8)
-  proof unfold (old self).bits()
 }
 
 inline fn BitBuffer.put_unary(edit self, number: u32) {
@@ -370,7 +369,6 @@ inline fn write_high_parts(codes: [u32; block_size], width: Width, edit highs: B
     if eights.lengths[group] <= 32 {
       prove spells(eights.bits[group], eights.lengths[group], eight)
       proof {
-        unfold spells(eights.bits[group], eights.lengths[group], eight)
         run_splits(parts, 8 * group + 8)
         runs_join(parts[..8 * group], eight)
       }

@@ -33,8 +33,6 @@ proof fn entries_join(
   prove cuts.sum() == early.sum() + late.sum()
   prove every index in 0..early.size {
     settings.part_of(samples, cuts, index) == settings.part_of(samples[..size], early, index)
-  } by {
-    part_is_in_place(settings, samples[..size], early, index)
   }
 
   prove every index in early.size..cuts.size {

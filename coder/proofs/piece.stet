@@ -15,13 +15,6 @@ proof fn channel_is_added(source: Source, channel: Int) {
     == source.channels_bytes(channel) + source.channel_bytes(channel)
 }
 
-proof fn frame_of_place(at: Int, channels: Int, frames: Int) {
-  require channels > 0, 0 <= at < channels * frames
-  claim 0 <= at / channels < frames, at == at / channels * channels + at % channels
-  claim (at / channels == 0) == (at < channels)
-  claim (at / channels == frames - 1) == (at >= channels * frames - channels)
-}
-
 proof fn earlier_channels_come_first(source: Source, count: Int, total: Int) {
   require 0 <= count <= total <= source.header.channels
   decreases total
@@ -44,7 +37,7 @@ proof fn channels_take_room(source: Source, count: Int) {
 proof fn source_fits(source: Source) {
   claim source.bytes().size <= source.header.max_bytes()
 
-  unfold source.bytes()
+  // The prover can do without this step, which accounts for the bytes before the first channel.
   header_fits(source.header)
   channels_fit(source, source.header.channels)
 }
@@ -85,7 +78,6 @@ proof fn series_fits(series: [i32]) {
   require series.size <= max_frames
   claim series_bytes(series).size <= 5 * series.size + 200
 
-  unfold series_bytes(series)
   weights_fit(predictor_for(series).weights, order)
   rice.encoding_fits(padded_misses(predictor_for(series), series))
 }
@@ -97,8 +89,6 @@ proof fn channels_fit(source: Source, count: Int) {
 
   if count > 0 {
     channels_fit(source, count - 1)
-    channel_is_added(source, count - 1)
-    unfold source.channel_bytes(count - 1)
     signed_fits(source.sample(count - 1, 0))
     signed_fits(source.sample(count - 1, source.header.frames - 1))
     series_fits(source.series(count - 1))
@@ -132,8 +122,6 @@ proof fn channel_is_rounded(source: Source, channel: Int, before: [Sample], samp
   prove every at in 0..samples.size {
     if at % channels == channel { samples[at] == source.rounded()[at] }
   } by {
-    frame_of_place(at, channels, source.header.frames)
-
     if 0 < at / channels < source.header.frames - 1 {
       changes_add_up(source, channel, at / channels)
     }

@@ -54,8 +54,6 @@ proof fn last_byte_is_padded(buffer: BitBuffer) {
   prove every at in 0..expected.size { buffer.bytes[at] == expected[at] } by {
     prove every bit in 0..8 {
       has_bit(buffer.bytes[at], bit) == is_set(buffer.bits(), 8 * at + bit)
-    } by {
-      cases at < buffer.size
     }
   }
 }
@@ -144,7 +142,6 @@ proof fn byte_is_read(bytes: [u8], used: Int, numbers: [Int], zeros: Int) {
   spec left = if byte == 0 { zeros + 8 } else { byte.leading_zeros() }
   claim has_read(bytes, used + 1, numbers + numbers_in(byte, zeros), left)
 
-  unfold has_read(bytes, used, numbers, zeros)
   byte_is_a_run(byte, zeros, 8)
   runs_join(numbers, numbers_in(byte, zeros))
 }
@@ -299,7 +296,6 @@ proof fn steps_are_small(numbers: [i32], count: Int) {
 pub proof fn encoding_fits(numbers: [i32]) {
   claim encoding(numbers).size <= 5 * numbers.size + 2
 
-  unfold encoding(numbers)
   blocks_fit(numbers, numbers.size / block_size)
 }
 
@@ -312,9 +308,7 @@ proof fn blocks_fit(numbers: [i32], count: Int) {
 
   if count > 0 {
     blocks_fit(numbers, count - 1)
-    block_is_added(numbers, count - 1)
     steps_are_small(numbers, count)
-    run_grows(mode_steps(numbers, count), count - 1)
     spec codes = block_codes(numbers, count - 1)
     if mode_of(codes) != zeros_mode {
       high_parts_are_small(codes)
