@@ -4,6 +4,9 @@
 - **What is a sample?** The spec doesn't say. Here it's a whole number of up to 24 bits, in any number of interleaved channels. A *frame* is one sample of each channel, and pieces are cut between frames.
 - **What is the error limit?** Here it's the most that any one sample may move, and the caller chooses it. It isn't an average, or a measure of what a listener hears.
 - **Which recording is edited?** Here it's the original. A decoded copy has different samples, so encoding one shares few pieces or none with the version that it came from.
+- **Must distant pieces survive in every sound, with any lengths?** Rule 1 can fail where there are no anchors. With a maximum of twice the minimum, cutting one frame from five minutes of a 50 Hz tone changes all its later pieces. Drum rolls can do the same below six times the minimum, and at the defaults a roll that slows down has changed 47 pieces. Here such lengths are allowed, and README.md warns of them. Refusing them would break callers who use them, and a cutter with a guarantee would make everyone upload everything once more.
+- **Should a saved manifest have a checksum?** Here it has none. One with two entries swapped plays the wrong sound with no error, and one changed bit can mark a needed piece as supplied. A checksum would catch accidents, but needs a second saved form.
+- **Should a recording that ends in half a frame be kept?** Here it's refused, and `Encoder.finish` then gives no manifest for any of it, so the caller has to fill the frame first. It could instead drop the extra samples and say so.
 
 ## Rules that must always hold
 1. When I trim or splice a recording, the pieces far from my edit stay the same.
@@ -18,7 +21,7 @@
 - An empty recording has no pieces, and decodes to no samples.
 - A decoded sample is never beyond the lowest and highest of its piece, so a 16-bit recording still fits in 16 bits, and nothing clips.
 - All the channels of a piece share one rounding step, which is chosen from their joint extremes.
-- A piece that recurs has an entry each time, but is stored and uploaded once. Recurring doesn't mark it as supplied.
+- A piece that recurs has an entry each time, but is stored once, and is in `new_ids` once. Recurring doesn't mark it as supplied.
 - A sound that repeats exactly, with a period under the minimum length, has no anchors. An edit inside it may move all its later cuts, but they give the same pieces again if the maximum is at least three times the minimum.
 - A drum roll or click track whose identical hits are less than the minimum apart may have no anchors either. It's cut at its most uneven hits, so with the default lengths its cuts are usually back in step a few pieces after an edit.
 - A piece is damaged if it has more than 5 bytes for each sample and 400 for each channel, since no packed piece is that long.

@@ -31,7 +31,7 @@ A `Sample` is a whole number of up to 24 bits. Channels are interleaved, and a *
 | Call | What it does |
 |-|-|
 | `encode(samples, settings, supplied)` | Returns the packed `pieces`, by id, and a `manifest` that lists them in order. An entry's `is_supplied` says whether its id is in `supplied`, which is optional. It fails if the last frame is incomplete. |
-| `Encoder(settings, supplied)` | Does the same for a recording that's too long to hold. Call `push(samples)` and `take_pieces()` as it arrives, and then `finish()`. |
+| `Encoder(settings, supplied)` | Does the same for a recording that's too long to hold. Call `push(samples)` and `take_pieces()` as it arrives, and then `finish()`. The pieces that you take include supplied ones, and one that recurs may come again, so skip those that you've sent. |
 | `decode(manifest, pieces, max_samples)` | Returns the samples, or names a piece that's missing or damaged. Set the optional limit if you don't trust the manifest. |
 | `decode_piece(manifest, index, bytes)` | Decodes one piece by itself, to seek or to stream. |
 | `manifest.ids()`, `manifest.new_ids()` | All of a version's pieces, and those that have to be uploaded. An id is the SHA-256 of a piece's bytes. |
@@ -46,8 +46,10 @@ A `Sample` is a whole number of up to 24 bits. Channels are interleaved, and a *
 
 Keep the same settings for every version, and edit the original and not a decoded copy. An edit then usually changes one to three pieces. Changing the volume changes every sample, and so every piece.
 
+If you change the lengths, keep `max_frames` at about eight times `min_frames`, as the defaults do. With less than six times, one edit can change every later piece of a drum roll, and with less than three, of a steady tone.
+
 ## How it works
-A cut is made at each *anchor*, which is a frame whose rolling fingerprint beats all the others within `min_frames` of it (coder/boundaries.stet). Each piece is then rounded to its own step, and each of its channels is packed with its own linear predictor and a Rice code. The first and last frames are stored exactly. coder/piece.stet describes the format.
+A cut is made at each *anchor*, which is a frame whose rolling fingerprint beats all the others within `min_frames` of it (coder/boundaries.stet). If there's none within `max_frames`, the best fingerprint in reach is used. Each piece is then rounded to its own step, and each of its channels is packed with its own linear predictor and a Rice code. The first and last frames are stored exactly. coder/piece.stet describes the format.
 
 bench/main.stet times an hour of made-up 48 kHz 16-bit stereo, with a `max_error` of 8. On four Xeon cores it encodes in 1.4 s and decodes in 1.1 s, and 691 MB packs to 142 MB. After a quarter of a second is cut out, 15 KB of pieces and a manifest of 864 KB have to be sent.
 
@@ -57,22 +59,22 @@ These hold for every recording and all settings. promises.stet states most of th
 - **The round trip.** `decode` accepts what `encode` wrote, and returns exactly as many samples. Each is within `max_error`, each piece's first and last frames are exact, and no sample is beyond its piece's extremes. The same is true of one piece from `decode_piece`.
 - **Damage.** Whatever has happened to the pieces, decoding with the manifest that `encode` wrote either fails or gives a result as good as that. A piece that's called missing really is.
 - **Before an edit,** every piece that starts at least `max_frames + 2 * min_frames` frames earlier stays the same.
-- **After an edit,** every piece stays the same from the first anchor that's at least `min_frames` past it. How soon such an anchor comes depends on the sound, and is only tested. Silence has none, and nor does a sound that repeats exactly within `min_frames`.
+- **After an edit,** every piece stays the same from the first anchor that's at least `min_frames` past it. How soon such an anchor comes depends on the sound, and is only tested. It may never come in a sound that recurs within `min_frames`, such as silence, a steady tone or a sampled drum roll.
 - **Identical pieces** have the same id wherever they occur, and `encode` stores each piece under the SHA-256 of its own bytes.
 - **Lengths.** Each piece is within the minimum and maximum, unless the whole recording is shorter than the minimum.
 - **The manifest.** An entry is marked as supplied exactly when its id was, and `new_ids` has exactly the version's other pieces. A saved manifest reads back the same.
 - **An `Encoder`** gives the manifest that `encode` would, however the samples arrive. Every piece that it lists is handed over by `take_pieces` or `finish`, under its own hash. Both ways of encoding fail only for an incomplete frame.
-- **Nothing panics,** for any samples, pieces or manifest, and encoding, decoding and reading a manifest always end. `decode` returns no more than `max_samples`, and no piece stands for more than 256 samples for each of its bytes.
+- **Nothing panics,** for any samples, pieces or manifest, and encoding, decoding and reading a manifest always end. `decode` returns no more than `max_samples`, and no piece stands for more than 256 samples for each of its bytes. No piece is accepted that has more than 5 bytes for each sample and 400 for each channel.
 
 Where the proofs stop:
 - The first two points assume that what's stored for a piece isn't a different string of bytes with the same SHA-256.
-- A manifest has no checksum. A damaged one can't cause a panic, but if it still lists real pieces, they're played.
+- A manifest has no checksum. A damaged one can't cause a panic, but if it still lists real pieces, they're played, and if it wrongly marks one as supplied, `new_ids` leaves that out.
 - They don't cover running out of memory, so set `max_samples` for a manifest that you don't trust.
 - A caller's own mistakes are checked at run time, and panic: an `index` that's past the manifest's end, or a setting or a sample that's out of its range.
 - They rely on the claims of Stet's own libraries, such as SHA-256 and the saved form of a manifest.
 
 ## What's only tested
-- The cuts and the packed bytes are the same as in earlier releases. Tests pin the default settings, and the results for loud, quiet, repeating and many-channel sounds, with test/large.stet doing so for optimized code. The proofs would allow another fingerprint, predictor or step.
-- An edit usually changes only one to three pieces. Noise has an anchor about every two minimums, and silence and tones give the same pieces again. All the test sounds are made up, and none is a real recording.
+- The cuts and the packed bytes stay the same from release to release. Tests pin the default settings, and the results for loud, quiet, repeating and many-channel sounds, with test/large.stet doing so for optimized code. The proofs would allow another fingerprint, predictor or step, or another choice among equal fingerprints.
+- An edit usually changes only one to three pieces. Noise has an anchor about every two minimums. With the default lengths, silence and tones give the same pieces again, and a roll's cuts get back in step. A roll or a smooth ramp can take dozens of pieces to do so. All the test sounds are made up, and none is a real recording.
 - The pieces are small, and `min_levels` keeps a quiet piece's detail when it's decoded.
-- A `damaged_piece` failure names the right piece.
+- A `damaged_piece` failure names the right piece, and a padded piece is refused quickly.
