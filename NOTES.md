@@ -1,21 +1,25 @@
 # Notes
 
 ## Open questions about the spec
-- **What is a sample?** The spec doesn't say. Here it's a whole number of up to 24 bits, in any number of interleaved channels. A *frame* is one sample of each channel, and pieces are cut between frames.
-- **What is the error limit?** Here it's the most that any one sample may move, and the caller chooses it. It isn't an average, or a measure of what a listener hears.
-- **Which recording is edited?** Here it's the original. A decoded copy has different samples, so encoding one shares few pieces or none with the version that it came from.
-- **Must distant pieces survive in every sound, with any lengths?** Rule 1 can fail where there are no anchors. With a maximum of twice the minimum, cutting one frame from five minutes of a 50 Hz tone changes all its later pieces. Drum rolls can do the same below six times the minimum, and at the defaults a roll that slows down has changed 47 pieces. Here such lengths are allowed, and README.md warns of them. Refusing them would break callers who use them, and a cutter with a guarantee would make everyone upload everything once more.
 - **Should a saved manifest have a checksum?** Here it has none. One with two entries swapped plays the wrong sound with no error, and one changed bit can mark a needed piece as supplied. A checksum would catch accidents, but needs a second saved form.
 - **Should a recording that ends in half a frame be kept?** Here it's refused, and `Encoder.finish` then gives no manifest for any of it, so the caller has to fill the frame first. It could instead drop the extra samples and say so.
 
+The owner has settled these:
+- A sample is a whole number of up to 24 bits, in interleaved channels. A *frame* is one sample of each channel, and pieces are cut between frames.
+- The error limit is the most that any one sample may move.
+- What's given to `encode` after an edit is the edited original. A decoded copy is a different recording.
+- A maximum as low as twice the minimum stays allowed, since noisy sound keeps its distant pieces even then. README.md warns of the sounds that don't.
+- The cuts in rolls are accepted as they are. From here on, cuts and packed bytes don't change (rule 8).
+
 ## Rules that must always hold
-1. When I trim or splice a recording, the pieces far from my edit stay the same.
+1. When I trim or splice a recording, the pieces far from my edit stay the same. The limit is sound with no anchors, such as a steady tone or a drum roll, where an edit can change the pieces up to the next anchor.
 2. The same piece always packs to the same bytes, wherever it is in a recording.
 3. No sample comes back further off than my error limit, and the first and last of each piece come back exact.
 4. I get back exactly as many samples as I put in.
 5. No piece is shorter than my minimum or longer than my maximum, unless the whole recording is shorter than the minimum.
 6. The manifest calls a piece supplied exactly when an earlier version had it, so I never skip an upload that's needed.
 7. A missing or damaged piece is reported. It's never played as sound, and never crashes my program.
+8. Every piece keeps its cuts, bytes and id from release to release, and whatever I've already stored still plays.
 
 ## Other rules
 - An empty recording has no pieces, and decodes to no samples.
@@ -27,4 +31,3 @@
 - A piece is damaged if it has more than 5 bytes for each sample and 400 for each channel, since no packed piece is that long.
 - `decode` refuses a manifest of more than 2^48 samples as too long, whatever `max_samples` is, since no list could hold them.
 - A manifest's `frame_count` and `sample_count` stop at the largest Int, if it lists more than that.
-- The cuts and the packed bytes must not change between releases, or everyone would upload everything again.
