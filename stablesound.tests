@@ -1,4 +1,4 @@
-import ./coder/sounds { hum, interleaved, noise, roll, silence, tone }
+import ./coder/sounds { hum, interleaved, noise, rising_ramp, roll, silence, tone }
 
 type Few = Int where 1 <= it <= 4
 
@@ -164,6 +164,47 @@ test "a manifest that disagrees with its pieces is refused" {
   var longer = manifest
   longer.entries[0].frames = piece.max_frames
   expect decode(longer, pieces) fails :damaged_piece(_)
+}
+
+test "a saved manifest with two entries exchanged is refused" {
+  manifest = encode(rising_ramp(480_000), Settings { channels: 1, max_error: 8 }).manifest
+  saved = manifest.to_bytes()
+  expect manifest.entries.size == 55 and saved.size <= 2334
+  expect Manifest.from_bytes(saved) == manifest
+
+  // Each entry takes 41 bytes, and they come last.
+  first = saved.size - 55 * 41
+  (second, third) = (first + 41, first + 82)
+  expect saved[first..second].contains(manifest.entries[0].id.hash)
+  expect saved[second..third].contains(manifest.entries[1].id.hash)
+  exchanged = saved[..first] + saved[second..third] + saved[first..second] + saved[third..]
+  expect Manifest.from_bytes(exchanged) is none
+
+  for at in 0..saved.size {
+    expect Manifest.from_bytes(saved[..at] + saved[at + 1..]) is none
+    expect Manifest.from_bytes(saved[..at]) is none
+  }
+
+  expect Manifest.from_bytes(saved + [0]) is none
+}
+
+test "no changed bit in a saved manifest can mark a needed piece as supplied" {
+  (original, settings) = (rising_ramp(480_000), Settings { channels: 1, max_error: 8 })
+  supplied = encode(original, settings).manifest.ids()
+  manifest = encode(original[..100_000] + original[103_210..], settings, supplied).manifest
+  expect manifest.entries.size == 55
+  expect every index, entry in manifest.entries {
+    entry.is_supplied == (index != 9 and index != 10)
+  }
+
+  var saved = manifest.to_bytes()
+  for at in 0..saved.size {
+    for bit in 0..8 {
+      saved[at] ^= 1 << bit
+      expect Manifest.from_bytes(saved) is none
+      saved[at] ^= 1 << bit
+    }
+  }
 }
 
 test "a malformed piece is refused even if its id is right" {

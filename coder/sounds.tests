@@ -21,6 +21,11 @@ pub fn hum(seed: u64, size: Size) -> List<Sample> {
 
 pub fn silence(size: Size) -> List<Sample> { List.filled(size, Sample(0)) }
 
+// The sound in README.md's example.
+pub fn rising_ramp(size: Size) -> List<Sample> {
+  List.filled_by(size, i => Sample(i * i / 1000 % 20_000))
+}
+
 // A sawtooth that repeats exactly.
 pub fn tone(size: Size, period: Size) -> List<Sample> {
   List.filled_by(size, i => Sample(i % period * 50))
