@@ -35,7 +35,7 @@ A `Sample` is a whole number of up to 24 bits. Channels are interleaved, and a *
 | `decode(manifest, pieces, max_samples)` | Returns the samples, or names a piece that's missing or damaged. Set the optional limit if you don't trust the manifest. |
 | `decode_piece(manifest, index, bytes)` | Decodes one piece by itself, to seek or to stream. |
 | `manifest.ids()`, `manifest.new_ids()` | All of a version's pieces, and those that have to be uploaded. An id is the SHA-256 of a piece's bytes. |
-| `manifest.to_bytes()`, `Manifest.from_bytes(b)` | Save a manifest and read it back. It takes about 41 bytes for each piece. |
+| `manifest.to_bytes()`, `Manifest.from_bytes(b)` | Save a manifest and read it back, or get none if it was damaged. It takes about 41 bytes for each piece, and 36 for its check. |
 
 | Setting | Default | Meaning |
 |-|-|-|
@@ -47,6 +47,11 @@ A `Sample` is a whole number of up to 24 bits. Channels are interleaved, and a *
 Keep the same settings for every version, and edit the original and not a decoded copy. An edit then usually changes one to three pieces. Changing the volume changes every sample, and so every piece.
 
 If you change the lengths, keep `max_frames` at about eight times `min_frames`, as the defaults do. With less than six times, one edit can change every later piece of a drum roll, and with less than three, of a steady tone.
+
+## Which manifests are checked
+- **Checked:** those that `to_bytes` saves, which begin with the bytes `ff 53 53 4d` and a SHA-256. `from_bytes` returns none if bytes were changed, lost, added or moved. That catches accidents, but not someone who forges a whole manifest. Releases from before the check can't read these.
+- **Not checked:** those that an earlier release saved, which begin with `82`. They still read, but if one is damaged, it may play the wrong sound or mark a needed piece as supplied. Read one and save it again to give it the check, which can't find damage that was already there.
+- **Not checked either:** a `Manifest` that you save by `bytes.encode`, or as a field of your own type. Save the result of `to_bytes` instead.
 
 ## How it works
 A cut is made at each *anchor*, which is a frame whose rolling fingerprint beats all the others within `min_frames` of it (coder/boundaries.stet). If there's none within `max_frames`, the best fingerprint in reach is used. Each piece is then rounded to its own step, and each of its channels is packed with its own linear predictor and a Rice code. The first and last frames are stored exactly. coder/piece.stet describes the format.
@@ -63,12 +68,13 @@ These hold for every recording and all settings. promises.stet states most of th
 - **Identical pieces** have the same id wherever they occur, and `encode` stores each piece under the SHA-256 of its own bytes.
 - **Lengths.** Each piece is within the minimum and maximum, unless the whole recording is shorter than the minimum.
 - **The manifest.** An entry is marked as supplied exactly when its id was, and `new_ids` has exactly the version's other pieces. A saved manifest reads back the same.
+- **A damaged manifest** that `to_bytes` saved is refused if the damage is all after its first 36 bytes, or only changes its checksum. Other damage is only tested.
 - **An `Encoder`** gives the manifest that `encode` would, however the samples arrive. Every piece that it lists is handed over by `take_pieces` or `finish`, under its own hash. Both ways of encoding fail only for an incomplete frame.
 - **Nothing panics,** for any samples, pieces or manifest, and encoding, decoding and reading a manifest always end. `decode` returns no more than `max_samples`, and no piece stands for more than 256 samples for each of its bytes. No piece is accepted that has more than 5 bytes for each sample and 400 for each channel.
 
 Where the proofs stop:
-- The first two points assume that what's stored for a piece isn't a different string of bytes with the same SHA-256.
-- A manifest has no checksum. A damaged one can't cause a panic, but if it still lists real pieces, they're played, and if it wrongly marks one as supplied, `new_ids` leaves that out.
+- The first two points assume that what's stored for a piece isn't a different string of bytes with the same SHA-256. The point on a damaged manifest assumes the same of its bytes.
+- A manifest that's forged, or unchecked and damaged, can't cause a panic, but if it still lists real pieces, they're played, and if it wrongly marks one as supplied, `new_ids` leaves that out.
 - They don't cover running out of memory, so set `max_samples` for a manifest that you don't trust.
 - A caller's own mistakes are checked at run time, and panic: an `index` that's past the manifest's end, or a setting or a sample that's out of its range.
 - They rely on the claims of Stet's own libraries, such as SHA-256 and the saved form of a manifest.
@@ -77,4 +83,5 @@ Where the proofs stop:
 - The cuts and the packed bytes stay the same from release to release. Tests pin the default settings, and the results for loud, quiet, repeating and many-channel sounds, with test/large.stet doing so for optimized code. The proofs would allow another fingerprint, predictor or step, or another choice among equal fingerprints.
 - An edit usually changes only one to three pieces. Noise has an anchor about every two minimums. With the default lengths, silence and tones give the same pieces again, and a roll's cuts get back in step. A roll or a smooth ramp can take dozens of pieces to do so. All the test sounds are made up, and none is a real recording.
 - The pieces are small, and `min_levels` keeps a quiet piece's detail when it's decoded.
+- A checked manifest is refused after damage anywhere, including its first bytes, and doesn't pass for an unchecked one. Unchecked manifests still read.
 - A `damaged_piece` failure names the right piece, and a padded piece is refused quickly.

@@ -1,3 +1,5 @@
+import codec
+
 import ./coder/sounds { hum, interleaved, noise, rising_ramp, roll, silence, tone }
 
 type Few = Int where 1 <= it <= 4
@@ -172,10 +174,9 @@ test "a saved manifest with two entries exchanged is refused" {
   expect manifest.entries.size == 55 and saved.size <= 2334
   expect Manifest.from_bytes(saved) == manifest
 
-  // Each entry takes 41 bytes, and they come last.
-  first = saved.size - 55 * 41
+  // Each entry takes 41 bytes, of which 8 come before its id.
+  first = (saved.find_bytes(manifest.entries[0].id.hash) else panic("the id is saved")) - 8
   (second, third) = (first + 41, first + 82)
-  expect saved[first..second].contains(manifest.entries[0].id.hash)
   expect saved[second..third].contains(manifest.entries[1].id.hash)
   exchanged = saved[..first] + saved[second..third] + saved[first..second] + saved[third..]
   expect Manifest.from_bytes(exchanged) is none
@@ -197,7 +198,12 @@ test "no changed bit in a saved manifest can mark a needed piece as supplied" {
     entry.is_supplied == (index != 9 and index != 10)
   }
 
+  check_each_bit_is_guarded(manifest)
+}
+
+fn check_each_bit_is_guarded(manifest: Manifest) {
   var saved = manifest.to_bytes()
+  expect Manifest.from_bytes(saved) == manifest
   for at in 0..saved.size {
     for bit in 0..8 {
       saved[at] ^= 1 << bit
@@ -205,6 +211,20 @@ test "no changed bit in a saved manifest can mark a needed piece as supplied" {
       saved[at] ^= 1 << bit
     }
   }
+}
+
+fn from_hex(text: Str) -> List<u8> { codec.from_hex(text) else panic("it's hex") }
+
+test "what an earlier release stored still plays, and saving its manifest again checks it" {
+  saved = from_hex(
+    "829d93abed01a1033e49d85db791038114b95820ec0cfd49e94ad94180de5b44bf2d755ddcae3141a7b3a1584ed73f11d634821900"
+  )
+  packed = from_hex("01010301050e0a0e000c0000000000000000040080ffffff7f")
+  entry = Entry { id: PieceId.of_bytes(packed), frames: 3, is_supplied: false }
+  manifest = Manifest.from_bytes(saved) else panic("it still reads")
+  expect manifest == Manifest { channels: 1, entries: [entry] }
+  expect decode(manifest, Map.of_pairs([(entry.id, packed)])) == [5, -3, 7]
+  check_each_bit_is_guarded(manifest)
 }
 
 test "a malformed piece is refused even if its id is right" {

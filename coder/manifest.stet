@@ -38,20 +38,57 @@ pub data Entry { id: PieceId, frames: FrameCount, is_supplied: Bool }
 // The entries are in playing order. A piece that recurs, such as silence, has one for each time.
 pub data Manifest { channels: ChannelCount, entries: List<Entry> = [] }
 
+// Earlier releases saved a manifest in this form, which has no checksum.
 pub Manifest is Bytes
+
+// A manifest is saved as this mark, the SHA-256 of a Listing's bytes, and then those bytes. No
+// value in Stet's format begins with 0xff, so no unchecked manifest has the mark.
+const mark: [u8] = [0xff, 'S', 'S', 'M']
+const listing_start = mark.size + 32
+
+// Its fields aren't named as Manifest's are, or a saved manifest that had lost its mark and its
+// checksum would read as an unchecked one.
+data Listing is Bytes { channel_count: ChannelCount, pieces: List<Entry> }
 
 pub fn Manifest.to_bytes(self) -> List<u8> {
   claim Manifest.from_bytes(result) == self
 
-  bytes.encode(self)
+  listing = bytes.encode(Listing { channel_count: @channels, pieces: @entries })
+  concat([mark, sha256.sha256(listing), listing])
 }
 
-// Returns none if the bytes aren't a manifest.
+// Returns none if the bytes aren't a manifest, or were damaged since to_bytes wrote them. Those
+// that an earlier release saved without a checksum are read unchecked.
 pub fn Manifest.from_bytes(saved: [u8]) -> Manifest? {
   claim never panics
   claim terminates
 
-  bytes.try_decode<Manifest>(saved)
+  if not saved.starts_with(mark) { return bytes.try_decode<Manifest>(saved) }
+
+  checksum = try saved.slice(mark.size, listing_start)
+  listing = saved[listing_start..]
+  if checksum != sha256.sha256(listing) { return none }
+
+  Listing { channel_count, pieces } = try bytes.try_decode<Listing>(listing)
+  Manifest { channels: channel_count, entries: pieces }
+}
+
+// Whatever happens to the bytes that follow the checksum, or to the checksum alone, the manifest is
+// refused, unless the damage leaves other bytes with the same SHA-256.
+pub proof fn damage_is_refused(manifest: Manifest, damaged: [u8]) {
+  spec saved = manifest.to_bytes()
+
+  claim if damaged != saved and damaged.starts_with(saved[..listing_start]) {
+    Manifest.from_bytes(damaged) is none
+      or id_of(damaged[listing_start..]) == id_of(saved[listing_start..])
+  }
+
+  claim if damaged != saved
+      and damaged.size == saved.size
+      and damaged.starts_with(mark)
+      and damaged[listing_start..] == saved[listing_start..] {
+    Manifest.from_bytes(damaged) is none
+  }
 }
 
 pub spec fn Manifest.exact_frames(self) -> Int { @entries.sum(entry => Int(entry.frames)) }

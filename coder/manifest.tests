@@ -96,6 +96,18 @@ test "a manifest that an earlier release saved still reads" {
   expect Manifest.from_bytes(codec.from_hex(saved) else panic("it's hex")) == sample()
 }
 
+test "any manifest in the unchecked form still reads" (manifest: Manifest) {
+  expect Manifest.from_bytes(bytes.encode(manifest)) == manifest
+}
+
+// If this test fails, the manifests that users have saved may no longer read.
+test "a manifest is saved as it has been since it got a checksum" {
+  (a, b) = (PieceId.of_bytes("a"), PieceId.of_bytes("b"))
+  checksum = "74212bba911c8c6fbccf3e4ab5604ff7d7b28e7993cf7801179696a880419802"
+  listing = "82df3047aaa3033e49d85db791192c018114b95820{a}01058114b95820{b}00058114b95820{b}0002"
+  expect codec.hex(sample().to_bytes()) == "ff53534d{checksum}{listing}"
+}
+
 // About 350 MB of manifest, which a stranger could send.
 test "counting the samples of an absurdly long manifest doesn't overflow" {
   longest = entry("a", piece.max_frames, false)
