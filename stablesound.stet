@@ -327,8 +327,16 @@ pub fn Encoder.take_pieces(edit self) -> Pieces {
   pieces
 }
 
+// An Encoder's input stopped partway through a frame. whole_frames is what `finish` would have
+// returned without the extra samples.
+pub data CutOff { extra_samples: Size, whole_frames: Encoded }
+
+CutOff is Shown {
+  fn text(self) -> Text { "{PartialFrame { extra_samples: @extra_samples }}" }
+}
+
 // Returns the whole manifest, and the pieces that haven't been taken.
-pub fn Encoder.finish(take self) -> Encoded fails PartialFrame {
+pub fn Encoder.finish(take self) -> Encoded fails CutOff {
   claim fails == (@pushed.size % @settings.channels != 0)
 
   // This is the manifest that `encode` gives for all the samples at once.
@@ -345,7 +353,11 @@ pub fn Encoder.finish(take self) -> Encoded fails PartialFrame {
   claim terminates
 
   proof rest_is_waiting(@encoded, @waiting, @pushed, @settings, @supplied)
-  @settings.check_whole_frames(@waiting)
+  @settings.check_whole_frames(@waiting) catch PartialFrame { extra_samples } {
+    nothing = Encoded { manifest: Manifest { channels: @settings.channels } }
+    fail CutOff { extra_samples, whole_frames: nothing }
+  }
+
   var encoded = take @encoded
   _ = encoded.add(@waiting, @settings, @supplied, is_end: true)
   encoded

@@ -292,7 +292,52 @@ test "pieces can be taken along the way, and little is kept" {
 test "an Encoder refuses to end in half a frame" {
   var encoder = small_encoder(stereo, Set())
   encoder.push(hum(1, 4999))
-  expect encoder.finish() fails PartialFrame { extra_samples: 1 }
+  expect encoder.finish() fails CutOff { extra_samples: 1, whole_frames: _ }
+}
+
+// Returns the failure of an Encoder that's partway through a frame.
+fn cut_off(take encoder: Encoder) -> CutOff {
+  _ = encoder.finish() catch failure { return failure }
+  panic("half a frame is refused")
+}
+
+test "a stream that stops in half a frame keeps its whole frames" {
+  (samples, settings) = (rising_ramp(6_000_001), Settings { channels: 2, max_error: 8 })
+  var encoder = Encoder(settings), stored = Pieces()
+  for part in samples.chunks(4800) {
+    encoder.push(part)
+    for id, bytes in encoder.take_pieces() { stored[id] = bytes }
+  }
+
+  failure = cut_off(encoder)
+  expect failure.extra_samples == 1 and "{failure}" == "the last frame has only 1 sample"
+
+  Encoded { manifest, pieces } = failure.whole_frames
+  expect manifest.entries.size == 347
+  for id, bytes in pieces { stored[id] = bytes }
+  expect Encoded { manifest, pieces: stored } == encode(samples[..6_000_000], settings)
+  expect decode(manifest, stored).size == 6_000_000
+}
+
+test "a stray sample just after a full batch loses no piece, and no mark" {
+  (samples, settings) = (rising_ramp(2_097_153), Settings { channels: 2, max_error: 8 })
+  whole = encode(samples[..2_097_152], settings)
+  var encoder = Encoder(settings, whole.manifest.ids())
+  encoder.push(samples)
+
+  CutOff { extra_samples, whole_frames } = cut_off(encoder)
+  expect extra_samples == 1 and whole_frames.manifest.entries.size == 122
+  expect whole_frames.manifest.entries
+    == whole.manifest.entries.map(entry => Entry { ..entry, is_supplied: true })
+  expect whole_frames.pieces == whole.pieces
+}
+
+test "a stream that stops in its first frame keeps an empty recording" {
+  var encoder = Encoder(Settings { channels: 6, max_error: 8 })
+  encoder.push(rising_ramp(5))
+  CutOff { extra_samples, whole_frames } = cut_off(encoder)
+  expect extra_samples == 5 and whole_frames == Encoded { manifest: Manifest { channels: 6 } }
+  expect decode(whole_frames.manifest, whole_frames.pieces) == []
 }
 
 // Servers keep pieces under their ids. If this test fails, every user would upload everything
