@@ -335,18 +335,24 @@ CutOff is Shown {
   fn text(self) -> Text { "{PartialFrame { extra_samples: @extra_samples }}" }
 }
 
+// The manifest is the one that `encode` gives for all the whole frames that were pushed, and each
+// of its pieces is either here or was taken.
+spec fn Encoder.is_all_kept_in(self, kept: Encoded) -> Bool {
+  whole = @pushed[..@pushed.size - @pushed.size % @settings.channels]
+  kept.manifest.channels == @settings.channels
+    and kept.manifest.entries == @settings.entries_of(whole, @supplied)
+    and kept.covered() == whole.size
+    and kept.has_pieces_besides(@taken)
+    and are_under_their_hashes(kept.pieces)
+}
+
 // Returns the whole manifest, and the pieces that haven't been taken.
 pub fn Encoder.finish(take self) -> Encoded fails CutOff {
   claim fails == (@pushed.size % @settings.channels != 0)
 
-  // This is the manifest that `encode` gives for all the samples at once.
-  claim if succeeds {
-    result.manifest.channels == @settings.channels
-      and result.manifest.entries == @settings.entries_of(@pushed, @supplied)
-  }
-
-  claim if succeeds {
-    result.has_pieces_besides(@taken) and are_under_their_hashes(result.pieces)
+  claim if succeeds { @is_all_kept_in(result) }
+  claim if fails CutOff { extra_samples, whole_frames } {
+    extra_samples == @pushed.size % @settings.channels and @is_all_kept_in(whole_frames)
   }
 
   claim never panics

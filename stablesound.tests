@@ -301,6 +301,36 @@ fn cut_off(take encoder: Encoder) -> CutOff {
   panic("half a frame is refused")
 }
 
+test "an Encoder keeps every whole frame, wherever its input stops" (
+  seed: u64,
+  channels: Few,
+  steps: List<(u16, Bool)>,
+) {
+  settings = Settings { ..mono, channels }
+  samples = medley(seed)
+  supplied = encode(samples[..2400], settings).manifest.ids()
+  var encoder = small_encoder(settings, supplied), stored = Pieces(), pushed = 0
+  for (size, takes_pieces) in steps {
+    part = samples[pushed..].first_items(size % 3000)
+    encoder.push(part)
+    pushed += part.size
+    if takes_pieces {
+      for id, bytes in encoder.take_pieces() { stored[id] = bytes }
+    }
+  }
+
+  CutOff { extra_samples, whole_frames } = if pushed % channels == 0 {
+    CutOff { extra_samples: 0, whole_frames: encoder.finish() }
+  } else {
+    cut_off(encoder)
+  }
+
+  for id, bytes in whole_frames.pieces { stored[id] = bytes }
+  expect extra_samples == pushed % channels
+  expect Encoded { ..whole_frames, pieces: stored }
+    == encode(samples[..pushed - extra_samples], settings, supplied)
+}
+
 test "a stream that stops in half a frame keeps its whole frames" {
   (samples, settings) = (rising_ramp(6_000_001), Settings { channels: 2, max_error: 8 })
   var encoder = Encoder(settings), stored = Pieces()
