@@ -1,15 +1,14 @@
 # Notes
 
 ## Open questions about the spec
-- **Should a recording that ends in half a frame be kept?** Here it's refused, and `Encoder.finish` then gives no manifest for any of it, so the caller has to fill the frame first. It could instead drop the extra samples and say so.
-
-The owner has settled these:
+None is open. The owner has settled these:
 - A sample is a whole number of up to 24 bits, in interleaved channels. A *frame* is one sample of each channel, and pieces are cut between frames.
 - The error limit is the most that any one sample may move.
 - What's given to `encode` after an edit is the edited original. A decoded copy is a different recording.
 - A maximum as low as twice the minimum stays allowed, since noisy sound keeps its distant pieces even then. README.md warns of the sounds that don't.
 - The cuts in rolls are accepted as they are. From here on, cuts and packed bytes don't change (rule 8).
 - A saved manifest has a checksum of at most 64 bytes, against accidents and not forgery (rule 9). Those that were saved without one still read, unchecked.
+- `Encoder.finish` fails on an incomplete frame, says how many samples were left over, and hands over all the whole frames with that failure (rule 10). `encode` just refuses one, since its caller has the samples.
 
 ## Rules that must always hold
 1. When I trim or splice a recording, the pieces far from my edit stay the same. The limit is sound with no anchors, such as a steady tone or a drum roll, where an edit can change the pieces up to the next anchor.
@@ -21,6 +20,7 @@ The owner has settled these:
 7. A missing or damaged piece is reported. It's never played as sound, and never crashes my program.
 8. Every piece keeps its cuts, bytes and id from release to release, and whatever I've already stored still plays.
 9. A manifest that I save reads back exactly as I saved it, or is refused if it was damaged by accident. A damaged one never passes for an unchecked one, and equal manifests save to equal bytes.
+10. An `Encoder` never loses a whole frame that I pushed, wherever my input stops. Nothing is padded, or dropped in silence.
 
 ## Other rules
 - An empty recording has no pieces, and decodes to no samples.

@@ -30,8 +30,8 @@ A `Sample` is a whole number of up to 24 bits. Channels are interleaved, and a *
 
 | Call | What it does |
 |-|-|
-| `encode(samples, settings, supplied)` | Returns the packed `pieces`, by id, and a `manifest` that lists them in order. An entry's `is_supplied` says whether its id is in `supplied`, which is optional. It fails if the last frame is incomplete. |
-| `Encoder(settings, supplied)` | Does the same for a recording that's too long to hold. Call `push(samples)` and `take_pieces()` as it arrives, and then `finish()`. The pieces that you take include supplied ones, and one that recurs may come again, so skip those that you've sent. |
+| `encode(samples, settings, supplied)` | Returns the packed `pieces`, by id, and a `manifest` that lists them in order. An entry's `is_supplied` says whether its id is in `supplied`, which is optional. It fails with `PartialFrame` if the last frame is incomplete. |
+| `Encoder(settings, supplied)` | Does the same for a recording that's too long to hold. Call `push(samples)` and `take_pieces()` as it arrives, and then `finish()`. The pieces that you take include supplied ones, and one that recurs may come again, so skip those that you've sent. If the last frame is incomplete, `finish` fails with a `CutOff`, which still has the recording (see below). |
 | `decode(manifest, pieces, max_samples)` | Returns the samples, or names a piece that's missing or damaged. Set the optional limit if you don't trust the manifest. |
 | `decode_piece(manifest, index, bytes)` | Decodes one piece by itself, to seek or to stream. |
 | `manifest.ids()`, `manifest.new_ids()` | All of a version's pieces, and those that have to be uploaded. An id is the SHA-256 of a piece's bytes. |
@@ -47,6 +47,16 @@ A `Sample` is a whole number of up to 24 bits. Channels are interleaved, and a *
 Keep the same settings for every version, and edit the original and not a decoded copy. An edit then usually changes one to three pieces. Changing the volume changes every sample, and so every piece.
 
 If you change the lengths, keep `max_frames` at about eight times `min_frames`, as the defaults do. With less than six times, one edit can change every later piece of a drum roll, and with less than three, of a steady tone.
+
+## A recording that stops mid-frame
+A `CutOff` says how many `extra_samples` were left over. Its `whole_frames` is what `finish` would have returned without them: the manifest, and the pieces that you haven't taken.
+
+```stet
+encoded = encoder.finish() catch CutOff { extra_samples, whole_frames } {
+  Log.line("left out the last {extra_samples} samples")
+  whole_frames
+}
+```
 
 ## Which manifests are checked
 - **Checked:** those that `to_bytes` saves, which begin with the bytes `ff 53 53 4d` and a SHA-256. `from_bytes` returns none if bytes were changed, lost, added or moved. That catches accidents, but not someone who forges a whole manifest. Releases from before the check can't read these.
@@ -69,7 +79,7 @@ These hold for every recording and all settings. promises.stet states most of th
 - **Lengths.** Each piece is within the minimum and maximum, unless the whole recording is shorter than the minimum.
 - **The manifest.** An entry is marked as supplied exactly when its id was, and `new_ids` has exactly the version's other pieces. A saved manifest reads back the same.
 - **A damaged manifest** that `to_bytes` saved is refused if the damage is all after its first 36 bytes, or only changes its checksum. Other damage is only tested.
-- **An `Encoder`** gives the manifest that `encode` would, however the samples arrive. Every piece that it lists is handed over by `take_pieces` or `finish`, under its own hash. Both ways of encoding fail only for an incomplete frame.
+- **An `Encoder`** gives the manifest that `encode` would, however the samples arrive. Every piece that it lists is handed over by `take_pieces` or `finish`, under its own hash. Both ways of encoding fail only for an incomplete frame. `finish` then gives the count of extra samples, and all of that still holds of the whole frames in its `CutOff`.
 - **Nothing panics,** for any samples, pieces or manifest, and encoding, decoding and reading a manifest always end. `decode` returns no more than `max_samples`, and no piece stands for more than 256 samples for each of its bytes. No piece is accepted that has more than 5 bytes for each sample and 400 for each channel.
 
 Where the proofs stop:

@@ -126,6 +126,10 @@ spec fn Settings.entries_of(self, samples: [Sample], supplied: Set<PieceId>) -> 
   @entries_for(samples, @cuts_of(samples, true), supplied)
 }
 
+spec fn Settings.whole_frames_of(self, samples: [Sample]) -> [Sample] {
+  samples[..samples.size - samples.size % @channels]
+}
+
 // The number of samples isn't a multiple of the number of channels.
 pub data PartialFrame { extra_samples: Size }
 
@@ -230,8 +234,8 @@ pub unique type Encoder {
 
 spec data Recording { samples: [Sample] }
 
-// However the recording goes on, the entries so far are its first, and the waiting samples are
-// next.
+// However the recording goes on from its last whole frame, the entries so far are its first, and
+// the waiting samples are next.
 spec fn is_in_step(
   encoded: Encoded,
   waiting: [Sample],
@@ -251,7 +255,7 @@ spec fn is_in_step(
     and 0 <= done == encoded.covered()
     and waiting == pushed[done..]
     and every whole: Recording {
-      if pushed.is_prefix_of(whole.samples) {
+      if settings.whole_frames_of(pushed).is_prefix_of(whole.samples) {
         settings.entries_of(whole.samples, supplied)
           == encoded.manifest.entries + settings.entries_of(whole.samples[done..], supplied)
       }
@@ -338,7 +342,7 @@ CutOff is Shown {
 // The manifest is the one that `encode` gives for all the whole frames that were pushed, and each
 // of its pieces is either here or was taken.
 spec fn Encoder.is_all_kept_in(self, kept: Encoded) -> Bool {
-  whole = @pushed[..@pushed.size - @pushed.size % @settings.channels]
+  whole = @settings.whole_frames_of(@pushed)
   kept.manifest.channels == @settings.channels
     and kept.manifest.entries == @settings.entries_of(whole, @supplied)
     and kept.covered() == whole.size
@@ -346,7 +350,8 @@ spec fn Encoder.is_all_kept_in(self, kept: Encoded) -> Bool {
     and are_under_their_hashes(kept.pieces)
 }
 
-// Returns the whole manifest, and the pieces that haven't been taken.
+// Returns the whole manifest, and the pieces that haven't been taken. If the last frame is
+// incomplete, it fails, and the failure has those for all the frames before it.
 pub fn Encoder.finish(take self) -> Encoded fails CutOff {
   claim fails == (@pushed.size % @settings.channels != 0)
 
@@ -359,13 +364,11 @@ pub fn Encoder.finish(take self) -> Encoded fails CutOff {
   claim terminates
 
   proof rest_is_waiting(@encoded, @waiting, @pushed, @settings, @supplied)
-  @settings.check_whole_frames(@waiting) catch PartialFrame { extra_samples } {
-    nothing = Encoded { manifest: Manifest { channels: @settings.channels } }
-    fail CutOff { extra_samples, whole_frames: nothing }
-  }
-
+  extra_samples = @waiting.size % @settings.channels
   var encoded = take @encoded
-  _ = encoded.add(@waiting, @settings, @supplied, is_end: true)
+  _ = encoded.add(@waiting[..@waiting.size - extra_samples], @settings, @supplied, is_end: true)
+  if extra_samples > 0 { fail CutOff { extra_samples, whole_frames: encoded } }
+
   encoded
 }
 

@@ -82,6 +82,7 @@ proof fn packing_keeps_step(
   spec cuts = settings.cuts_of(waiting, false)
 
   require is_in_step(before, waiting, pushed, settings, supplied)
+  require waiting.size % settings.channels == 0
   require used == settings.channels * cuts.sum(), 0 <= used <= waiting.size
   require after.manifest.channels == settings.channels, after.covered() == before.covered() + used
   require after.manifest.entries
@@ -91,7 +92,7 @@ proof fn packing_keeps_step(
 
   spec done = pushed.size - waiting.size
   prove every whole: Recording {
-    if pushed.is_prefix_of(whole.samples) {
+    if settings.whole_frames_of(pushed).is_prefix_of(whole.samples) {
       settings.entries_of(whole.samples, supplied)
         == after.manifest.entries + settings.entries_of(whole.samples[done + used..], supplied)
     }
@@ -108,9 +109,15 @@ proof fn rest_is_waiting(
   supplied: Set<PieceId>,
 ) {
   require is_in_step(encoded, waiting, pushed, settings, supplied)
-  claim settings.entries_of(pushed, supplied)
-    == encoded.manifest.entries + settings.entries_of(waiting, supplied)
+  claim settings.entries_of(settings.whole_frames_of(pushed), supplied)
+    == encoded.manifest.entries + settings.entries_of(settings.whole_frames_of(waiting), supplied)
   claim pushed.size % settings.channels == waiting.size % settings.channels
+
+  spec done = pushed.size - waiting.size
+  spec whole = Recording { samples: settings.whole_frames_of(pushed) }
+  prove pushed.size % settings.channels == waiting.size % settings.channels
+  prove whole.samples[done..] == settings.whole_frames_of(waiting)
+  prove settings.whole_frames_of(pushed).is_prefix_of(whole.samples)
 }
 
 proof fn entry_describes_its_part(

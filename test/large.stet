@@ -2,7 +2,7 @@
 
 import random
 
-import stablesound { Encoder, PieceId, Sample, Settings }
+import stablesound { CutOff, Encoder, PieceId, Sample, Settings }
 
 import ../demo/music
 
@@ -41,6 +41,12 @@ fn check_ten_minutes() {
   var encoder = Encoder(settings)
   for part in samples.chunks(99_999) { encoder.push(part) }
   check(encoder.finish() == first, "an Encoder agrees with encode")
+
+  var stopped = Encoder(settings)
+  stopped.push(samples)
+  stopped.push([1])
+  kept = stopped.finish() catch CutOff { extra_samples: 1, whole_frames } { whole_frames }
+  check(kept == first, "a stray sample loses nothing")
 
   cuts = 20
   for cut in reverse 0..cuts {
