@@ -113,11 +113,7 @@ proof fn rest_is_waiting(
     == encoded.manifest.entries + settings.entries_of(settings.whole_frames_of(waiting), supplied)
   claim pushed.size % settings.channels == waiting.size % settings.channels
 
-  spec done = pushed.size - waiting.size
-  spec whole = Recording { samples: settings.whole_frames_of(pushed) }
   prove pushed.size % settings.channels == waiting.size % settings.channels
-  prove whole.samples[done..] == settings.whole_frames_of(waiting)
-  prove settings.whole_frames_of(pushed).is_prefix_of(whole.samples)
 }
 
 proof fn entry_describes_its_part(

@@ -56,6 +56,7 @@ proof fn signed_fits(number: i32) {
 proof fn header_fits(header: Header) {
   claim header.bytes().size <= 26
 
+  // One step for each field that adds to the size.
   varint_fits(header.channels)
   varint_fits(header.frames)
   varint_fits(header.grid.step)
@@ -89,6 +90,8 @@ proof fn channels_fit(source: Source, count: Int) {
 
   if count > 0 {
     channels_fit(source, count - 1)
+
+    // A channel is its first sample, its last, and the series between them.
     signed_fits(source.sample(count - 1, 0))
     signed_fits(source.sample(count - 1, source.header.frames - 1))
     series_fits(source.series(count - 1))
