@@ -1,10 +1,14 @@
 # Notes
 
 ## Open questions about the spec
-None is open. The owner has settled these:
+Two are open, both about editing a packed recording:
+- When are two ranges "in the same version"? For now, when their manifests list the same pieces in the same order. Supplied marks don't count, since they say nothing about the sound.
+- What does an edit's limit count? For now it fails if the pieces that it unpacks, each counted whole and once, have more samples than the limit, or if its joins do. Without the second, a manifest that repeats one piece could fill the memory.
+
+The owner has settled these:
 - A sample is a whole number of up to 24 bits, in interleaved channels. A *frame* is one sample of each channel, and pieces are cut between frames.
 - The error limit is the most that any one sample may move.
-- What's given to `encode` after an edit is the edited original. A decoded copy is a different recording.
+- What's given to `encode` after an edit is the edited original. A decoded copy is a different recording. Without the original, `splice` edits the packed version.
 - A maximum as low as twice the minimum stays allowed, since noisy sound keeps its distant pieces even then. README.md warns of the sounds that don't.
 - The cuts in rolls are accepted as they are. From here on, cuts and packed bytes don't change (rule 8).
 - A saved manifest has a checksum of at most 64 bytes, against accidents and not forgery (rule 9). Those that were saved without one still read, unchecked.
@@ -21,6 +25,9 @@ None is open. The owner has settled these:
 8. Every piece keeps its cuts, bytes and id from release to release, and whatever I've already stored still plays.
 9. A manifest that I save reads back exactly as I saved it, or is refused if it was damaged by accident. A damaged one never passes for an unchecked one, and equal manifests save to equal bytes.
 10. An `Encoder` never loses a whole frame that I pushed, wherever my input stops. Nothing is padded, or dropped in silence.
+11. Every frame that I take from a version decodes to exactly what it did there, in my order, however many edits it goes through.
+12. An edited version keeps the rules of an encoded one on length, sample count and supplied marks (4, 5 and 6).
+13. Damage in a stored piece is never packed into a new one.
 
 ## Other rules
 - An empty recording has no pieces, and decodes to no samples.
@@ -32,3 +39,8 @@ None is open. The owner has settled these:
 - A piece is damaged if it has more than 5 bytes for each sample and 400 for each channel, since no packed piece is that long.
 - `decode` refuses a manifest of more than 2^48 samples as too long, whatever `max_samples` is, since no list could hold them.
 - A manifest's `frame_count` and `sample_count` stop at the largest Int, if it lists more than that.
+- A range that starts before frame 0 is refused, as one that runs past the end is.
+- Every part of an edit is checked before any piece is looked at. A range with several faults is refused for the first of these: it's backwards, it's out of bounds, its version has other channels.
+- An edit doesn't look at the pieces that it keeps, so one that's missing or damaged is only reported when the result is decoded.
+- A stored piece with a frame in a join is needed even if the edit's new samples pack to the same piece.
+- An edit returns the pieces that it packed even if their ids were supplied.
