@@ -1,0 +1,82 @@
+// Trims and splices packed recordings, without their originals.
+
+part of stablesound
+
+// One part of an edit. It borrows its manifest or its samples, so many parts can share a version.
+pub type Part =
+  // A version's frames, from the first number up to but not including the second.
+  | range(read Manifest, Int, Int)
+  // These count as a whole version, encoded by themselves.
+  | new_samples([Sample])
+
+// The first part that's refused, and why.
+pub data BadPart { index: Size, fault: PartFault }
+
+pub type PartFault =
+  | backwards
+  // It holds the number of frames that the version has.
+  | out_of_bounds(Int)
+  // It holds the number of channels that the version has.
+  | other_channels(ChannelCount)
+  | partial_frame(PartialFrame)
+
+BadPart is Shown {
+  fn text(self) -> Text {
+    reason = match @fault {
+      :backwards => "the range ends before it starts"
+      :out_of_bounds(frames) =>
+        "the range isn't within its version's {frames.with_noun("frame", "frames")}"
+      :other_channels(channels) =>
+        "its version has {channels.with_noun("channel", "channels")}, unlike the settings"
+      :partial_frame(partial) => "{partial}"
+    }
+
+    "part {@index} is refused: {reason}"
+  }
+}
+
+fn Part.fault(self, channels: ChannelCount) -> PartFault? {
+  match self {
+    :range(_, from, to) if from > to => :backwards
+    :range(version, from, to) if from < 0 or to > version.frame_count() =>
+      :out_of_bounds(version.frame_count())
+    :range(version, _, _) if version.channels != channels => :other_channels(version.channels)
+    :new_samples(samples) if samples.size % channels != 0 =>
+      :partial_frame(PartialFrame { extra_samples: samples.size % channels })
+    else => none
+  }
+}
+
+fn Part.is_empty(self) -> Bool {
+  match self {
+    :range(_, from, to) => from == to
+    :new_samples(samples) => samples.is_empty()
+  }
+}
+
+// Supplied marks say nothing about the sound, so they don't tell versions apart.
+fn is_same_version(one: Manifest, other: Manifest) -> Bool {
+  one.entries.size == other.entries.size and every index, entry in one.entries {
+    entry.id == other.entries[index].id and entry.frames == other.entries[index].frames
+  }
+}
+
+// Refuses a bad part, leaves out the empty ones, and merges each range with one that it continues.
+fn tidied(parts: [Part], channels: ChannelCount) -> List<Part> {
+  var tidy = List<Part>()
+  for index, part in parts {
+    if part.fault(channels) is some(fault) { fail BadPart { index, fault } }
+    if part.is_empty() { continue }
+
+    if part is :range(version, from, to)
+        and tidy.last() is some(:range(earlier, start, end))
+        and end == from
+        and is_same_version(earlier, version) {
+      tidy[tidy.size - 1] = :range(version, start, to)
+    } else {
+      tidy.push(part)
+    }
+  }
+
+  tidy
+}
