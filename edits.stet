@@ -80,3 +80,33 @@ fn tidied(parts: [Part], channels: ChannelCount) -> List<Part> {
 
   tidy
 }
+
+// How an edit is cut, and the pieces that its new samples pack to by themselves.
+data Plan { stretches: List<Stretch>, new_pieces: Pieces }
+
+fn plan_edit(parts: [Part], settings: Settings) -> Plan {
+  var spans = List<Span>(), new_pieces = Pieces()
+  for part in tidied(parts, settings.channels) {
+    match part {
+      :range(version, from, to) => spans.append(joins.spans_of(version, from, to, is_stored: true))
+      :new_samples(samples) => {
+        Encoded { manifest, pieces } = encode(samples, settings) catch PartialFrame(_) { never }
+        spans.append(joins.spans_of(manifest, 0, manifest.frame_count(), is_stored: false))
+        for id, bytes in pieces { new_pieces[id] = bytes }
+      }
+    }
+  }
+
+  Plan { stretches: joins.divide(spans, settings.lengths()), new_pieces }
+}
+
+// Returns the stored pieces that `splice` needs for this edit, which are those with a frame in a
+// join.
+pub fn needed_ids(parts: [Part], settings: Settings) -> Set<PieceId> fails BadPart {
+  var ids = Set<PieceId>()
+  for origin in joins.joined_origins(plan_edit(parts, settings).stretches) {
+    if origin.is_stored { ids.add(origin.id) }
+  }
+
+  ids
+}

@@ -8,7 +8,7 @@ fn version_a() -> Encoded { encode(rising_ramp(480_000), ramp_settings) }
 fn version_b() -> Encoded { encode(rising_ramp(480_000), ramp_in_stereo) }
 
 fn refusal(parts: [Part], settings: Settings) -> BadPart {
-  _ = tidied(parts, settings.channels) catch failure { return failure }
+  _ = needed_ids(parts, settings) catch failure { return failure }
   panic("the edit is refused")
 }
 
@@ -65,4 +65,17 @@ test "a range merges with one that it continues, across empty parts and whatever
   shorter = Manifest { ..a, entries: a.entries[..54] }
   expect tidied([:range(a, 5, 10), :range(shorter, 10, 20)], 1).size == 2
   expect tidied([:range(a, 5, 10), :range(a, 11, 20), :range(a, 19, 30)], 1).size == 3
+}
+
+fn ids_at(version: Manifest, indexes: [Int]) -> Set<PieceId> {
+  Set.of(indexes.map(index => version.entries[index].id))
+}
+
+test "what an edit needs is known from the manifest alone" {
+  a = version_a().manifest
+  expect needed_ids([:range(a, 0, 100_000), :range(a, 103_210, 480_000)], ramp_settings)
+    == ids_at(a, [9, 10])
+  expect needed_ids([:range(a, 0, 13_155), :new_samples(silence(100))], ramp_settings)
+    == ids_at(a, [1])
+  expect needed_ids([:range(a, 0, 480_000), :new_samples(silence(5000))], ramp_settings).is_empty()
 }

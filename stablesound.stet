@@ -15,6 +15,7 @@ import parallel
 import system
 
 import ./coder/boundaries { Lengths }
+import ./coder/joins { Origin, Span, Stretch }
 import ./coder/manifest as manifests { id_of }
 import ./coder/piece { Source }
 import ./coder/rice { Malformed }

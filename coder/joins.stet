@@ -1,0 +1,87 @@
+// Chooses which pieces an edit keeps, and which frames it has to pack again. It needs no piece's
+// bytes.
+
+import ./boundaries { Lengths }
+import ./manifest { Entry, Manifest, PieceId }
+import ./piece { FrameCount }
+
+// A piece that an edit takes frames from. If it isn't stored, it's from the edit's new samples.
+pub data Origin { id: PieceId, frames: FrameCount, is_stored: Bool }
+
+// The frames that one part takes from one piece.
+pub data Span { origin: Origin, from: Size, to: Size } where from < to <= origin.frames
+
+pub fn Span.frames(self) -> FrameCount { @to - @from }
+
+// Returns a span for each piece that has some of a version's frames in from..to.
+pub fn spans_of(version: Manifest, from: Int, to: Int, is_stored: Bool) -> List<Span> {
+  require 0 <= from <= to
+
+  var spans = List<Span>(), skip = from, left = to - from
+  for Entry { id, frames, .. } in version.entries {
+    if left == 0 { break }
+
+    if skip >= frames {
+      skip -= frames
+    } else {
+      taken = min(frames - skip, left)
+      spans.push(Span { origin: Origin { id, frames, is_stored }, from: skip, to: skip + taken })
+      skip = 0
+      left -= taken
+    }
+  }
+
+  spans
+}
+
+// What an edit's result is made of: whole pieces that keep their ids, and the frames between them.
+pub type Stretch = kept(Origin) | join(List<Span>)
+
+// Divides an edit's spans into kept pieces and joins.
+pub fn divide(spans: [Span], lengths: Lengths) -> List<Stretch> {
+  // A manifest from outside can list more frames than an Int holds.
+  var after = i128(0)
+  for span in spans { after += span.frames() }
+
+  var stretches = List<Stretch>(), join = List<Span>(), join_frames = i128(0)
+  for span in spans {
+    after -= span.frames()
+
+    // A short join takes in the piece after it. If all that follows a piece is short, that's a
+    // join with no piece after it, which takes in this one.
+    if can_keep(span, lengths, is_whole_result: spans.size == 1)
+        and not is_short(join_frames, lengths)
+        and not is_short(after, lengths) {
+      if not join.is_empty() { stretches.push(:join(replace(edit join, []))) }
+      stretches.push(:kept(span.origin))
+      join_frames = 0
+    } else {
+      join.push(span)
+      join_frames += span.frames()
+    }
+  }
+
+  if not join.is_empty() { stretches.push(:join(join)) }
+  stretches
+}
+
+fn can_keep(span: Span, lengths: Lengths, is_whole_result: Bool) -> Bool {
+  span.frames() == span.origin.frames
+    and span.frames() <= lengths.max_frames
+    and (span.frames() >= lengths.min_frames or is_whole_result)
+}
+
+// Whether there are some frames, but too few for a piece.
+fn is_short(frames: i128, lengths: Lengths) -> Bool { 0 < frames < lengths.min_frames }
+
+// Returns each piece that has a frame in a join, in order of first use.
+pub fn joined_origins(stretches: [Stretch]) -> Set<Origin> {
+  var origins = Set<Origin>()
+  for stretch in stretches {
+    if stretch is :join(spans) {
+      for span in spans { origins.add(span.origin) }
+    }
+  }
+
+  origins
+}
