@@ -110,3 +110,78 @@ pub fn needed_ids(parts: [Part], settings: Settings) -> Set<PieceId> fails BadPa
 
   ids
 }
+
+// Edits packed recordings. The result plays these parts in order, and each frame of a range decodes
+// to exactly what it did before.
+//
+// `stored` has to have the pieces that needed_ids names, and any others are ignored. The result has
+// only the pieces that were packed for this edit. If you don't trust a manifest, set max_samples,
+// which limits both the pieces that are unpacked and the joins that are made of them.
+pub fn splice(
+  parts: [Part],
+  settings: Settings,
+  stored: Pieces,
+  supplied: Set<PieceId> = Set(),
+  max_samples: Size = system.default_decode_limit,
+) -> Encoded fails BadPart | DecodeError {
+  plan = plan_edit(parts, settings)
+  unpacked = plan.unpack(stored, settings.channels, min(max_samples, Size.max_items()))
+  plan.assemble(unpacked, settings, supplied)
+}
+
+// The samples of each piece that has a frame in a join.
+type Unpacked = Map<Origin, List<Sample>>
+
+// Each piece is unpacked once, however many spans it has.
+fn Plan.unpack(self, stored: Pieces, channels: ChannelCount, limit: Size) -> Unpacked {
+  origins = joins.joined_origins(@stretches)
+  var origin_frames = 0
+  for origin in origins { origin_frames = origin_frames.saturating_add(origin.frames) }
+  if max(origin_frames, joins.joined_frames(@stretches)) > limit / channels {
+    fail DecodeError.too_long(limit)
+  }
+
+  var unpacked = Unpacked()
+  for origin in origins {
+    bytes = if origin.is_stored {
+      stored.get(origin.id) else fail DecodeError.missing_piece(origin.id)
+    } else {
+      @new_pieces[origin.id]
+    }
+
+    entry = Entry { id: origin.id, frames: origin.frames, is_supplied: false }
+    unpacked[origin] = decode_piece(Manifest { channels, entries: [entry] }, 0, bytes)
+  }
+
+  unpacked
+}
+
+fn Plan.assemble(self, unpacked: Unpacked, settings: Settings, supplied: Set<PieceId>) -> Encoded {
+  var edited = Encoded { manifest: Manifest { channels: settings.channels } }
+  for stretch in @stretches {
+    match stretch {
+      :kept(Origin { id, frames, is_stored }) => {
+        edited.manifest.entries.push(Entry { id, frames, is_supplied: supplied.has(id) })
+        if not is_stored { edited.pieces[id] = @new_pieces[id] }
+      }
+      :join(spans) => {
+        samples = samples_of(spans, unpacked, settings.channels)
+        _ = edited.add(samples, settings.lossless(), supplied, is_end: true)
+      }
+    }
+  }
+
+  edited
+}
+
+// A join's samples have been rounded once already.
+fn Settings.lossless(self) -> Settings { Settings { ..self, max_error: 0 } }
+
+fn samples_of(spans: [Span], unpacked: Unpacked, channels: ChannelCount) -> List<Sample> {
+  var samples = List<Sample>()
+  for span in spans {
+    samples.extend(unpacked[span.origin][channels * span.from..channels * span.to])
+  }
+
+  samples
+}

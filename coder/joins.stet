@@ -85,3 +85,15 @@ pub fn joined_origins(stretches: [Stretch]) -> Set<Origin> {
 
   origins
 }
+
+// Returns how many frames the joins have in all, or the largest Int if that's less.
+pub fn joined_frames(stretches: [Stretch]) -> Int {
+  var count = 0
+  for stretch in stretches {
+    if stretch is :join(spans) {
+      for span in spans { count = count.saturating_add(span.frames()) }
+    }
+  }
+
+  count
+}
