@@ -1,4 +1,4 @@
-import ./coder/sounds { rising_ramp, silence }
+import ./coder/sounds { hum, noise, rising_ramp, silence }
 
 const ramp_settings = Settings { channels: 1, max_error: 8 }
 const ramp_in_stereo = Settings { ..ramp_settings, channels: 2 }
@@ -144,7 +144,7 @@ fn splice_a(a: Encoded, parts: [Part], needs: [Int]) -> Encoded {
 
 test "a cough is cut with two stored pieces, and one comes back" {
   a = version_a()
-  parts: List<Part> = [:range(a.manifest, 0, 100_000), :range(a.manifest, 103_210, 480_000)]
+  parts = cough_cut_from(a.manifest)
   Encoded { manifest, pieces } = splice_a(a, parts, needs: [9, 10])
   expect manifest.entries.size == 54 and manifest.frame_count() == 476_790
   expect new_entries(manifest) == [(9, 19_158)]
@@ -244,4 +244,162 @@ test "the error doesn't grow over twenty edits" {
   expect version.entries.count(entry => a.pieces.has(entry.id)) == 49
   decoded = decode(version, store)
   expect every at, sample in samples { (decoded[at] - sample).abs() <= 8 }
+}
+
+fn cough_cut_from(a: Manifest) -> List<Part> {
+  [:range(a, 0, 100_000), :range(a, 103_210, 480_000)]
+}
+
+fn with_last_bit_changed(pieces: Pieces, id: PieceId) -> Pieces {
+  var damaged = copy pieces
+  damaged[id][pieces[id].size - 1] ^= 1
+  damaged
+}
+
+test "a needed piece that's missing or damaged is named, and the others are ignored" {
+  Encoded { manifest, pieces } = version_a()
+  (parts, ids) = (cough_cut_from(manifest), ids_in_order(manifest.entries))
+  without_ten = only(pieces, manifest.ids().difference(Set.of([ids[10]])))
+  expect splice(parts, ramp_settings, without_ten) fails :missing_piece(id) and id == ids[10]
+  expect splice(parts, ramp_settings, with_last_bit_changed(pieces, ids[9])) fails :damaged_piece(
+    named
+  ) and named == ids[9]
+  expect splice(parts, ramp_settings, with_last_bit_changed(pieces, ids[30]))
+    == splice(parts, ramp_settings, pieces)
+}
+
+// Short pieces, so that a small recording has many.
+const small = Settings { channels: 1, max_error: 6, min_frames: 20, max_frames: 60 }
+
+test "a change to any byte of a needed piece is noticed, though one frame is taken" {
+  Encoded { manifest, pieces } = encode(hum(1, 100), small)
+  first = manifest.entries[0].id
+  for at in 0..pieces[first].size {
+    var damaged = copy pieces
+    damaged[first][at] ^= 1
+    expect splice([:range(manifest, 0, 1)], small, damaged) fails :damaged_piece(id) and id == first
+  }
+}
+
+test "an entry that disagrees with its piece is refused, even after one that agrees" {
+  Encoded { manifest, pieces } = encode(hum(1, 10), small)
+  entry = manifest.entries[0]
+  forged = Manifest { ..manifest, entries: [entry, Entry { ..entry, frames: each(9, 11) }] }
+  expect splice([:range(forged, 0, 19)], small, pieces) fails :damaged_piece(id) and id == entry.id
+}
+
+test "new samples and a stored piece with the same id don't stand in for each other" {
+  samples = hum(1, 10)
+  Encoded { manifest, pieces } = encode(samples, small)
+  (fresh, old_range) = (Part.new_samples(samples), Part.range(manifest, 0, 10))
+  damaged = with_last_bit_changed(pieces, manifest.entries[0].id)
+  expect splice([fresh, old_range], small, Map()) fails :missing_piece(_)
+  expect splice([fresh, old_range], small, damaged) fails :damaged_piece(_)
+  expect splice([fresh, fresh], small, damaged) == splice([old_range, old_range], small, pieces)
+}
+
+test "max_samples limits the pieces that an edit unpacks" {
+  Encoded { manifest, pieces } = version_a()
+  parts = cough_cut_from(manifest)
+  expect splice(parts, ramp_settings, pieces, max_samples: 1000) fails :too_long(1000)
+  expect splice(parts, ramp_settings, pieces, max_samples: 100_000)
+    == splice(parts, ramp_settings, pieces)
+
+  // B's first piece has 7,433 frames, and counts once.
+  b = version_b()
+  two_frames: List<Part> = [:range(b.manifest, 0, 1), :range(b.manifest, 5, 6)]
+  expect splice(two_frames, ramp_in_stereo, b.pieces, max_samples: 14_866).pieces.size == 1
+  expect splice(two_frames, ramp_in_stereo, b.pieces, max_samples: 14_865) fails :too_long(14_865)
+  expect splice([:range(manifest, 0, 480_000)], ramp_settings, Map(), max_samples: 0).manifest
+    == manifest
+}
+
+test "max_samples limits the joins that a manifest makes by repeating one piece" {
+  two_channels = Settings { ..small, channels: 2 }
+  Encoded { manifest, pieces } = encode(silence(20), two_channels)
+  repeated = Manifest { ..manifest, entries: List.filled(50, manifest.entries[0]) }
+  parts: List<Part> = [:range(repeated, 0, 500)]
+  expect splice(parts, two_channels, pieces, max_samples: 1000).manifest.sample_count() == 1000
+  expect splice(parts, two_channels, pieces, max_samples: 999) fails :too_long(999)
+}
+
+test "joins that no list could hold are refused, even with no limit" {
+  entry = Entry { id: PieceId.of_bytes([]), frames: piece.max_frames, is_supplied: false }
+  huge = Manifest { channels: piece.max_channels, entries: List.filled(257, entry) }
+  settings = Settings { ..small, channels: piece.max_channels }
+  expect splice([:range(huge, 0, huge.frame_count())], settings, Map()) fails :too_long(limit)
+    and limit == Size.max_items()
+}
+
+// Where a drawn range starts or ends. The last two seldom come up by chance.
+type Place = frame(u16) | start_of_entry(u8) | where_the_last_ended
+
+type DrawnPart = taken(u8, Place, Place) | retake(u8)
+
+fn frame_at(place: Place, version: Manifest, last_end: Int) -> Int {
+  match place {
+    :frame(number) => Int(number) % (version.frame_count() + 1)
+    :start_of_entry(number) =>
+      version.entries[..Int(number) % (version.entries.size + 1)].sum(entry => Int(entry.frames))
+    :where_the_last_ended => min(last_end, version.frame_count())
+  }
+}
+
+fn parts_for(drawn: [DrawnPart], versions: [Manifest], retake: [Sample]) -> List<Part> {
+  var parts = List<Part>(), last_end = 0
+  for choice in drawn {
+    match choice {
+      :taken(number, one, other) => {
+        index = Int(number) % versions.size
+        ends = [one, other].map(place => frame_at(place, versions[index], last_end)).sorted()
+        parts.push(:range(versions[index], ends[0], ends[1]))
+        last_end = ends[1]
+      }
+      :retake(frames) => parts.push(:new_samples(retake[..versions[0].channels * frames]))
+    }
+  }
+
+  parts
+}
+
+test "any edits of edits play their parts, and keep the rules of an encoded version" (
+  seed: u64,
+  is_stereo: Bool,
+  edits: [List<DrawnPart>; 3],
+) {
+  settings = Settings { ..small, channels: if is_stereo { 2 } else { 1 } }
+
+  // Other settings give pieces that are too short or too long to keep.
+  originals = [
+    encode(hum(seed, 300) + silence(200), settings),
+    encode(noise(seed, 100, 8_000_000), Settings { ..settings, min_frames: 8, max_error: 9000 }),
+    encode(hum(seed, 300), Settings { ..settings, min_frames: 45, max_frames: 90 }),
+  ]
+  var versions = originals.map(original => original.manifest), store = Pieces()
+  for original in originals { store = together(store, original.pieces) }
+
+  retake = hum(seed +% 1, 510)
+  for drawn in edits {
+    parts = parts_for(drawn.first_items(6), versions, retake)
+    Encoded { manifest, pieces } = checked_splice(parts, settings, store, versions[0].ids())
+    expect manifest.entries.all(entry => min(20, manifest.frame_count()) <= entry.frames <= 60)
+    expect pieces.all((id, bytes) => manifest.ids().has(id) and id == PieceId.of_bytes(bytes))
+
+    needed = needed_ids(parts, settings)
+    for id in needed {
+      others = only(store, needed.difference(Set.of([id])))
+      expect splice(parts, settings, others) fails :missing_piece(named) and named == id
+    }
+
+    store = together(store, pieces)
+    versions.push(manifest)
+  }
+}
+
+test "a join is cut and packed as encoding it alone would, with no error" {
+  Encoded { manifest, pieces } =
+    encode(hum(1, 2000), Settings { ..small, min_frames: 100, max_frames: 400 })
+  settings = Settings { ..small, min_levels: 1 }
+  expect splice([:range(manifest, 3, 1990)], settings, pieces)
+    == encode(decode(manifest, pieces)[3..1990], Settings { ..settings, max_error: 0 })
 }
