@@ -2,7 +2,7 @@
 
 import random
 
-import stablesound { CutOff, Encoder, PieceId, Sample, Settings }
+import stablesound { CutOff, Encoder, Part, PieceId, Sample, Settings }
 
 import ../demo/music
 
@@ -59,6 +59,42 @@ fn check_ten_minutes() {
   check(new_count <= 3 * cuts, "a cut only changes the pieces beside it")
 }
 
+// Takes these ranges of frames from the packed samples.
+fn check_splice(samples: [Sample], ranges: [(Int, Int)], settings: Settings) {
+  original = stablesound.encode(samples, settings)
+  parts = ranges.map(((from, to)) => Part.range(original.manifest, from, to))
+  edited = stablesound.splice(parts, settings, original.pieces, original.manifest.ids())
+
+  var store = original.pieces
+  for id in edited.manifest.new_ids() { store[id] = edited.pieces[id] }
+  before = stablesound.decode(original.manifest, store)
+  check(
+    stablesound.decode(edited.manifest, store)
+      == ranges.flat_map(((from, to)) => before[settings.channels * from..settings.channels * to]),
+    "an edit plays its parts",
+  )
+}
+
+fn check_large_splices() {
+  settings = Settings { channels: 2, max_error: 8 }
+  samples = music.plucked(seconds: 600)
+  half_second = music.rate / 2
+  check_splice(
+    samples,
+    List.filled_by(1200, at => (at * half_second + 100, (at + 1) * half_second)),
+    settings,
+  )
+
+  // Played backwards, each piece has thousands of parts, and must only be unpacked once.
+  backwards = List.filled_by(1_000_000, at => (999_999 - at, 1_000_000 - at))
+  check_splice(samples[..2_000_000], backwards, settings)
+
+  longest = Settings { channels: 1, max_error: 8, min_frames: 1 << 23, max_frames: 1 << 24 }
+  check_splice(loudest_noise(1 << 24), [(1, 1 << 24), (0, 1)], longest)
+  widest = Settings { channels: 65_535, max_error: 1000 }
+  check_splice(loudest_noise(65_535 * 100), [(50, 100), (0, 49)], widest)
+}
+
 fn loudest_noise(size: Size) -> List<Sample> {
   var rng = random.new(1)
   List.filled_by(size, _ => Sample(rng.below(1 << 24) - (1 << 23)))
@@ -86,6 +122,7 @@ fn check_pinned_bytes() {
 fn main() {
   check_pinned_bytes()
   check_ten_minutes()
+  check_large_splices()
 
   // The longest piece and the most channels that the format allows, and then the shortest pieces.
   longest = Settings { channels: 1, max_error: 0, min_frames: 1 << 23, max_frames: 1 << 24 }
