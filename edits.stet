@@ -35,7 +35,34 @@ BadPart is Shown {
   }
 }
 
+spec fn Part.is_allowed(self, channels: ChannelCount) -> Bool {
+  match self {
+    :range(version, from, to) =>
+      0 <= from <= to <= version.exact_frames() and version.channels == channels
+    :new_samples(samples) => samples.size % channels == 0
+  }
+}
+
+spec fn are_allowed(parts: [Part], channels: ChannelCount) -> Bool {
+  every part in parts { part.is_allowed(channels) }
+}
+
+// Whether one of the ranges' versions has this piece.
+spec fn is_listed(parts: [Part], id: PieceId) -> Bool {
+  any part in parts {
+    part is :range(version, _, _) and any entry in version.entries { entry.id == id }
+  }
+}
+
+spec fn is_first_bad(parts: [Part], index: Size, channels: ChannelCount) -> Bool {
+  index < parts.size
+    and are_allowed(parts[..index], channels)
+    and not parts[index].is_allowed(channels)
+}
+
 fn Part.fault(self, channels: ChannelCount) -> PartFault? {
+  claim (result is none) == @is_allowed(channels)
+
   match self {
     :range(_, from, to) if from > to => :backwards
     :range(version, from, to) if from < 0 or to > version.frame_count() =>
@@ -63,6 +90,15 @@ fn is_same_version(one: Manifest, other: Manifest) -> Bool {
 
 // Refuses a bad part, leaves out the empty ones, and merges each range with one that it continues.
 fn tidied(parts: [Part], channels: ChannelCount) -> List<Part> {
+  claim succeeds == are_allowed(parts, channels)
+  claim if fails BadPart { index, .. } { is_first_bad(parts, index, channels) }
+  claim if succeeds { are_allowed(result, channels) }
+  claim if succeeds {
+    every id: PieceId {
+      if is_listed(result, id) { is_listed(parts, id) }
+    }
+  }
+
   var tidy = List<Part>()
   for index, part in parts {
     if part.fault(channels) is some(fault) { fail BadPart { index, fault } }
@@ -84,15 +120,50 @@ fn tidied(parts: [Part], channels: ChannelCount) -> List<Part> {
 // How an edit is cut, and the pieces that its new samples pack to by themselves.
 data Plan { stretches: List<Stretch>, new_pieces: Pieces }
 
+spec fn has_new_pieces(pieces: Pieces, spans: [Span]) -> Bool {
+  every span in spans { span.origin.is_stored or pieces.has(span.origin.id) }
+}
+
+spec fn Plan.is_whole(self) -> Bool {
+  are_under_their_hashes(@new_pieces)
+    and every stretch in @stretches { has_new_pieces(@new_pieces, stretch.spans()) }
+}
+
+spec fn Plan.needs(self, id: PieceId) -> Bool {
+  any origin: Origin {
+    origin.id == id and origin.is_stored and joins.is_joined(@stretches, origin)
+  }
+}
+
+spec fn Plan.keeps_stored(self, id: PieceId) -> Bool {
+  any stretch in @stretches {
+    stretch is :kept(origin) and origin.is_stored and origin.id == id
+  }
+}
+
 fn plan_edit(parts: [Part], settings: Settings) -> Plan {
+  claim succeeds == are_allowed(parts, settings.channels)
+  claim if fails BadPart { index, .. } { is_first_bad(parts, index, settings.channels) }
+  claim if succeeds { result.is_whole() }
+  claim if succeeds {
+    every stretch in result.stretches {
+      if stretch is :kept(origin) and origin.is_stored { is_listed(parts, origin.id) }
+    }
+  }
+
   var spans = List<Span>(), new_pieces = Pieces()
   for part in tidied(parts, settings.channels) {
+    invariant has_new_pieces(new_pieces, spans) and are_under_their_hashes(new_pieces)
+    invariant every span in spans {
+      if span.origin.is_stored { is_listed(parts, span.origin.id) }
+    }
+
     match part {
       :range(version, from, to) => spans.append(joins.spans_of(version, from, to, is_stored: true))
       :new_samples(samples) => {
         Encoded { manifest, pieces } = encode(samples, settings) catch PartialFrame(_) { never }
         spans.append(joins.spans_of(manifest, 0, manifest.frame_count(), is_stored: false))
-        for id, bytes in pieces { new_pieces[id] = bytes }
+        add_all(edit new_pieces, pieces)
       }
     }
   }
@@ -100,11 +171,32 @@ fn plan_edit(parts: [Part], settings: Settings) -> Plan {
   Plan { stretches: joins.divide(spans, settings.lengths()), new_pieces }
 }
 
+fn add_all(edit pieces: Pieces, more: Pieces) {
+  claim every id: PieceId { pieces.get(id) == (more.get(id) else (old pieces).get(id)) }
+
+  for id, bytes in more { pieces[id] = bytes }
+}
+
 // Returns the stored pieces that `splice` needs for this edit, which are those with a frame in a
 // join.
 pub fn needed_ids(parts: [Part], settings: Settings) -> Set<PieceId> fails BadPart {
+  claim succeeds == are_allowed(parts, settings.channels)
+  claim if fails BadPart { index, .. } { is_first_bad(parts, index, settings.channels) }
+  claim if succeeds {
+    every id: PieceId { result.has(id) == plan_edit(parts, settings).needs(id) }
+  }
+
+  claim never panics
+  claim terminates
+
+  origins = joins.joined_origins(plan_edit(parts, settings).stretches)
   var ids = Set<PieceId>()
-  for origin in joins.joined_origins(plan_edit(parts, settings).stretches) {
+  for origin in origins {
+    invariant every done in origins { _rest.has(done) or not done.is_stored or ids.has(done.id) }
+    invariant every id in ids {
+      any done in origins { done.id == id and done.is_stored }
+    }
+
     if origin.is_stored { ids.add(origin.id) }
   }
 
@@ -124,16 +216,69 @@ pub fn splice(
   supplied: Set<PieceId> = Set(),
   max_samples: Size = system.default_decode_limit,
 ) -> Encoded fails BadPart | DecodeError {
+  claim if not are_allowed(parts, settings.channels) { fails BadPart }
+  claim if fails BadPart { index, .. } { is_first_bad(parts, index, settings.channels) }
+
+  // Nothing is packed unless each needed piece is there, and has the hash that its manifest gives.
+  claim if succeeds {
+    every id in needed_ids(parts, settings) { is_intact_in(stored, id) }
+  }
+
+  claim if fails :missing_piece(id) { needed_ids(parts, settings).has(id) and not stored.has(id) }
+  claim if succeeds {
+    result.is_marked_by(supplied) and are_under_their_hashes(result.pieces)
+  }
+
+  // No piece is lost: each either comes back, or is one that the caller's versions had.
+  claim if succeeds {
+    every entry in result.manifest.entries {
+      result.pieces.has(entry.id) or is_listed(parts, entry.id)
+    }
+  }
+
+  claim never panics
+  claim terminates
+
   plan = plan_edit(parts, settings)
   unpacked = plan.unpack(stored, settings.channels, min(max_samples, Size.max_items()))
   plan.assemble(unpacked, settings, supplied)
 }
 
+spec fn is_intact_in(stored: Pieces, id: PieceId) -> Bool {
+  stored.get(id) is some(bytes) and id_of(bytes) == id
+}
+
+spec fn Encoded.is_marked_by(self, supplied: Set<PieceId>) -> Bool {
+  every entry in @manifest.entries { entry.is_supplied == supplied.has(entry.id) }
+}
+
 // The samples of each piece that has a frame in a join.
 type Unpacked = Map<Origin, List<Sample>>
 
+spec fn has_samples(unpacked: Unpacked, spans: [Span], channels: Int) -> Bool {
+  every span in spans {
+    unpacked.get(span.origin) is some(samples) and samples.size == channels * span.origin.frames
+  }
+}
+
+spec fn Plan.has_samples(self, unpacked: Unpacked, channels: Int) -> Bool {
+  every stretch in @stretches {
+    if stretch is :join(spans) { has_samples(unpacked, spans, channels) }
+  }
+}
+
 // Each piece is unpacked once, however many spans it has.
 fn Plan.unpack(self, stored: Pieces, channels: ChannelCount, limit: Size) -> Unpacked {
+  proved require @is_whole()
+  claim if succeeds { @has_samples(result, channels) }
+  claim if succeeds {
+    every id: PieceId {
+      if @needs(id) { is_intact_in(stored, id) }
+    }
+  }
+
+  claim if fails :missing_piece(id) { @needs(id) and not stored.has(id) }
+
   origins = joins.joined_origins(@stretches)
   var origin_frames = 0
   for origin in origins { origin_frames = origin_frames.saturating_add(origin.frames) }
@@ -143,6 +288,12 @@ fn Plan.unpack(self, stored: Pieces, channels: ChannelCount, limit: Size) -> Unp
 
   var unpacked = Unpacked()
   for origin in origins {
+    invariant every done in origins { _rest.has(done) or unpacked.has(done) }
+    invariant every done, samples in unpacked {
+      samples.size == channels * done.frames
+        and (not done.is_stored or is_intact_in(stored, done.id))
+    }
+
     bytes = if origin.is_stored {
       stored.get(origin.id) else fail DecodeError.missing_piece(origin.id)
     } else {
@@ -157,8 +308,20 @@ fn Plan.unpack(self, stored: Pieces, channels: ChannelCount, limit: Size) -> Unp
 }
 
 fn Plan.assemble(self, unpacked: Unpacked, settings: Settings, supplied: Set<PieceId>) -> Encoded {
+  proved require @is_whole() and @has_samples(unpacked, settings.channels)
+  claim result.is_marked_by(supplied) and are_under_their_hashes(result.pieces)
+  claim every entry in result.manifest.entries {
+    result.pieces.has(entry.id) or @keeps_stored(entry.id)
+  }
+
   var edited = Encoded { manifest: Manifest { channels: settings.channels } }
   for stretch in @stretches {
+    invariant edited.manifest.channels == settings.channels
+    invariant edited.is_marked_by(supplied) and are_under_their_hashes(edited.pieces)
+    invariant every entry in edited.manifest.entries {
+      edited.pieces.has(entry.id) or @keeps_stored(entry.id)
+    }
+
     match stretch {
       :kept(Origin { id, frames, is_stored }) => {
         edited.manifest.entries.push(Entry { id, frames, is_supplied: supplied.has(id) })
@@ -178,6 +341,8 @@ fn Plan.assemble(self, unpacked: Unpacked, settings: Settings, supplied: Set<Pie
 fn Settings.lossless(self) -> Settings { Settings { ..self, max_error: 0 } }
 
 fn samples_of(spans: [Span], unpacked: Unpacked, channels: ChannelCount) -> List<Sample> {
+  proved require has_samples(unpacked, spans, channels)
+
   var samples = List<Sample>()
   for span in spans {
     samples.extend(unpacked[span.origin][channels * span.from..channels * span.to])

@@ -16,6 +16,9 @@ pub fn Span.frames(self) -> FrameCount { @to - @from }
 // Returns a span for each piece that has some of a version's frames in from..to.
 pub fn spans_of(version: Manifest, from: Int, to: Int, is_stored: Bool) -> List<Span> {
   require 0 <= from <= to
+  claim every span in result {
+    span.origin.is_stored == is_stored and version.entries.any(entry => entry.id == span.origin.id)
+  }
 
   var spans = List<Span>(), skip = from, left = to - from
   for Entry { id, frames, .. } in version.entries {
@@ -37,14 +40,29 @@ pub fn spans_of(version: Manifest, from: Int, to: Int, is_stored: Bool) -> List<
 // What an edit's result is made of: whole pieces that keep their ids, and the frames between them.
 pub type Stretch = kept(Origin) | join(List<Span>)
 
+pub spec fn Stretch.spans(self) -> [Span] {
+  match self {
+    :kept(origin) => [Span { origin, from: 0, to: origin.frames }]
+    :join(spans) => spans
+  }
+}
+
+pub spec fn spans_in(stretches: [Stretch]) -> [Span] {
+  stretches.flat_map(stretch => stretch.spans())
+}
+
 // Divides an edit's spans into kept pieces and joins.
 pub fn divide(spans: [Span], lengths: Lengths) -> List<Stretch> {
+  claim spans_in(result) == spans
+
   // A manifest from outside can list more frames than an Int holds.
   var after = i128(0)
   for span in spans { after += span.frames() }
 
   var stretches = List<Stretch>(), join = List<Span>(), join_frames = i128(0)
-  for span in spans {
+  for at, span in spans {
+    invariant spans_in(stretches) + join == spans[..at]
+
     after -= span.frames()
 
     // A short join takes in the piece after it. If all that follows a piece is short, that's a
@@ -74,8 +92,16 @@ fn can_keep(span: Span, lengths: Lengths, is_whole_result: Bool) -> Bool {
 // Whether there are some frames, but too few for a piece.
 fn is_short(frames: i128, lengths: Lengths) -> Bool { 0 < frames < lengths.min_frames }
 
+pub spec fn is_joined(stretches: [Stretch], origin: Origin) -> Bool {
+  any stretch in stretches {
+    stretch is :join(spans) and any span in spans { span.origin == origin }
+  }
+}
+
 // Returns each piece that has a frame in a join, in order of first use.
 pub fn joined_origins(stretches: [Stretch]) -> Set<Origin> {
+  claim every origin: Origin { result.has(origin) == is_joined(stretches, origin) }
+
   var origins = Set<Origin>()
   for stretch in stretches {
     if stretch is :join(spans) {
