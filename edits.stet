@@ -35,6 +35,17 @@ BadPart is Shown {
   }
 }
 
+spec fn Part.frames(self, channels: ChannelCount) -> Int {
+  match self {
+    :range(_, from, to) => to - from
+    :new_samples(samples) => samples.size / channels
+  }
+}
+
+spec fn frames_of(parts: [Part], channels: ChannelCount) -> Int {
+  parts.sum(part => part.frames(channels))
+}
+
 spec fn Part.is_allowed(self, channels: ChannelCount) -> Bool {
   match self {
     :range(version, from, to) =>
@@ -93,6 +104,7 @@ fn tidied(parts: [Part], channels: ChannelCount) -> List<Part> {
   claim succeeds == are_allowed(parts, channels)
   claim if fails BadPart { index, .. } { is_first_bad(parts, index, channels) }
   claim if succeeds { are_allowed(result, channels) }
+  claim if succeeds { frames_of(result, channels) == frames_of(parts, channels) }
   claim if succeeds {
     every id: PieceId {
       if is_listed(result, id) { is_listed(parts, id) }
@@ -101,6 +113,8 @@ fn tidied(parts: [Part], channels: ChannelCount) -> List<Part> {
 
   var tidy = List<Part>()
   for index, part in parts {
+    invariant frames_of(tidy, channels) == frames_of(parts[..index], channels)
+
     if part.fault(channels) is some(fault) { fail BadPart { index, fault } }
     if part.is_empty() { continue }
 
@@ -141,18 +155,30 @@ spec fn Plan.keeps_stored(self, id: PieceId) -> Bool {
   }
 }
 
+spec fn Plan.frames(self) -> Int { joins.frames_in(joins.spans_in(@stretches)) }
+
+spec fn Plan.fits(self, settings: Settings) -> Bool {
+  every stretch in @stretches { stretch.fits(settings.lengths(), @frames()) }
+}
+
 fn plan_edit(parts: [Part], settings: Settings) -> Plan {
   claim succeeds == are_allowed(parts, settings.channels)
   claim if fails BadPart { index, .. } { is_first_bad(parts, index, settings.channels) }
   claim if succeeds { result.is_whole() }
+  claim if succeeds {
+    result.frames() == frames_of(parts, settings.channels) and result.fits(settings)
+  }
+
   claim if succeeds {
     every stretch in result.stretches {
       if stretch is :kept(origin) and origin.is_stored { is_listed(parts, origin.id) }
     }
   }
 
+  tidy = tidied(parts, settings.channels)
   var spans = List<Span>(), new_pieces = Pieces()
-  for part in tidied(parts, settings.channels) {
+  for index, part in tidy {
+    invariant joins.frames_in(spans) == frames_of(tidy[..index], settings.channels)
     invariant has_new_pieces(new_pieces, spans) and are_under_their_hashes(new_pieces)
     invariant every span in spans {
       if span.origin.is_stored { is_listed(parts, span.origin.id) }
@@ -229,6 +255,10 @@ pub fn splice(
     result.is_marked_by(supplied) and are_under_their_hashes(result.pieces)
   }
 
+  claim if succeeds {
+    result.has_length(frames_of(parts, settings.channels), settings)
+  }
+
   // No piece is lost: each either comes back, or is one that the caller's versions had.
   claim if succeeds {
     every entry in result.manifest.entries {
@@ -250,6 +280,17 @@ spec fn is_intact_in(stored: Pieces, id: PieceId) -> Bool {
 
 spec fn Encoded.is_marked_by(self, supplied: Set<PieceId>) -> Bool {
   every entry in @manifest.entries { entry.is_supplied == supplied.has(entry.id) }
+}
+
+spec fn Settings.allows_length(self, entry: Entry, total_frames: Int) -> Bool {
+  min(@min_frames, total_frames) <= entry.frames <= @max_frames
+}
+
+// It has this many frames, in pieces whose lengths the settings allow.
+spec fn Encoded.has_length(self, frames: Int, settings: Settings) -> Bool {
+  @manifest.channels == settings.channels
+    and @manifest.exact_frames() == frames
+    and every entry in @manifest.entries { settings.allows_length(entry, frames) }
 }
 
 // The samples of each piece that has a frame in a join.
@@ -309,14 +350,18 @@ fn Plan.unpack(self, stored: Pieces, channels: ChannelCount, limit: Size) -> Unp
 
 fn Plan.assemble(self, unpacked: Unpacked, settings: Settings, supplied: Set<PieceId>) -> Encoded {
   proved require @is_whole() and @has_samples(unpacked, settings.channels)
+  proved require @fits(settings)
+  claim result.has_length(@frames(), settings)
   claim result.is_marked_by(supplied) and are_under_their_hashes(result.pieces)
   claim every entry in result.manifest.entries {
     result.pieces.has(entry.id) or @keeps_stored(entry.id)
   }
 
   var edited = Encoded { manifest: Manifest { channels: settings.channels } }
-  for stretch in @stretches {
+  for index, stretch in @stretches {
     invariant edited.manifest.channels == settings.channels
+    invariant edited.manifest.exact_frames() == joins.frames_in(joins.spans_in(@stretches[..index]))
+    invariant every entry in edited.manifest.entries { settings.allows_length(entry, @frames()) }
     invariant edited.is_marked_by(supplied) and are_under_their_hashes(edited.pieces)
     invariant every entry in edited.manifest.entries {
       edited.pieces.has(entry.id) or @keeps_stored(entry.id)
@@ -342,9 +387,12 @@ fn Settings.lossless(self) -> Settings { Settings { ..self, max_error: 0 } }
 
 fn samples_of(spans: [Span], unpacked: Unpacked, channels: ChannelCount) -> List<Sample> {
   proved require has_samples(unpacked, spans, channels)
+  claim result.size == channels * joins.frames_in(spans)
 
   var samples = List<Sample>()
-  for span in spans {
+  for index, span in spans {
+    invariant samples.size == channels * joins.frames_in(spans[..index])
+
     samples.extend(unpacked[span.origin][channels * span.from..channels * span.to])
   }
 

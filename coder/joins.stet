@@ -13,15 +13,23 @@ pub data Span { origin: Origin, from: Size, to: Size } where from < to <= origin
 
 pub fn Span.frames(self) -> FrameCount { @to - @from }
 
+pub spec fn frames_in(spans: [Span]) -> Int { spans.sum(span => Int(span.frames())) }
+
 // Returns a span for each piece that has some of a version's frames in from..to.
 pub fn spans_of(version: Manifest, from: Int, to: Int, is_stored: Bool) -> List<Span> {
   require 0 <= from <= to
+  proved require to <= version.exact_frames()
+  claim frames_in(result) == to - from
   claim every span in result {
     span.origin.is_stored == is_stored and version.entries.any(entry => entry.id == span.origin.id)
   }
 
   var spans = List<Span>(), skip = from, left = to - from
-  for Entry { id, frames, .. } in version.entries {
+  for index, Entry { id, frames, .. } in version.entries {
+    invariant skip >= 0 and left >= 0 and frames_in(spans) + left == to - from
+    invariant left == 0
+      or to - left - skip == version.entries[..index].sum(entry => Int(entry.frames))
+
     if left == 0 { break }
 
     if skip >= frames {
@@ -51,9 +59,16 @@ pub spec fn spans_in(stretches: [Stretch]) -> [Span] {
   stretches.flat_map(stretch => stretch.spans())
 }
 
+// It's long enough to be a piece, and if it's kept as one, it isn't too long.
+pub spec fn Stretch.fits(self, lengths: Lengths, total_frames: Int) -> Bool {
+  frames_in(@spans()) >= min(lengths.min_frames, total_frames)
+    and (self is not :kept(_) or frames_in(@spans()) <= lengths.max_frames)
+}
+
 // Divides an edit's spans into kept pieces and joins.
 pub fn divide(spans: [Span], lengths: Lengths) -> List<Stretch> {
   claim spans_in(result) == spans
+  claim every stretch in result { stretch.fits(lengths, frames_in(spans)) }
 
   // A manifest from outside can list more frames than an Int holds.
   var after = i128(0)
@@ -62,6 +77,10 @@ pub fn divide(spans: [Span], lengths: Lengths) -> List<Stretch> {
   var stretches = List<Stretch>(), join = List<Span>(), join_frames = i128(0)
   for at, span in spans {
     invariant spans_in(stretches) + join == spans[..at]
+    invariant join_frames == frames_in(join) and after == frames_in(spans) - frames_in(spans[..at])
+    invariant every stretch in stretches { stretch.fits(lengths, frames_in(spans)) }
+    invariant join_frames + after == 0
+      or join_frames + after >= min(lengths.min_frames, frames_in(spans))
 
     after -= span.frames()
 
