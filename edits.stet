@@ -99,11 +99,30 @@ fn is_same_version(one: Manifest, other: Manifest) -> Bool {
   }
 }
 
+spec fn merged(parts: [Part]) -> [Part] {
+  opaque
+
+  claim every part in result { part is :range(_, _, _) or parts.has(part) }
+
+  part = parts.last() else return []
+  before = merged(parts[..parts.size - 1])
+  if part.is_empty() { return before }
+
+  if part is :range(version, from, to)
+      and before.last() is some(:range(earlier, start, end))
+      and end == from
+      and is_same_version(earlier, version) {
+    return before[..before.size - 1] + [Part.range(version, start, to)]
+  }
+
+  before + [part]
+}
+
 // Refuses a bad part, leaves out the empty ones, and merges each range with one that it continues.
 fn tidied(parts: [Part], channels: ChannelCount) -> List<Part> {
   claim succeeds == are_allowed(parts, channels)
   claim if fails BadPart { index, .. } { is_first_bad(parts, index, channels) }
-  claim if succeeds { are_allowed(result, channels) }
+  claim if succeeds { result == merged(parts) and are_allowed(result, channels) }
   claim if succeeds { frames_of(result, channels) == frames_of(parts, channels) }
   claim if succeeds {
     every id: PieceId {
@@ -113,6 +132,7 @@ fn tidied(parts: [Part], channels: ChannelCount) -> List<Part> {
 
   var tidy = List<Part>()
   for index, part in parts {
+    invariant tidy == merged(parts[..index])
     invariant frames_of(tidy, channels) == frames_of(parts[..index], channels)
 
     if part.fault(channels) is some(fault) { fail BadPart { index, fault } }
@@ -161,10 +181,24 @@ spec fn Plan.fits(self, settings: Settings) -> Bool {
   every stretch in @stretches { stretch.fits(settings.lengths(), @frames()) }
 }
 
+spec fn Part.spans(self, settings: Settings) -> [Span] {
+  match self {
+    :range(version, from, to) => joins.spans_after(version.entries, from, to - from, true)
+    :new_samples(_) => joins.spans_after(@entries(settings), 0, @frames(settings.channels), false)
+  }
+}
+
+spec fn spans_of(parts: [Part], settings: Settings) -> [Span] {
+  parts.flat_map(part => part.spans(settings))
+}
+
 fn plan_edit(parts: [Part], settings: Settings) -> Plan {
   claim succeeds == are_allowed(parts, settings.channels)
   claim if fails BadPart { index, .. } { is_first_bad(parts, index, settings.channels) }
-  claim if succeeds { result.is_whole() }
+  claim if succeeds {
+    result.is_whole() and joins.spans_in(result.stretches) == spans_of(merged(parts), settings)
+  }
+
   claim if succeeds {
     result.frames() == frames_of(parts, settings.channels) and result.fits(settings)
   }
@@ -175,9 +209,20 @@ fn plan_edit(parts: [Part], settings: Settings) -> Plan {
     }
   }
 
+  claim if succeeds {
+    every store: Pieces {
+      if has_new_samples(store, parts, settings) { has_intact(store, result.new_pieces) }
+    }
+  }
+
   tidy = tidied(parts, settings.channels)
   var spans = List<Span>(), new_pieces = Pieces()
   for index, part in tidy {
+    invariant every store: Pieces {
+      if has_new_samples(store, parts, settings) { has_intact(store, new_pieces) }
+    }
+
+    invariant spans == spans_of(tidy[..index], settings)
     invariant joins.frames_in(spans) == frames_of(tidy[..index], settings.channels)
     invariant has_new_pieces(new_pieces, spans) and are_under_their_hashes(new_pieces)
     invariant every span in spans {
@@ -259,6 +304,17 @@ pub fn splice(
     result.has_length(frames_of(parts, settings.channels), settings)
   }
 
+  // an_edit_plays_its_parts says what this means for `decode`.
+  claim if succeeds {
+    every store: Pieces {
+      if has_versions(store, parts, settings)
+          and has_intact(store, stored)
+          and has_new_samples(store, parts, settings) {
+        stands_for(result.manifest, parts_sound(store, parts, settings), store, settings)
+      }
+    }
+  }
+
   // No piece is lost: each either comes back, or is one that the caller's versions had.
   claim if succeeds {
     every entry in result.manifest.entries {
@@ -271,6 +327,7 @@ pub fn splice(
 
   plan = plan_edit(parts, settings)
   unpacked = plan.unpack(stored, settings.channels, min(max_samples, Size.max_items()))
+  proof parts_become_spans(parts, settings)
   plan.assemble(unpacked, settings, supplied)
 }
 
@@ -308,6 +365,12 @@ spec fn Plan.has_samples(self, unpacked: Unpacked, channels: Int) -> Bool {
   }
 }
 
+spec fn is_unpacked_from(unpacked: Unpacked, store: Pieces, channels: ChannelCount) -> Bool {
+  every origin, samples in unpacked {
+    samples == piece_sound(store, origin.id, origin.frames, channels)
+  }
+}
+
 // Each piece is unpacked once, however many spans it has.
 fn Plan.unpack(self, stored: Pieces, channels: ChannelCount, limit: Size) -> Unpacked {
   proved require @is_whole()
@@ -315,6 +378,14 @@ fn Plan.unpack(self, stored: Pieces, channels: ChannelCount, limit: Size) -> Unp
   claim if succeeds {
     every id: PieceId {
       if @needs(id) { is_intact_in(stored, id) }
+    }
+  }
+
+  claim if succeeds {
+    every store: Pieces {
+      if has_intact(store, stored) and has_intact(store, @new_pieces) {
+        is_unpacked_from(result, store, channels)
+      }
     }
   }
 
@@ -335,17 +406,31 @@ fn Plan.unpack(self, stored: Pieces, channels: ChannelCount, limit: Size) -> Unp
         and (not done.is_stored or is_intact_in(stored, done.id))
     }
 
+    invariant every store: Pieces {
+      if has_intact(store, stored) and has_intact(store, @new_pieces) {
+        is_unpacked_from(unpacked, store, channels)
+      }
+    }
+
     bytes = if origin.is_stored {
       stored.get(origin.id) else fail DecodeError.missing_piece(origin.id)
     } else {
       @new_pieces[origin.id]
     }
 
-    entry = Entry { id: origin.id, frames: origin.frames, is_supplied: false }
-    unpacked[origin] = decode_piece(Manifest { channels, entries: [entry] }, 0, bytes)
+    unpacked[origin] = unpack_piece(origin.id, origin.frames, channels, bytes)
   }
 
   unpacked
+}
+
+fn unpack_piece(
+  id: PieceId,
+  frames: FrameCount,
+  channels: ChannelCount,
+  bytes: [u8],
+) -> List<Sample> {
+  decode_piece(Manifest { channels, entries: [Entry { id, frames, is_supplied: false }] }, 0, bytes)
 }
 
 fn Plan.assemble(self, unpacked: Unpacked, settings: Settings, supplied: Set<PieceId>) -> Encoded {
@@ -355,6 +440,18 @@ fn Plan.assemble(self, unpacked: Unpacked, settings: Settings, supplied: Set<Pie
   claim result.is_marked_by(supplied) and are_under_their_hashes(result.pieces)
   claim every entry in result.manifest.entries {
     result.pieces.has(entry.id) or @keeps_stored(entry.id)
+  }
+
+  claim every store: Pieces {
+    if is_unpacked_from(unpacked, store, settings.channels)
+        and has_origins(store, joins.spans_in(@stretches), settings.channels) {
+      stands_for(
+        result.manifest,
+        spans_sound(store, joins.spans_in(@stretches), settings.channels),
+        store,
+        settings,
+      )
+    }
   }
 
   var edited = Encoded { manifest: Manifest { channels: settings.channels } }
@@ -367,6 +464,19 @@ fn Plan.assemble(self, unpacked: Unpacked, settings: Settings, supplied: Set<Pie
       edited.pieces.has(entry.id) or @keeps_stored(entry.id)
     }
 
+    invariant every store: Pieces {
+      if is_unpacked_from(unpacked, store, settings.channels)
+          and has_origins(store, joins.spans_in(@stretches), settings.channels) {
+        stands_for(
+          edited.manifest,
+          spans_sound(store, joins.spans_in(@stretches[..index]), settings.channels),
+          store,
+          settings,
+        )
+      }
+    }
+
+    spec before = edited.manifest
     match stretch {
       :kept(Origin { id, frames, is_stored }) => {
         edited.manifest.entries.push(Entry { id, frames, is_supplied: supplied.has(id) })
@@ -376,6 +486,20 @@ fn Plan.assemble(self, unpacked: Unpacked, settings: Settings, supplied: Set<Pie
         samples = samples_of(spans, unpacked, settings.channels)
         _ = edited.add(samples, settings.lossless(), supplied, is_end: true)
       }
+    }
+
+    prove every store: Pieces {
+      if is_unpacked_from(unpacked, store, settings.channels)
+          and has_origins(store, joins.spans_in(@stretches), settings.channels) {
+        stands_for(
+          edited.manifest,
+          spans_sound(store, joins.spans_in(@stretches[..index + 1]), settings.channels),
+          store,
+          settings,
+        )
+      }
+    } by {
+      stretch_is_added(before, edited.manifest, @stretches, index, store, settings, supplied)
     }
   }
 
@@ -388,10 +512,18 @@ fn Settings.lossless(self) -> Settings { Settings { ..self, max_error: 0 } }
 fn samples_of(spans: [Span], unpacked: Unpacked, channels: ChannelCount) -> List<Sample> {
   proved require has_samples(unpacked, spans, channels)
   claim result.size == channels * joins.frames_in(spans)
+  claim every store: Pieces {
+    if is_unpacked_from(unpacked, store, channels) { result == spans_sound(store, spans, channels) }
+  }
 
   var samples = List<Sample>()
   for index, span in spans {
     invariant samples.size == channels * joins.frames_in(spans[..index])
+    invariant every store: Pieces {
+      if is_unpacked_from(unpacked, store, channels) {
+        samples == spans_sound(store, spans[..index], channels)
+      }
+    }
 
     samples.extend(unpacked[span.origin][channels * span.from..channels * span.to])
   }

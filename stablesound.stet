@@ -9,7 +9,7 @@ pub module
 // safe.
 must not panic
 
-part edits, promises, proofs/stablesound
+part edits, promises, proofs/edits, proofs/stablesound
 
 import parallel
 import system

@@ -15,10 +15,25 @@ pub fn Span.frames(self) -> FrameCount { @to - @from }
 
 pub spec fn frames_in(spans: [Span]) -> Int { spans.sum(span => Int(span.frames())) }
 
+// The spans of the `count` frames that follow the first `skip`.
+pub spec fn spans_after(entries: [Entry], skip: Int, count: Int, is_stored: Bool) -> [Span] {
+  opaque
+  if entries.size == 0 or skip < 0 or count <= 0 { return [] }
+  Entry { id, frames, .. } = entries[0]
+  if skip >= frames {
+    return spans_after(entries[1..], skip - frames, count, is_stored)
+  }
+
+  to = min(skip + count, frames)
+  [Span { origin: Origin { id, frames, is_stored }, from: skip, to }]
+    + spans_after(entries[1..], 0, skip + count - to, is_stored)
+}
+
 // Returns a span for each piece that has some of a version's frames in from..to.
 pub fn spans_of(version: Manifest, from: Int, to: Int, is_stored: Bool) -> List<Span> {
   require 0 <= from <= to
   proved require to <= version.exact_frames()
+  claim result == spans_after(version.entries, from, to - from, is_stored)
   claim frames_in(result) == to - from
   claim every span in result {
     span.origin.is_stored == is_stored and version.entries.any(entry => entry.id == span.origin.id)
@@ -26,6 +41,8 @@ pub fn spans_of(version: Manifest, from: Int, to: Int, is_stored: Bool) -> List<
 
   var spans = List<Span>(), skip = from, left = to - from
   for index, Entry { id, frames, .. } in version.entries {
+    invariant spans + spans_after(version.entries[index..], skip, left, is_stored)
+      == spans_after(version.entries, from, to - from, is_stored)
     invariant skip >= 0 and left >= 0 and frames_in(spans) + left == to - from
     invariant left == 0
       or to - left - skip == version.entries[..index].sum(entry => Int(entry.frames))
