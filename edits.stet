@@ -132,7 +132,6 @@ fn tidied(parts: [Part], channels: ChannelCount) -> List<Part> {
 
   var tidy = List<Part>()
   for index, part in parts {
-    invariant tidy == merged(parts[..index])
     invariant frames_of(tidy, channels) == frames_of(parts[..index], channels)
 
     if part.fault(channels) is some(fault) { fail BadPart { index, fault } }
@@ -517,14 +516,7 @@ fn samples_of(spans: [Span], unpacked: Unpacked, channels: ChannelCount) -> List
   }
 
   var samples = List<Sample>()
-  for index, span in spans {
-    invariant samples.size == channels * joins.frames_in(spans[..index])
-    invariant every store: Pieces {
-      if is_unpacked_from(unpacked, store, channels) {
-        samples == spans_sound(store, spans[..index], channels)
-      }
-    }
-
+  for span in spans {
     samples.extend(unpacked[span.origin][channels * span.from..channels * span.to])
   }
 

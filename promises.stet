@@ -383,15 +383,6 @@ pub proof fn a_version_decodes_to_its_sound(version: Manifest, store: Pieces) {
   spec decoded = decode(version, store)
   prove every index, entry in version.entries {
     version.part_of(decoded, index) == piece_sound(store, entry.id, entry.frames, version.channels)
-  } by {
-    prove every source: Source {
-      if has_packing(store, source, entry, version.channels) {
-        version.part_of(decoded, index)
-          == piece_sound(store, entry.id, entry.frames, version.channels)
-      }
-    } by {
-      packing_has_its_sound(store, source, entry, version.channels)
-    }
   }
 
   pieces_make_the_sound(store, version, decoded, 0)

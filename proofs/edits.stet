@@ -128,13 +128,10 @@ proof fn a_part_becomes_spans(store: Pieces, part: Part, settings: Settings) {
   claim spans_sound(store, part.spans(settings), settings.channels) == part.sound(store, settings)
   claim has_origins(store, part.spans(settings), settings.channels)
 
-  unfold part.sound(store, settings)
   match part {
     :range(version, from, to) =>
       spans_have_their_range(store, version.entries, from, to - from, true, settings.channels)
     :new_samples(samples) => {
-      prove part.entries(settings).sum(entry => Int(entry.frames))
-        == settings.cuts_of(samples, true).sum()
       spans_have_their_range(
         store,
         part.entries(settings),
@@ -212,19 +209,13 @@ proof fn manifests_join(
   require after.channels == settings.channels, after.entries == before.entries + added.entries
   claim stands_for(after, sound + more, store, settings)
 
-  unfold stands_for(before, sound, store, settings)
-  unfold stands_for(added, more, store, settings)
   spec count = before.entries.size
   prove every index in 0..count + 1 {
     after.start_of(index) == before.start_of(index) <= sound.size
-  } by {
-    prove after.entries[..index] == before.entries[..index]
   }
 
   prove every index in count..after.entries.size + 1 {
     after.start_of(index) == sound.size + added.start_of(index - count)
-  } by {
-    prove after.entries[..index] == before.entries + added.entries[..index - count]
   }
 
   prove every index in 0..count {
@@ -234,8 +225,6 @@ proof fn manifests_join(
   prove every index in count..after.entries.size {
     after.part_of(sound + more, index) == added.part_of(more, index - count)
   }
-
-  unfold stands_for(after, sound + more, store, settings)
 }
 
 // What a stretch adds to the manifest stands for the stretch's sound.
@@ -301,7 +290,6 @@ proof fn a_join_stands_for_its_samples(
   require manifest.entries == settings.lossless().entries_of(samples, supplied)
   claim stands_for(manifest, samples, store, settings)
 
-  prove manifest.exact_frames() == settings.cuts_of(samples, true).sum()
   prove every index, entry in manifest.entries {
     is_entry_for(entry, manifest.part_of(samples, index), store, settings)
   } by {
@@ -310,19 +298,6 @@ proof fn a_join_stands_for_its_samples(
 }
 
 // ## From entries to samples
-
-proof fn packing_has_its_sound(
-  store: Pieces,
-  source: Source,
-  entry: Entry,
-  channels: ChannelCount,
-) {
-  require has_packing(store, source, entry, channels)
-  claim piece_sound(store, entry.id, entry.frames, channels) == source.rounded()
-  claim is_packed_in(store, entry.id, entry.frames, channels)
-
-  prove has_packing(store, source, Entry { ..entry, is_supplied: false }, channels)
-}
 
 proof fn pieces_make_the_sound(store: Pieces, manifest: Manifest, sound: [Sample], first: Int) {
   require 0 <= first <= manifest.entries.size,
@@ -336,7 +311,6 @@ proof fn pieces_make_the_sound(store: Pieces, manifest: Manifest, sound: [Sample
   claim sound[manifest.start_of(first)..]
     == version_sound(store, manifest.entries[first..], manifest.channels)
 
-  unfold version_sound(store, manifest.entries[first..], manifest.channels)
   if first < manifest.entries.size { pieces_make_the_sound(store, manifest, sound, first + 1) }
 }
 
@@ -354,10 +328,6 @@ proof fn the_store_has_the_result(
   }
 
   claim every entry in edited.manifest.entries { is_intact_in(store, entry.id) }
-
-  prove every part in parts {
-    every entry in part.entries(settings) { is_intact_in(store, entry.id) }
-  }
 }
 
 proof fn an_entry_plays_what_it_stands_for(
@@ -376,12 +346,9 @@ proof fn an_entry_plays_what_it_stands_for(
   claim is_packed_in(store, entry.id, entry.frames, settings.channels)
   claim sound == piece_sound(store, entry.id, entry.frames, settings.channels)
 
-  unfold is_entry_for(entry, sound, store, settings)
   if exact.is_one_piece(sound)
       and is_packing(exact.packed(sound), exact.source_of(sound), entry, settings.channels) {
     piece.rounding_is_faithful(sound, settings.channels, 0, settings.min_levels)
-    prove exact.source_of(sound).rounded() == sound
-    packing_has_its_sound(store, exact.source_of(sound), entry, settings.channels)
   }
 }
 
@@ -396,7 +363,6 @@ proof fn a_manifest_plays_what_it_stands_for(
   require not has_collision(store, sound, manifest, settings.lossless())
   claim has_version(store, manifest.entries, settings.channels) and decode(manifest, store) == sound
 
-  unfold stands_for(manifest, sound, store, settings)
   prove every index, entry in manifest.entries {
     is_packed_in(store, entry.id, entry.frames, settings.channels)
       and manifest.part_of(sound, index)
