@@ -2,6 +2,8 @@
 
 part of stablesound
 
+// ## Parts
+
 // One part of an edit. It borrows its manifest or its samples, so many parts can share a version.
 pub type Part =
   // A version's frames, from the first number up to but not including the second.
@@ -99,6 +101,7 @@ fn is_same_version(one: Manifest, other: Manifest) -> Bool {
   }
 }
 
+// What `tidied` returns.
 spec fn merged(parts: [Part]) -> [Part] {
   opaque
 
@@ -150,6 +153,8 @@ fn tidied(parts: [Part], channels: ChannelCount) -> List<Part> {
   tidy
 }
 
+// ## Planning
+
 // How an edit is cut, and the pieces that its new samples pack to by themselves.
 data Plan { stretches: List<Stretch>, new_pieces: Pieces }
 
@@ -157,6 +162,7 @@ spec fn has_new_pieces(pieces: Pieces, spans: [Span]) -> Bool {
   every span in spans { span.origin.is_stored or pieces.has(span.origin.id) }
 }
 
+// It has the bytes of every piece that isn't stored.
 spec fn Plan.is_whole(self) -> Bool {
   are_under_their_hashes(@new_pieces)
     and every stretch in @stretches { has_new_pieces(@new_pieces, stretch.spans()) }
@@ -259,7 +265,13 @@ pub fn needed_ids(parts: [Part], settings: Settings) -> Set<PieceId> fails BadPa
   claim never panics
   claim terminates
 
-  origins = joins.joined_origins(plan_edit(parts, settings).stretches)
+  plan_edit(parts, settings).needed_ids()
+}
+
+fn Plan.needed_ids(self) -> Set<PieceId> {
+  claim every id: PieceId { result.has(id) == @needs(id) }
+
+  origins = joins.joined_origins(@stretches)
   var ids = Set<PieceId>()
   for origin in origins {
     invariant every done in origins { _rest.has(done) or not done.is_stored or ids.has(done.id) }
@@ -272,6 +284,8 @@ pub fn needed_ids(parts: [Part], settings: Settings) -> Set<PieceId> fails BadPa
 
   ids
 }
+
+// ## Splicing
 
 // Edits packed recordings. The result plays these parts in order, and each frame of a range decodes
 // to exactly what it did before.
@@ -432,6 +446,7 @@ fn unpack_piece(
   decode_piece(Manifest { channels, entries: [Entry { id, frames, is_supplied: false }] }, 0, bytes)
 }
 
+// Lists the kept pieces, and cuts and packs each join.
 fn Plan.assemble(self, unpacked: Unpacked, settings: Settings, supplied: Set<PieceId>) -> Encoded {
   proved require @is_whole() and @has_samples(unpacked, settings.channels)
   proved require @fits(settings)
