@@ -34,6 +34,8 @@ A `Sample` is a whole number of up to 24 bits. Channels are interleaved, and a *
 | `Encoder(settings, supplied)` | Does the same for a recording that's too long to hold. Call `push(samples)` and `take_pieces()` as it arrives, and then `finish()`. The pieces that you take include supplied ones, and one that recurs may come again, so skip those that you've sent. If the last frame is incomplete, `finish` fails with a `CutOff`, which still has the recording (see below). |
 | `decode(manifest, pieces, max_samples)` | Returns the samples, or names a piece that's missing or damaged. Set the optional limit if you don't trust the manifest. |
 | `decode_piece(manifest, index, bytes)` | Decodes one piece by itself, to seek or to stream. |
+| `splice(parts, settings, stored, supplied, max_samples)` | Edits packed versions without their originals (see below). |
+| `needed_ids(parts, settings)` | The stored pieces that `splice` needs for those parts. |
 | `manifest.ids()`, `manifest.new_ids()` | All of a version's pieces, and those that have to be uploaded. An id is the SHA-256 of a piece's bytes. |
 | `manifest.to_bytes()`, `Manifest.from_bytes(b)` | Save a manifest and read it back, or get none if it was damaged. It takes about 41 bytes for each piece, and 36 for its check. |
 
@@ -44,9 +46,49 @@ A `Sample` is a whole number of up to 24 bits. Channels are interleaved, and a *
 | `min_levels` | 32 | A quiet piece is rounded more finely, so that it keeps this many steps between its extremes. |
 | `min_frames`, `max_frames` | 4096, 32,768 | A piece's length, which averages twice the minimum. The maximum is at least twice the minimum, and at most 2^24. |
 
-Keep the same settings for every version, and edit the original and not a decoded copy. An edit then usually changes one to three pieces. Changing the volume changes every sample, and so every piece.
+Keep the same settings for every version, and edit the original and not a decoded copy. An edit then usually changes one to three pieces. If you don't have the original, use `splice`. Changing the volume changes every sample, and so every piece.
 
 If you change the lengths, keep `max_frames` at about eight times `min_frames`, as the defaults do. With less than six times, one edit can change every later piece of a drum roll, and with less than three, of a steady tone.
+
+## Editing without the original
+`splice` cuts the same cough out of the packed version, with just the two pieces beside it.
+
+```stet
+import audio/stablesound { Manifest, Part, Pieces, Settings }
+
+fn cut_cough(version: Manifest, edit server: Pieces) -> Manifest {
+  settings = Settings { channels: 1, max_error: 8 }
+  parts: List<Part> = [:range(version, 0, 100_000), :range(version, 103_210, version.frame_count())]
+
+  var downloaded = Pieces()
+  for id in stablesound.needed_ids(parts, settings) {
+    if server.get(id) is some(bytes) { downloaded[id] = bytes }
+  }
+
+  edited = stablesound.splice(parts, settings, downloaded, version.ids())
+  for id, bytes in edited.pieces { server[id] = bytes }
+  edited.manifest
+}
+```
+
+A part is `:range(version, from, to)`, in frames and leaving out `to`, or `:new_samples(samples)`, which count as a whole version, encoded by themselves with your settings. Ranges may overlap, repeat and come in any order. Empty parts are ignored, and a range that starts where the one before it ended, in the same version, counts as one range with it. The result is cut like this:
+
+1. A piece is *kept*, with its id, if it lies wholly within one part, isn't over the maximum, and either reaches the minimum or is the whole result.
+2. The other frames form *joins*, between the kept pieces and at the ends.
+3. From first to last, a join that's shorter than the minimum takes in the kept piece after it, or the one before if none follows. Joins that then touch become one.
+4. A join's frames are decoded, and then cut and packed as `encode` would, with a `max_error` of 0.
+
+You get an ordinary manifest, marked by the optional `supplied` alone. The `pieces` are only those that were packed for this edit, so you need the kept ones too to play it. If you leave a kept piece out of `supplied`, it's in `new_ids` but not in `pieces`.
+
+**What joins cost.** A join is never rounded again, so the error doesn't grow, but its pieces are larger. In the first example's recording, this edit downloads 18,906 bytes and uploads 25,781, which is 1.6 times as much for each frame. Joins in the benchmark's music take 2.2 times the bytes that their frames did. A looser `max_error` makes that ratio greater, and a frame only pays it once, however often it's edited. A join's ends and extremes are those of the decoded sound, and not the original's.
+
+| Failure | When |
+|-|-|
+| `BadPart { index, fault }` | The first part that's `:backwards` or `:out_of_bounds`, has `:other_channels` than your settings, or ends in a `:partial_frame`, even if it's empty. `needed_ids` fails in the same way. |
+| `:missing_piece(id)`, `:damaged_piece(id)` | A needed piece isn't in `stored`, or is damaged. No other piece is looked at. |
+| `:too_long(limit)` | The pieces to unpack, each counted once, have more than `max_samples` samples, or the joins do. Set that optional limit if you don't trust a manifest. |
+
+In the benchmark's hour, one cut takes 3 ms, a thousand take 0.3 s, and 100,000, which make all of it a join, take 6 s. An edit holds its needed pieces' samples in memory, and one join's besides.
 
 ## A recording that stops mid-frame
 A `CutOff` says how many `extra_samples` were left over. Its `whole_frames` is what `finish` would have returned without them: the manifest, and the pieces that you haven't taken.
@@ -69,7 +111,7 @@ A cut is made at each *anchor*, which is a frame whose rolling fingerprint beats
 bench/main.stet times an hour of made-up 48 kHz 16-bit stereo, with a `max_error` of 8. On four Xeon cores it encodes in 1.4 s and decodes in 1.1 s, and 691 MB packs to 142 MB. After a quarter of a second is cut out, 15 KB of pieces and a manifest of 864 KB have to be sent.
 
 ## What's proved
-These hold for every recording and all settings. promises.stet states most of them, of `encode` and `decode` themselves.
+These hold for every recording and all settings. promises.stet states most of them, of `encode`, `decode` and `splice` themselves.
 
 - **The round trip.** `decode` accepts what `encode` wrote, and returns exactly as many samples. Each is within `max_error`, each piece's first and last frames are exact, and no sample is beyond its piece's extremes. The same is true of one piece from `decode_piece`.
 - **Damage.** Whatever has happened to the pieces, decoding with the manifest that `encode` wrote either fails or gives a result as good as that. A piece that's called missing really is.
@@ -80,10 +122,12 @@ These hold for every recording and all settings. promises.stet states most of th
 - **The manifest.** An entry is marked as supplied exactly when its id was, and `new_ids` has exactly the version's other pieces. A saved manifest reads back the same.
 - **A damaged manifest** that `to_bytes` saved is refused if the damage is all after its first 36 bytes, or only changes its checksum. Other damage is only tested.
 - **An `Encoder`** gives the manifest that `encode` would, however the samples arrive. Every piece that it lists is handed over by `take_pieces` or `finish`, under its own hash. Both ways of encoding fail only for an incomplete frame. `finish` then gives the count of extra samples, and all of that still holds of the whole frames in its `CutOff`.
-- **Nothing panics,** for any samples, pieces or manifest, and encoding, decoding and reading a manifest always end. `decode` returns no more than `max_samples`, and no piece stands for more than 256 samples for each of its bytes. No piece is accepted that has more than 5 bytes for each sample and 400 for each channel.
+- **A splice that succeeds** decodes to exactly what its parts decode to, in order, if this package packed their versions. The same then holds of a splice of the result. It has as many frames as its parts, its lengths and marks keep the rules above, and each of its pieces either comes back under its own hash or is in one of the parts' versions.
+- **A splice never packs damage.** It only succeeds if each piece that `needed_ids` names is there, with the right hash. One that it calls missing is needed and missing. `splice` and `needed_ids` refuse a part exactly when there's a bad one, and give the first one's index.
+- **Nothing panics,** for any samples, pieces, parts or manifest, and encoding, decoding, splicing and reading a manifest always end. `decode` returns no more than `max_samples`, and no piece stands for more than 256 samples for each of its bytes. No piece is accepted that has more than 5 bytes for each sample and 400 for each channel.
 
 Where the proofs stop:
-- The first two points assume that what's stored for a piece isn't a different string of bytes with the same SHA-256. The point on a damaged manifest assumes the same of its bytes.
+- The first two points, and those on a splice, assume that what's stored for a piece isn't a different string of bytes with the same SHA-256. The point on a damaged manifest assumes the same of its bytes.
 - A manifest that's forged, or unchecked and damaged, can't cause a panic, but if it still lists real pieces, they're played, and if it wrongly marks one as supplied, `new_ids` leaves that out.
 - They don't cover running out of memory, so set `max_samples` for a manifest that you don't trust.
 - A caller's own mistakes are checked at run time, and panic: an `index` that's past the manifest's end, or a setting or a sample that's out of its range.
@@ -92,6 +136,7 @@ Where the proofs stop:
 ## What's only tested
 - The cuts and the packed bytes stay the same from release to release. Tests pin the default settings, and the results for loud, quiet, repeating and many-channel sounds, with test/large.stet doing so for optimized code. The proofs would allow another fingerprint, predictor or step, or another choice among equal fingerprints.
 - An edit usually changes only one to three pieces. Noise has an anchor about every two minimums. With the default lengths, silence and tones give the same pieces again, and a roll's cuts get back in step. A roll or a smooth ramp can take dozens of pieces to do so. All the test sounds are made up, and none is a real recording.
+- Which pieces a splice keeps, and so which it needs and returns. The division into joins is compared with a plain model of the rules. It's also only tested that a splice succeeds with just the needed pieces, that a join is cut as `encode` would, that `max_samples` limits it, and that a `BadPart` has the right `fault`.
 - The pieces are small, and `min_levels` keeps a quiet piece's detail when it's decoded.
 - A checked manifest is refused after damage anywhere, including its first bytes, and doesn't pass for an unchecked one. Unchecked manifests still read.
 - A `damaged_piece` failure names the right piece, and a padded piece is refused quickly.

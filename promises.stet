@@ -1,5 +1,5 @@
-// The spec's promises, stated of `encode` and `decode` themselves, and proved for all recordings
-// and settings.
+// The spec's promises, stated of `encode`, `decode` and `splice` themselves, and proved for all
+// recordings and settings.
 
 part of stablesound
 
