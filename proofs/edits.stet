@@ -47,7 +47,8 @@ proof fn ranges_merge(
   middle: Int,
   end: Int,
 ) {
-  require is_same_version(earlier, later), 0 <= start <= middle <= end <= later.exact_frames()
+  require is_same_version(earlier, later),
+    0 <= start <= middle <= end <= min(later.exact_frames(), Int.max_value())
   claim Part.range(later, start, end).sound(store, settings)
     == Part.range(earlier, start, middle).sound(store, settings)
       + Part.range(later, middle, end).sound(store, settings)
