@@ -1,9 +1,9 @@
 # Notes
 
 ## Open questions about the spec
-Two are open, both about editing a packed recording:
-- When are two ranges "in the same version"? For now, when their manifests list the same pieces in the same order. Supplied marks don't count, since they say nothing about the sound.
-- What does an edit's limit count? For now it fails if the pieces that it unpacks, each counted whole and once, have more samples than the limit, or if its joins do. Without the second, a manifest that repeats one piece could fill the memory.
+Two are open, both about applying a difference:
+- What if it's given another earlier manifest than the one that it was made from? For now it's refused, even if it takes nothing from that manifest. Supplied marks don't count, as they don't between ranges.
+- Should the result's length be limited? A few bytes can repeat the whole earlier manifest, so a forged difference could fill the memory. For now there's an optional `max_entries`, with no limit by default, as with `max_samples`.
 
 The owner has settled these:
 - A sample is a whole number of up to 24 bits, in interleaved channels. A *frame* is one sample of each channel, and pieces are cut between frames.
@@ -13,6 +13,8 @@ The owner has settled these:
 - The cuts in rolls are accepted as they are. From here on, cuts and packed bytes don't change (rule 8).
 - A saved manifest has a checksum of at most 64 bytes, against accidents and not forgery (rule 9). Those that were saved without one still read, unchecked.
 - `Encoder.finish` fails on an incomplete frame, says how many samples were left over, and hands over all the whole frames with that failure (rule 10). `encode` just refuses one, since its caller has the samples.
+- Two ranges are in the same version when their manifests list the same pieces in the same order, whatever their supplied marks.
+- An edit's limit applies both to the pieces that it unpacks, each counted whole and once, and to its joins.
 
 ## Rules that must always hold
 1. When I trim or splice a recording, the pieces far from my edit stay the same. The limit is sound with no anchors, such as a steady tone or a drum roll, where an edit can change the pieces up to the next anchor.
@@ -28,6 +30,10 @@ The owner has settled these:
 11. Every frame that I take from a version decodes to exactly what it did there, in my order, however many edits it goes through.
 12. An edited version keeps the rules of an encoded one on length, sample count and supplied marks (4, 5 and 6).
 13. Damage in a stored piece is never packed into a new one.
+14. The earlier manifest and a difference give me exactly the new manifest, for any two, and the same two always give the same bytes. Bytes that aren't a difference are refused, and never crash my program.
+15. A difference is never more than 200 bytes larger than the new manifest, saved whole.
+16. If I supplied the earlier version's ids, a difference is at most 200 bytes, plus 50 for each entry whose piece that version lacks, plus 20 for each of the fewest runs that cover the rest. Where the earlier version repeats a piece, that's an aim and not a limit.
+17. Encoding, editing and saving a whole manifest give the same bytes from release to release.
 
 ## Other rules
 - An empty recording has no pieces, and decodes to no samples.
@@ -44,3 +50,6 @@ The owner has settled these:
 - An edit doesn't look at the pieces that it keeps, so one that's missing or damaged is only reported when the result is decoded.
 - A stored piece with a frame in a join is needed even if the edit's new samples pack to the same piece.
 - An edit returns the pieces that it packed even if their ids were supplied.
+- A difference that was damaged by accident is refused, as a saved manifest is. Neither passes for the other.
+- A difference with several faults is refused for the first of these: it's damaged, it's from another manifest, a run isn't within that manifest, the result is too long.
+- An entry with an earlier piece's id but another length counts as a new piece in a difference.
