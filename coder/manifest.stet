@@ -4,6 +4,7 @@ import bytes { Bytes }
 import codec
 import sha256
 
+import ./checksum
 import ./piece { ChannelCount, FrameCount }
 import ./rounding { Sample }
 
@@ -44,7 +45,7 @@ pub Manifest is Bytes
 // A manifest is saved as this mark, the SHA-256 of a Listing's bytes, and then those bytes. No
 // value in Stet's format begins with 0xff, so no unchecked manifest has the mark.
 const mark: [u8] = [0xff, 'S', 'S', 'M']
-const listing_start = mark.size + 32
+const listing_start = mark.size + checksum.size
 
 // Its fields aren't named as Manifest's are, or a saved manifest that had lost its mark and its
 // checksum would read as an unchecked one.
@@ -53,8 +54,7 @@ data Listing is Bytes { channel_count: ChannelCount, pieces: List<Entry> }
 pub fn Manifest.to_bytes(self) -> List<u8> {
   claim Manifest.from_bytes(result) == self
 
-  listing = bytes.encode(Listing { channel_count: @channels, pieces: @entries })
-  concat([mark, sha256.sha256(listing), listing])
+  checksum.wrap(mark, bytes.encode(Listing { channel_count: @channels, pieces: @entries }))
 }
 
 // Returns none if the bytes aren't a manifest, or were damaged since to_bytes wrote them. Those
@@ -65,10 +65,7 @@ pub fn Manifest.from_bytes(saved: [u8]) -> Manifest? {
 
   if not saved.starts_with(mark) { return bytes.try_decode<Manifest>(saved) }
 
-  checksum = try saved.slice(mark.size, listing_start)
-  listing = saved[listing_start..]
-  if checksum != sha256.sha256(listing) { return none }
-
+  listing = try checksum.unwrap(mark, saved)
   Listing { channel_count, pieces } = try bytes.try_decode<Listing>(listing)
   Manifest { channels: channel_count, entries: pieces }
 }
