@@ -9,17 +9,21 @@ pub module
 // safe.
 must not panic
 
-part edits, promises, proofs/edits, proofs/stablesound
+part differences, edits, promises, proofs/edits, proofs/stablesound
 
+import bytes { Bytes }
 import parallel
+import sha256
 import system
 
 import ./coder/boundaries { Lengths }
+import ./coder/checksum
 import ./coder/joins { Origin, Span, Stretch }
 import ./coder/manifest as manifests { id_of }
 import ./coder/piece { Source }
 import ./coder/rice { Malformed }
 import ./coder/rounding
+import ./coder/steps { Step }
 
 // A whole number of up to 24 bits. Every i16 is one.
 pub type Sample = rounding.Sample
