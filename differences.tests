@@ -91,3 +91,95 @@ test "bytes that aren't a difference are refused" {
   expect apply_difference(a, []) fails :damaged
   expect apply_difference(a, "hello") fails :damaged
 }
+
+// An entry for each letter. Capitals are marked as supplied.
+fn spelled(letters: [u8], frames: FrameCount = 1) -> Manifest {
+  entries = letters.map(letter => Entry {
+    id: PieceId.of_bytes([letter.lower_ascii()]),
+    frames,
+    is_supplied: letter is 'A'..='Z',
+  })
+
+  Manifest { channels: 2, entries }
+}
+
+test "a difference is refused with any byte changed or added, or any stretch lost" {
+  earlier = spelled("abc")
+  sent = difference(earlier, spelled("BCxA"))
+  for at in 0..sent.size {
+    for byte in 0..256 {
+      added = sent[..at + 1] + [u8(byte)] + sent[at + 1..]
+      expect apply_difference(earlier, added) fails :damaged
+      if byte != sent[at] {
+        expect apply_difference(earlier, sent[..at] + [u8(byte)] + sent[at + 1..]) fails :damaged
+      }
+    }
+
+    for to in at + 1..=sent.size {
+      expect apply_difference(earlier, sent[..at] + sent[to..]) fails :damaged
+    }
+  }
+}
+
+test "a difference and a manifest never pass for each other, even with the other's mark" {
+  (earlier, later) = (spelled("abc"), spelled(each("", "BCxA")))
+  (sent, whole) = (difference(earlier, later), later.to_bytes())
+  for not_a_difference in [whole, sent[..4] + whole[4..], bytes.encode(later)] {
+    expect apply_difference(earlier, not_a_difference) fails :damaged
+  }
+
+  expect Manifest.from_bytes(whole[..4] + sent[4..]) is none
+  for from in 0..sent.size { expect Manifest.from_bytes(sent[from..]) is none }
+}
+
+test "a difference only applies to the version that it was made from, whatever its marks" {
+  later = spelled(each("ABx", "x"))
+  sent = difference(spelled("abc"), later)
+  expect apply_difference(spelled("AbC"), sent) == later
+
+  in_mono = Manifest { ..spelled("abc"), channels: 1 }
+  others = ["", "ab", "bac", "abd", "abcd"].map(letters => spelled(letters))
+  for other in others + [spelled("abc", frames: 2), in_mono, later] {
+    expect apply_difference(other, sent) fails :wrong_earlier
+  }
+}
+
+// What a stranger could send, with the right hashes.
+fn forged(earlier: Manifest, made_up: [Step]) -> List<u8> {
+  change = Difference { earlier_hash: version_hash(earlier), later_channels: 2, steps: made_up }
+  checksum.wrap(difference_mark, bytes.encode(change))
+}
+
+test "a run that isn't within the earlier manifest is refused" {
+  earlier = spelled("abc")
+  expect apply_difference(earlier, forged(earlier, [:run(1, 2, true)])) == spelled("BC")
+  for (from, count) in [(1, 3), (3, 1), (4, 0), (0, 1 << 56), (1 << 56, 1 << 56)] {
+    sent = forged(earlier, [:run(0, 3, true), :run(from, count, true)])
+    expect apply_difference(earlier, sent, max_entries: 1) fails :damaged
+  }
+}
+
+test "stray bytes are refused, even with their checksum" (body: List<u8>) {
+  expect apply_difference(spelled("abc"), checksum.wrap(difference_mark, body)) fails :damaged
+}
+
+test "max_entries limits the result, before any memory is set aside" {
+  (earlier, later) = (spelled("abc"), spelled("ABCxABC"))
+  sent = difference(earlier, later)
+  expect apply_difference(earlier, sent, max_entries: 7) == later
+  expect apply_difference(earlier, sent, max_entries: 6) fails :too_many_entries(6)
+
+  // These 2.5 billion entries would take over 100 GB.
+  long = spelled(List.filled(50_000, 'a'))
+  flood = forged(long, List.filled(50_000, Step.run(0, 50_000, true)))
+  expect apply_difference(long, flood, max_entries: 1_000_000) fails :too_many_entries(1_000_000)
+}
+
+test "a refusal says what's wrong" {
+  failures: List<DifferenceError> = [:damaged, :wrong_earlier, :too_many_entries(6)]
+  expect failures.map(failure => "{failure}") == [
+    "the difference is damaged, or isn't a difference",
+    "the difference was made from another earlier manifest",
+    "the manifest has more entries than max_entries, which is 6",
+  ]
+}
