@@ -1,3 +1,6 @@
+import codec
+import random
+
 import ./coder/sounds { rising_ramp, silence }
 
 const ramp_settings = Settings { channels: 1, max_error: 8 }
@@ -182,4 +185,58 @@ test "a refusal says what's wrong" {
     "the difference was made from another earlier manifest",
     "the manifest has more entries than max_entries, which is 6",
   ]
+}
+
+fn saved_size(step: Step) -> Int {
+  forged(spelled(""), [step, step]).size - forged(spelled(""), [step]).size
+}
+
+// There's at most a step for each entry, so with these sizes no length can break the limits.
+test "a step takes no more bytes than an entry does in a whole manifest" {
+  frames = FrameCount(each(1, 23, 24, 255, 256, 65_535, 65_536, (1 << 24) - 1, 1 << 24))
+  entry_size = spelled("ab", frames).to_bytes().size - spelled("a", frames).to_bytes().size
+  expect saved_size(:entry([0xff; 32], frames, true)) == entry_size <= 50
+
+  most = Size.max_items()
+  expect saved_size(:run(most, most, true)) <= 20 < entry_size
+
+  // The number of steps can take 8 more bytes than this.
+  expect difference(spelled(""), Manifest { channels: 65_535 }).size + 8 <= 200
+}
+
+fn numbered(number: Int, frames: FrameCount, is_supplied: Bool) -> Entry {
+  Entry { id: PieceId.of_bytes("{number}"), frames, is_supplied }
+}
+
+test "the limits hold when every run is of one entry, or there are none" {
+  (count, frames) = (3000, FrameCount(each(1, 1 << 24)))
+  earlier = Manifest {
+    channels: 1,
+    entries: List.filled_by(count, n => numbered(n, frames, false)),
+  }
+
+  var numbers = List.filled_by(2 * count, n => n), rng = random.new(1)
+  rng.shuffle(edit numbers)
+  mixed = Manifest { channels: 1, entries: numbers.map(n => numbered(n, frames, n < count)) }
+  expect sent_size(earlier, mixed) <= 200 + 50 * count + 20 * count
+
+  // With marks that keep changing, only the limit of the whole manifest's size applies.
+  flickering = List.filled_by(count, n => numbered(n, frames, n % 2 == 0))
+  _ = sent_size(earlier, Manifest { channels: 1, entries: flickering })
+  _ = sent_size(spelled(""), mixed)
+}
+
+test "the size doesn't follow the length when no ids were supplied" {
+  entries = List.filled_by(3000, n => numbered(n, 8000, false))
+  cut = Manifest { channels: 1, entries: entries[..100] + entries[101..] }
+  expect sent_size(Manifest { channels: 1, entries }, cut) <= 240
+}
+
+// If this test fails, the differences that users have stored may no longer apply.
+test "a difference is saved as it always has been" {
+  hash = "60fcaf62cea90996dd62e3d81348c31741bd435b19c994ebc5cdd319e1841640"
+  earlier_hash = "fa10d9e7d69281f05aa95a9a5ec8e4ef6f0a052e5abbbe1f91ab3c33543ba0e9"
+  listed = "63c30764010201c3501d5820{PieceId.of_bytes("x")}0100c30764000101"
+  expect codec.hex(difference(spelled("abc"), spelled("BCxA")))
+    == "ff535344{hash}835d81019d53b45820{earlier_hash}{listed}02"
 }
