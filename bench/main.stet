@@ -44,5 +44,13 @@ fn main() -> u8 {
   Console.print(
     "after a cut: {second.manifest.new_ids().size} new pieces, {sent.with_commas()} bytes, and a manifest of {second.manifest.to_bytes().size.with_commas()}"
   )
+
+  start = Clock.monotonic()
+  difference = stablesound.difference(first.manifest, second.manifest)
+  made = Clock.monotonic()
+  _ = stablesound.apply_difference(first.manifest, difference)
+  Console.print(
+    "or a difference of {difference.size} bytes, made in {made - start} and applied in {Clock.monotonic() - made}"
+  )
   0
 }

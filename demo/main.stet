@@ -6,9 +6,10 @@ import ./music { rate }
 
 const settings = Settings { channels: 2, max_error: 8 }
 
-// Sends the new pieces to a pretend server, and returns the manifest as the server reads it.
-fn upload(name: Str, version: Encoded, edit server: Pieces) -> Manifest {
-  saved = version.manifest.to_bytes()
+// Sends what's new since the earlier version to a pretend server, and returns the manifest as the
+// server reads it.
+fn upload(name: Str, earlier: Manifest, version: Encoded, edit server: Pieces) -> Manifest {
+  difference = stablesound.difference(earlier, version.manifest)
   new_ids = version.manifest.new_ids()
   var sent = 0
   for id in new_ids {
@@ -17,20 +18,21 @@ fn upload(name: Str, version: Encoded, edit server: Pieces) -> Manifest {
   }
 
   Console.print(
-    "{name}: sent {new_ids.size} of {version.pieces.size} pieces in {sent.with_commas()} bytes, and a manifest of {saved.size.with_commas()}"
+    "{name}: sent {new_ids.size} of {version.pieces.size} pieces in {sent.with_commas()} bytes, and a difference of {difference.size.with_commas()}"
   )
-  Manifest.from_bytes(saved) else panic("a saved manifest reads back")
+  stablesound.apply_difference(earlier, difference)
 }
 
 fn main() {
   var server = Pieces(), samples = music.plucked(seconds: 20)
   Console.print("recorded {(2 * samples.size).with_commas()} bytes of 16-bit stereo")
-  first = upload("original", stablesound.encode(samples, settings), edit server)
+  empty = Manifest { channels: settings.channels }
+  first = upload("original", empty, stablesound.encode(samples, settings), edit server)
 
   // Removing 12,345 frames at the five-second mark would shift every later block of a fixed size.
   cough = 5 * rate
   samples.remove_range(2 * cough, 2 * (cough + 12_345))
-  second = upload("edited", stablesound.encode(samples, settings, first.ids()), edit server)
+  second = upload("edited", first, stablesound.encode(samples, settings, first.ids()), edit server)
 
   played = stablesound.decode(second, server)
   var worst = 0

@@ -8,5 +8,6 @@ test "the edited version sends one piece" {
 
   printed = stdout.out.utf8_lossy()
   expect printed.contains("edited: sent 1 of 114 pieces")
+  expect printed.contains("and a difference of 135\n")
   expect printed.contains("decoded 1,895,310 of 1,895,310 samples, none off by more than 8")
 }
