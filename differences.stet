@@ -17,6 +17,10 @@ fn version_hash(version: Manifest) -> [u8; 32] {
 // Returns bytes from which apply_difference and the earlier manifest give the later one. They're
 // fewest if the later one was made with the earlier one's ids supplied.
 pub fn difference(earlier: Manifest, later: Manifest) -> List<u8> {
+  claim apply_difference(earlier, result) == later
+  claim never panics
+  claim terminates
+
   body = bytes.encode(Difference {
     earlier_hash: version_hash(earlier),
     later_channels: later.channels,
@@ -45,6 +49,10 @@ pub fn apply_difference(
   saved: [u8],
   max_entries: Size = system.default_decode_limit,
 ) -> Manifest fails DifferenceError {
+  claim if succeeds { result.entries.size <= max_entries }
+  claim never panics
+  claim terminates
+
   body = checksum.unwrap(difference_mark, saved) else fail DifferenceError.damaged
   change = bytes.try_decode<Difference>(body) else fail DifferenceError.damaged
   if change.earlier_hash != version_hash(earlier) { fail DifferenceError.wrong_earlier }

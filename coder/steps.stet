@@ -12,8 +12,28 @@ pub type Step =
   // It holds an id's bare hash, so that it's saved in no more bytes than a manifest's entry is.
   | entry([u8; 32], FrameCount, Bool)
 
+fn Step.size(self) -> Int {
+  if self is :run(_, count, _) { count } else { 1 }
+}
+
 pub fn Step.is_within(self, earlier: [Entry]) -> Bool {
   self is not :run(from, count, _) or from + count <= earlier.size
+}
+
+// The entries that a step stands for.
+pub spec fn Step.entries(self, earlier: [Entry]) -> [Entry] {
+  match self {
+    :run(from, count, is_supplied) => if from + count <= earlier.size {
+      earlier[from..from + count].map(entry => Entry { ..entry, is_supplied })
+    } else {
+      []
+    }
+    :entry(hash, frames, is_supplied) => [Entry { id: PieceId { hash }, frames, is_supplied }]
+  }
+}
+
+pub spec fn entries_of(steps: [Step], earlier: [Entry]) -> [Entry] {
+  steps.flat_map(step => step.entries(earlier))
 }
 
 // A manifest from outside may give one id two lengths, so both have to match.
@@ -21,23 +41,34 @@ fn piece_of(entry: Entry) -> ([u8; 32], FrameCount) { (entry.id.hash, entry.fram
 
 // Each run is as long as it can be, which gives the fewest. It ends where the marks change.
 pub fn between(earlier: [Entry], later: [Entry]) -> List<Step> {
-  known = earlier.map(piece_of)
+  claim entries_of(result, earlier) == later and result.sum(step => step.size()) == later.size
+  claim every step in result { step.is_within(earlier) }
+
+  (known, wanted) = (earlier.map(piece_of), later.map(piece_of))
   suffixes = Suffixes.new(known)
-  var steps = List<Step>()
-  for marked_alike in later.chunks_by(entry => entry.is_supplied) {
-    wanted = marked_alike.map(piece_of)
-    var done = 0
-    while done < wanted.size {
-      Entry { id, frames, is_supplied } = marked_alike[done]
-      Match { from, count } = suffixes.longest_match(wanted[done..])
-      if count == 0 {
-        steps.push(:entry(id.hash, frames, is_supplied))
-        done += 1
-      } else {
-        steps.push(:run(from, count, is_supplied))
-        done += count
-      }
+  var steps = List<Step>(), done = 0, marked_alike_to = 0
+  while done < later.size {
+    invariant 0 <= done <= marked_alike_to <= later.size
+    invariant every at in done..marked_alike_to { later[at].is_supplied == later[done].is_supplied }
+    invariant entries_of(steps, earlier) == later[..done]
+    invariant steps.sum(step => step.size()) == done
+    decreases later.size - done
+
+    Entry { id, frames, is_supplied } = later[done]
+    while marked_alike_to < later.size and later[marked_alike_to].is_supplied == is_supplied {
+      marked_alike_to += 1
     }
+
+    Match { from, count } = suffixes.longest_match(wanted[done..marked_alike_to])
+    step: Step = if count > 0 {
+      :run(from, count, is_supplied)
+    } else {
+      :entry(id.hash, frames, is_supplied)
+    }
+
+    prove step.entries(earlier) == later[done..done + step.size()]
+    steps.push(step)
+    done += step.size()
   }
 
   steps
@@ -45,16 +76,17 @@ pub fn between(earlier: [Entry], later: [Entry]) -> List<Step> {
 
 // Returns how many entries the steps stand for, or the largest Int if that's less.
 pub fn entry_count(steps: [Step]) -> Int {
+  claim result == min(steps.sum(step => step.size()), Int.max_value())
+
   var total = 0
-  for step in steps {
-    total = total.saturating_add(if step is :run(_, count, _) { count } else { 1 })
-  }
+  for step in steps { total = total.saturating_add(step.size()) }
 
   total
 }
 
 pub fn follow(steps: [Step], earlier: [Entry]) -> List<Entry> {
-  require steps.all(step => step.is_within(earlier))
+  proved require every step in steps { step.is_within(earlier) }
+  claim result == entries_of(steps, earlier) and result.size == steps.sum(step => step.size())
 
   var entries = List<Entry>()
   for step in steps {
