@@ -9,10 +9,14 @@ const difference_mark: [u8] = [0xff, 'S', 'S', 'D']
 data Difference is Bytes { earlier_hash: [u8; 32], later_channels: ChannelCount, steps: List<Step> }
 
 // Supplied marks are left out, since they say nothing about the sound, and no step reads them.
-fn version_hash(version: Manifest) -> [u8; 32] {
-  unmarked = version.entries.map(entry => Entry { ..entry, is_supplied: false })
-  sha256.sha256(Manifest { ..version, entries: unmarked }.to_bytes())
+fn unmarked(version: Manifest) -> Manifest {
+  Manifest {
+    ..version,
+    entries: version.entries.map(entry => Entry { ..entry, is_supplied: false }),
+  }
 }
+
+fn version_hash(version: Manifest) -> [u8; 32] { sha256.sha256(unmarked(version).to_bytes()) }
 
 // Returns bytes from which apply_difference and the earlier manifest give the later one. They're
 // fewest if the later one was made with the earlier one's ids supplied.
@@ -62,4 +66,47 @@ pub fn apply_difference(
   if steps.entry_count(change.steps) > limit { fail DifferenceError.too_many_entries(limit) }
 
   Manifest { channels: change.later_channels, entries: steps.follow(change.steps, earlier.entries) }
+}
+
+// Whichever manifest a difference is applied to, it never gives a wrong one, unless two versions
+// are saved as different bytes with the same SHA-256.
+pub proof fn no_wrong_manifest(earlier: Manifest, later: Manifest, other: Manifest, limit: Size) {
+  spec (expected, given) = (unmarked(earlier).to_bytes(), unmarked(other).to_bytes())
+
+  claim if apply_difference(other, difference(earlier, later), limit) returns received {
+    received == later or given != expected and id_of(given) == id_of(expected)
+  }
+
+  if given == expected {
+    prove Manifest.from_bytes(given) == unmarked(other)
+    prove unmarked(other) == unmarked(earlier)
+    prove other.entries.size == earlier.entries.size
+    prove every at in 0..other.entries.size {
+      unmarked(other).entries[at] == unmarked(earlier).entries[at]
+    }
+
+    steps.marks_are_ignored(
+      steps.between(earlier.entries, later.entries),
+      earlier.entries,
+      other.entries,
+    )
+  }
+}
+
+// Whatever happens to the bytes that follow the checksum, or to the checksum alone, the difference
+// is refused, unless the damage leaves other bytes with the same SHA-256.
+pub proof fn damaged_difference_is_refused(earlier: Manifest, later: Manifest, damaged: [u8]) {
+  spec sent = difference(earlier, later)
+  spec body_start = difference_mark.size + checksum.size
+
+  claim if damaged != sent and damaged.starts_with(sent[..body_start]) {
+    apply_difference(earlier, damaged) fails :damaged
+      or id_of(damaged[body_start..]) == id_of(sent[body_start..])
+  }
+
+  claim if damaged != sent
+      and damaged.size == sent.size
+      and damaged[body_start..] == sent[body_start..] {
+    apply_difference(earlier, damaged) fails :damaged
+  }
 }

@@ -36,12 +36,24 @@ pub spec fn entries_of(steps: [Step], earlier: [Entry]) -> [Entry] {
   steps.flat_map(step => step.entries(earlier))
 }
 
+pub proof fn marks_are_ignored(steps: [Step], one: [Entry], other: [Entry]) {
+  require one.size == other.size
+  require every at in 0..one.size {
+    one[at].id == other[at].id and one[at].frames == other[at].frames
+  }
+
+  claim entries_of(steps, one) == entries_of(steps, other)
+
+  prove every step in steps { step.entries(one) == step.entries(other) }
+}
+
 // A manifest from outside may give one id two lengths, so both have to match.
 fn piece_of(entry: Entry) -> ([u8; 32], FrameCount) { (entry.id.hash, entry.frames) }
 
 // Each run is as long as it can be, which gives the fewest. It ends where the marks change.
 pub fn between(earlier: [Entry], later: [Entry]) -> List<Step> {
   claim entries_of(result, earlier) == later and result.sum(step => step.size()) == later.size
+  claim result.size <= later.size
   claim every step in result { step.is_within(earlier) }
 
   (known, wanted) = (earlier.map(piece_of), later.map(piece_of))
@@ -51,7 +63,7 @@ pub fn between(earlier: [Entry], later: [Entry]) -> List<Step> {
     invariant 0 <= done <= marked_alike_to <= later.size
     invariant every at in done..marked_alike_to { later[at].is_supplied == later[done].is_supplied }
     invariant entries_of(steps, earlier) == later[..done]
-    invariant steps.sum(step => step.size()) == done
+    invariant steps.sum(step => step.size()) == done and steps.size <= done
     decreases later.size - done
 
     Entry { id, frames, is_supplied } = later[done]
