@@ -78,13 +78,6 @@ pub proof fn no_wrong_manifest(earlier: Manifest, later: Manifest, other: Manife
   }
 
   if given == expected {
-    prove Manifest.from_bytes(given) == unmarked(other)
-    prove unmarked(other) == unmarked(earlier)
-    prove other.entries.size == earlier.entries.size
-    prove every at in 0..other.entries.size {
-      unmarked(other).entries[at] == unmarked(earlier).entries[at]
-    }
-
     steps.marks_are_ignored(
       steps.between(earlier.entries, later.entries),
       earlier.entries,

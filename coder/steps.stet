@@ -43,8 +43,6 @@ pub proof fn marks_are_ignored(steps: [Step], one: [Entry], other: [Entry]) {
   }
 
   claim entries_of(steps, one) == entries_of(steps, other)
-
-  prove every step in steps { step.entries(one) == step.entries(other) }
 }
 
 // A manifest from outside may give one id two lengths, so both have to match.
@@ -60,9 +58,9 @@ pub fn between(earlier: [Entry], later: [Entry]) -> List<Step> {
   suffixes = Suffixes.new(known)
   var steps = List<Step>(), done = 0, marked_alike_to = 0
   while done < later.size {
-    invariant 0 <= done <= marked_alike_to <= later.size
-    invariant every at in done..marked_alike_to { later[at].is_supplied == later[done].is_supplied }
+    // The steps so far stand for the entries that are done.
     invariant entries_of(steps, earlier) == later[..done]
+    invariant every at in done..marked_alike_to { later[at].is_supplied == later[done].is_supplied }
     invariant steps.sum(step => step.size()) == done and steps.size <= done
     decreases later.size - done
 
@@ -78,6 +76,7 @@ pub fn between(earlier: [Entry], later: [Entry]) -> List<Step> {
       :entry(id.hash, frames, is_supplied)
     }
 
+    // A match has the same pieces, and they all have this mark.
     prove step.entries(earlier) == later[done..done + step.size()]
     steps.push(step)
     done += step.size()
