@@ -38,6 +38,8 @@ A `Sample` is a whole number of up to 24 bits. Channels are interleaved, and a *
 | `needed_ids(parts, settings)` | The stored pieces that `splice` needs for those parts. |
 | `manifest.ids()`, `manifest.new_ids()` | All of a version's pieces, and those that have to be uploaded. An id is the SHA-256 of a piece's bytes. |
 | `manifest.to_bytes()`, `Manifest.from_bytes(b)` | Save a manifest and read it back, or get none if it was damaged. It takes about 41 bytes for each piece, and 36 for its check. |
+| `difference(earlier, later)` | Returns just what changed between two manifests, as bytes to send or store (see below). |
+| `apply_difference(earlier, bytes, max_entries)` | Returns the later manifest, or says why the bytes are refused. |
 
 | Setting | Default | Meaning |
 |-|-|-|
@@ -90,6 +92,33 @@ You get an ordinary manifest, marked by the optional `supplied` alone. The `piec
 
 In the benchmark's hour, one cut takes 3 ms, a thousand take 0.3 s, and 100,000, which make all of it a join, take 6 s. An edit holds its needed pieces' samples in memory, and one join's besides.
 
+## Sending only what changed in a manifest
+The server has the manifest from before the cough was cut, so it only needs the *difference*. For the edit above that's 133 bytes, where the whole manifest is 2,265. After one cut in the benchmark's hour, it's 169 bytes in place of 864,373.
+
+```stet
+import audio/stablesound { Manifest }
+
+// `edited` is what cut_cough returned for `version`. Upload its new pieces, and then these bytes.
+fn to_send(version: Manifest, edited: Manifest) -> List<u8> {
+  stablesound.difference(version, edited)
+}
+
+// On the server, which already has `version`.
+fn receive(version: Manifest, sent: [u8]) -> Manifest {
+  stablesound.apply_difference(version, sent, max_entries: 1_000_000)
+}
+```
+
+Any two manifests have a difference, and neither call needs pieces or settings. Each takes under 10 ms for the hour. For a million entries, making one takes up to 2 s, and applying it 0.1 s.
+
+**Its size.** A *run* is a stretch of entries whose pieces come one after another in the earlier version too, even if it was moved or repeated. If you supplied the earlier version's ids, a difference is at most 200 bytes, plus 50 for each entry whose piece that version lacks, plus 20 for each of the fewest runs that cover the rest. Where that version repeats a piece, as silence does, this is only an aim, though every test meets it. With other ids supplied, a run also ends wherever the marks change. A difference is never more than 200 bytes larger than the later manifest, saved whole.
+
+| Failure | When |
+|-|-|
+| `:damaged` | The bytes aren't a difference, or were changed on the way. They begin with `ff 53 53 44` and a SHA-256, which catches accidents but not forgery. |
+| `:wrong_earlier` | The difference was made from a manifest with other pieces or channels. Supplied marks don't count. Send a difference from the one that the server has, or the whole manifest. |
+| `:too_many_entries(limit)` | The result would have more than `max_entries` entries. A few bytes can repeat the whole earlier manifest, so set that optional limit if you don't trust the sender. |
+
 ## A recording that stops mid-frame
 A `CutOff` says how many `extra_samples` were left over. Its `whole_frames` is what `finish` would have returned without them: the manifest, and the pieces that you haven't taken.
 
@@ -108,10 +137,10 @@ encoded = encoder.finish() catch CutOff { extra_samples, whole_frames } {
 ## How it works
 A cut is made at each *anchor*, which is a frame whose rolling fingerprint beats all the others within `min_frames` of it (coder/boundaries.stet). If there's none within `max_frames`, the best fingerprint in reach is used. Each piece is then rounded to its own step, and each of its channels is packed with its own linear predictor and a Rice code. The first and last frames are stored exactly. coder/piece.stet describes the format.
 
-bench/main.stet times an hour of made-up 48 kHz 16-bit stereo, with a `max_error` of 8. On four Xeon cores it encodes in 1.4 s and decodes in 1.1 s, and 691 MB packs to 142 MB. After a quarter of a second is cut out, 15 KB of pieces and a manifest of 864 KB have to be sent.
+bench/main.stet times an hour of made-up 48 kHz 16-bit stereo, with a `max_error` of 8. On four Xeon cores it encodes in 1.4 s and decodes in 1.1 s, and 691 MB packs to 142 MB. After a quarter of a second is cut out, 15 KB of pieces have to be sent, with a difference of 169 bytes or a whole manifest of 864 KB.
 
 ## What's proved
-These hold for every recording and all settings. promises.stet states most of them, of `encode`, `decode` and `splice` themselves.
+These hold for every recording and all settings. promises.stet states most of them, of `encode`, `decode` and `splice` themselves, and differences.stet has those on a difference.
 
 - **The round trip.** `decode` accepts what `encode` wrote, and returns exactly as many samples. Each is within `max_error`, each piece's first and last frames are exact, and no sample is beyond its piece's extremes. The same is true of one piece from `decode_piece`.
 - **Damage.** Whatever has happened to the pieces, decoding with the manifest that `encode` wrote either fails or gives a result as good as that. A piece that's called missing really is.
@@ -124,12 +153,14 @@ These hold for every recording and all settings. promises.stet states most of th
 - **An `Encoder`** gives the manifest that `encode` would, however the samples arrive. Every piece that it lists is handed over by `take_pieces` or `finish`, under its own hash. Both ways of encoding fail only for an incomplete frame. `finish` then gives the count of extra samples, and all of that still holds of the whole frames in its `CutOff`.
 - **A splice that succeeds** decodes to exactly what its parts decode to, in order, if this package packed their versions. The same then holds of a splice of the result. It has as many frames as its parts, its lengths and marks keep the rules above, and each of its pieces either comes back under its own hash or is in one of the parts' versions.
 - **A splice never packs damage.** It only succeeds if each piece that `needed_ids` names is there, with the right hash. One that it calls missing is needed and missing. `splice` and `needed_ids` refuse a part exactly when there's a bad one, and give the first one's index.
-- **Nothing panics,** for any samples, pieces, parts or manifest, and encoding, decoding, splicing and reading a manifest always end. `decode` returns no more than `max_samples`, and no piece stands for more than 256 samples for each of its bytes. No piece is accepted that has more than 5 bytes for each sample and 400 for each channel.
+- **A difference** and its earlier manifest give exactly the later one, marks included, for any two manifests, if you set no `max_entries`. With any other earlier manifest, or any limit, it's either refused or still gives the later one.
+- **A damaged difference** is refused if the damage is all after its first 36 bytes, or only changes some of those 36. Other damage is only tested.
+- **Nothing panics,** for any samples, pieces, parts, manifest or difference, and encoding, decoding, splicing, reading a manifest, and making or applying a difference always end. `decode` returns no more than `max_samples`, `apply_difference` no more than `max_entries`, and no piece stands for more than 256 samples for each of its bytes. No piece is accepted that has more than 5 bytes for each sample and 400 for each channel.
 
 Where the proofs stop:
-- The first two points, and those on a splice, assume that what's stored for a piece isn't a different string of bytes with the same SHA-256. The point on a damaged manifest assumes the same of its bytes.
+- The first two points, and those on a splice, assume that what's stored for a piece isn't a different string of bytes with the same SHA-256. The points on a damaged manifest or difference assume the same of its bytes, and the one on another earlier manifest, of that manifest's.
 - A manifest that's forged, or unchecked and damaged, can't cause a panic, but if it still lists real pieces, they're played, and if it wrongly marks one as supplied, `new_ids` leaves that out.
-- They don't cover running out of memory, so set `max_samples` for a manifest that you don't trust.
+- They don't cover running out of memory, so set `max_samples` for a manifest that you don't trust, and `max_entries` for a difference. One that's forged can give any manifest.
 - A caller's own mistakes are checked at run time, and panic: an `index` that's past the manifest's end, or a setting or a sample that's out of its range.
 - They rely on the claims of Stet's own libraries, such as SHA-256 and the saved form of a manifest.
 
@@ -139,4 +170,6 @@ Where the proofs stop:
 - Which pieces a splice keeps, and so which it needs and returns. The division into joins is compared with a plain model of the rules. It's also only tested that a splice succeeds with just the needed pieces, that a join is cut as `encode` would, that `max_samples` limits it, and that a `BadPart` has the right `fault`.
 - The pieces are small, and `min_levels` keeps a quiet piece's detail when it's decoded.
 - A checked manifest is refused after damage anywhere, including its first bytes, and doesn't pass for an unchecked one. Unchecked manifests still read.
+- All the limits on a difference's size, and its speed. Its runs are compared with a plain search for the fewest. It's proved to have at most one run or new entry for each of the later manifest's entries, and tests show that neither is saved in more bytes than an entry of a whole manifest.
+- A difference's bytes stay the same from release to release, it never passes for a manifest or a manifest for it, and a refusal gives the right reason. The earlier manifest's marks don't matter, and `max_entries` refuses nothing that's within it.
 - A `damaged_piece` failure names the right piece, and a padded piece is refused quickly.

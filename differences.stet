@@ -18,8 +18,8 @@ fn unmarked(version: Manifest) -> Manifest {
 
 fn version_hash(version: Manifest) -> [u8; 32] { sha256.sha256(unmarked(version).to_bytes()) }
 
-// Returns bytes from which apply_difference and the earlier manifest give the later one. They're
-// fewest if the later one was made with the earlier one's ids supplied.
+// Returns bytes from which apply_difference and the earlier manifest give the later one. Their
+// size follows the edits, if the later one was made with the earlier one's ids supplied.
 pub fn difference(earlier: Manifest, later: Manifest) -> List<u8> {
   claim apply_difference(earlier, result) == later
   claim never panics
