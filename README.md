@@ -143,26 +143,29 @@ bench/main.stet times an hour of made-up 48 kHz 16-bit stereo, with a `max_error
 These hold for every recording and all settings. promises.stet states most of them, of `encode`, `decode` and `splice` themselves, and differences.stet has those on a difference.
 
 - **The round trip.** `decode` accepts what `encode` wrote, and returns exactly as many samples. Each is within `max_error`, each piece's first and last frames are exact, and no sample is beyond its piece's extremes. The same is true of one piece from `decode_piece`.
-- **Damage.** Whatever has happened to the pieces, decoding with the manifest that `encode` wrote either fails or gives a result as good as that. A piece that's called missing really is.
-- **Before an edit,** every piece that starts at least `max_frames + 2 * min_frames` frames earlier stays the same.
-- **After an edit,** every piece stays the same from the first anchor that's at least `min_frames` past it. How soon such an anchor comes depends on the sound, and is only tested. It may never come in a sound that recurs within `min_frames`, such as silence, a steady tone or a sampled drum roll.
+- **Damage.** Whatever has happened to the pieces, decoding with the manifest that `encode` wrote either fails or keeps all the round trip's promises. A piece that's called missing really is.
+- **Before an edit to the original,** every piece that starts at least `max_frames + 2 * min_frames` frames earlier stays the same.
+- **After an edit to the original,** every piece stays the same from the first anchor that's at least `min_frames` past it. How soon such an anchor comes depends on the sound, and is only tested. It may never come in a sound that recurs within `min_frames`, such as silence, a steady tone or a sampled drum roll.
 - **Identical pieces** have the same id wherever they occur, and `encode` stores each piece under the SHA-256 of its own bytes.
 - **Lengths.** Each piece is within the minimum and maximum, unless the whole recording is shorter than the minimum.
 - **The manifest.** An entry is marked as supplied exactly when its id was, and `new_ids` has exactly the version's other pieces. A saved manifest reads back the same.
-- **A damaged manifest** that `to_bytes` saved is refused if the damage is all after its first 36 bytes, or only changes its checksum. Other damage is only tested.
+- **A damaged manifest** that `to_bytes` saved is refused if the damage is all after its first 36 bytes, or only changes bytes of its checksum. Other damage is only tested.
 - **An `Encoder`** gives the manifest that `encode` would, however the samples arrive. Every piece that it lists is handed over by `take_pieces` or `finish`, under its own hash. Both ways of encoding fail only for an incomplete frame. `finish` then gives the count of extra samples, and all of that still holds of the whole frames in its `CutOff`.
-- **A splice that succeeds** decodes to exactly what its parts decode to, in order, if this package packed their versions. The same then holds of a splice of the result. It has as many frames as its parts, its lengths and marks keep the rules above, and each of its pieces either comes back under its own hash or is in one of the parts' versions.
-- **A splice never packs damage.** It only succeeds if each piece that `needed_ids` names is there, with the right hash. One that it calls missing is needed and missing. `splice` and `needed_ids` refuse a part exactly when there's a bad one, and give the first one's index.
+- **A splice that succeeds** decodes to exactly what its parts decode to, in order, however many splices they've been through. That assumes that this package packed their versions. New samples are first rounded, as `encode` would round them. The result has as many frames as its parts, its lengths and marks keep the rules above, and each of its pieces either comes back under its own hash or is in one of the parts' versions.
+- **A splice never packs damage.** It only succeeds if each piece that `needed_ids` names is there, with the right hash. One that it calls missing is needed and missing. It doesn't check the pieces that it keeps.
+- **Bad parts.** `splice` and `needed_ids` fail with `BadPart` exactly when there's a bad part, and give the first one's index.
 - **A difference** and its earlier manifest give exactly the later one, marks included, for any two manifests, if you set no `max_entries`. With any other earlier manifest, or any limit, it's either refused or still gives the later one.
 - **A damaged difference** is refused if the damage is all after its first 36 bytes, or only changes some of those 36. Other damage is only tested.
-- **Nothing panics,** for any samples, pieces, parts, manifest or difference, and encoding, decoding, splicing, reading a manifest, and making or applying a difference always end. `decode` returns no more than `max_samples`, `apply_difference` no more than `max_entries`, and no piece stands for more than 256 samples for each of its bytes. No piece is accepted that has more than 5 bytes for each sample and 400 for each channel.
+- **Nothing panics,** for any samples, pieces, parts, manifest or difference. Encoding, decoding, splicing, reading a manifest, and making or applying a difference always end, though nothing is proved of how soon.
+- **Limits.** `decode` returns no more than `max_samples`, and `apply_difference` no more than `max_entries`. A piece is only unpacked if it has at most 256 samples for each of its bytes, and at most 5 bytes for each sample plus 400 for each channel.
 
 Where the proofs stop:
-- The first two points, and those on a splice, assume that what's stored for a piece isn't a different string of bytes with the same SHA-256. The points on a damaged manifest or difference assume the same of its bytes, and the one on another earlier manifest, of that manifest's.
-- A manifest that's forged, or unchecked and damaged, can't cause a panic, but if it still lists real pieces, they're played, and if it wrongly marks one as supplied, `new_ids` leaves that out.
-- They don't cover running out of memory, so set `max_samples` for a manifest that you don't trust, and `max_entries` for a difference. One that's forged can give any manifest.
+- The points on edits to the original and on identical pieces compare recordings that were encoded with the same settings. They don't cover `splice`. It's only tested that a splice keeps the distant pieces, and the same samples can have another id in a join.
+- The points on the round trip, damage, splices and another earlier manifest assume that you never meet two different strings of bytes with the same SHA-256.
+- A manifest that's forged, or unchecked and damaged, can't cause a panic, but if it still lists real pieces, they're played, and if it wrongly marks one as supplied, `new_ids` leaves that out. A forged difference can give any manifest.
+- Running out of memory isn't covered, so set `max_samples` for a manifest that you don't trust, and `max_entries` for a difference.
 - A caller's own mistakes are checked at run time, and panic: an `index` that's past the manifest's end, or a setting or a sample that's out of its range.
-- They rely on the claims of Stet's own libraries, such as SHA-256 and the saved form of a manifest.
+- The proofs rely on the claims of Stet's own libraries, such as SHA-256 and the saved form of a manifest.
 
 ## What's only tested
 - The cuts and the packed bytes stay the same from release to release. Tests pin the default settings, and the results for loud, quiet, repeating and many-channel sounds, with test/large.stet doing so for optimized code. The proofs would allow another fingerprint, predictor or step, or another choice among equal fingerprints.
