@@ -33,3 +33,36 @@ README.md or NOTES.md names each of these, and I tried each. "The cough" is READ
 - 24 trims or cuts in each of 26 five-minute sounds, such as tones, hum, sweeps, dither, timecode, and loops of 4,095 to 4,097 frames. None took more than 5 new pieces, or 335 bytes of difference. All were made up.
 - All 33,915 one-byte changes to the cough's difference are refused. So are forged differences and manifests that declare huge lists or nest ten million deep, in under 0.1 s.
 - Lengths from 1 to 2^24 frames, 65,535 channels, and an `Encoder` that's given one sample at a time.
+
+## 2027-01-09, of 67fd98f
+I looked where the review above didn't, and found one more bug, which is also about speed and needs a hostile sender. I saw no wrong answer, lost data or panic. The bug above is still open, and shorter recordings can meet it too: 480,000 one-frame ranges of the benchmark's hour, which play ten seconds backwards, took 12 s.
+
+### Bug: a padded piece with many channels keeps `decode` busy for minutes, despite `max_samples`
+- **Input.** Encode one frame of zeros in 65,535 channels. Add zero bytes to its piece until it has 26,541,675, which is 405 for each channel, and store it under its new hash. Make a manifest of 65,535 channels that lists it, with 1 frame, `max_samples / 65_535` times. Call `decode` with that `max_samples`.
+- **The right answer.** It's `:damaged_piece`, in a second or so. README.md says that "a padded piece is refused quickly", and to set `max_samples` for a manifest that you don't trust. There's only one piece to check, and the first entry already shows that it's damaged.
+- **What it did.** It gave that failure, but only after these times, from `stet build` on four cores. In the first row, I measured 79 s of processor time.
+
+| `max_samples` | Saved manifest | Refusing it | Decoding as much stereo silence |
+|-|-|-|-|
+| 345,600,000, an hour of 48 kHz stereo | 206 KB | 20 s | 0.6 s |
+| 2,073,600,000, six hours | 1.2 MB | 140 s | 4.2 s |
+
+Without the padding, the first row decodes in 0.5 s. With 1,000 channels, a piece of 405 KB and a manifest of 13 MB, it's refused in 23 s.
+
+### Gaps for the owner to decide
+Each of these is within the rules as README.md and NOTES.md give them, and I tried each.
+1. **A splice with other lengths than its version's packs much of it again, with no warning.** README.md says to keep the same settings, but a manifest doesn't record them. Cutting frames 100,000 to 103,210 from the benchmark's hour uploads 8 KB. With both lengths halved it uploads 14 MB, and with both doubled 172 MB, which is more than the whole recording's 142 MB.
+2. **`min_levels` doesn't protect a quiet channel beside a loud one,** since they share a step. With a `max_error` of 8, a tone that peaks at 8 comes back exact in mono. Beside a channel of the benchmark's music, 99.7% of its samples come back as 0. README.md doesn't mention this, though NOTES.md has the shared step.
+3. **One cut in a pulse or square wave can make a difference as large as the whole manifest.** Take an hour of mono, in which sample i is 9,000 if `i * 7 % 28_666 < 2800`, and otherwise -9,000. Cut out frames 480,000 to 528,000, and encode it again. Only 4 pieces are new, but they recur in 6,011 of the 6,027 entries, so the difference is 246,538 bytes and the whole manifest 247,159. Ten minutes of square wave did the same at 2 of a piano's 88 pitches.
+4. **Joins can be five times the size.** I dropped one frame in every 9,600 from a minute of the benchmark's music. The new pieces came to 1.9 times the whole version's bytes with a `max_error` of 8, and 5.2 times with 128.
+
+### What else I tried, and found right
+- 400 random sounds and settings gave the same manifests from plain, `--dev` and `--debug` builds, on one core, and under valgrind's processor. I couldn't try another architecture.
+- Four sounds packed to the same pieces at 7e5bbb2, 675460a, bca5e34 and now. What the first of those saved still decodes.
+- Over 2^31 samples came back within the limit, both as stereo and as one piece of 260 channels. An `Encoder` took 24 hours of stereo in 54 MB of memory.
+- Encoding and decoding stayed quick from 1 to 4,096 channels, and with a maximum of 2^24 and a minimum as low as 2. Full-scale noise met each `max_error` that I tried from 0 to 2^48.
+- Three cuts in each of 5,200 two-minute sounds, such as counters, staircases, Morse, fades and tones that slip. Only smooth ramps took more than 8 new pieces, and the worst took 66, which is README.md's "dozens". All were made up.
+- 64 tasks that encode, splice and decode together get the right answers, and so does a canceled task. One that's stopped partway leaves later calls right.
+- Splices of 200,000 packets of new samples, of 20,000 versions, and of one range 100,000 times each take about 4 s or less.
+- `from_bytes` refuses a piece, two manifests end to end, and other records that have a `channels` field. A million ids that differ in only a few bytes slow nothing down.
+- A program that adds the package, and streams, splices and sends a difference, passes `stet release`.
