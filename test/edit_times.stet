@@ -1,0 +1,103 @@
+// Times edits of many ranges with the optimized package, on versions as long as a day.
+
+import stablesound { Encoded, Manifest, Part, PieceId, Pieces, Settings }
+
+import ../demo/music
+
+data Broken { rule: Text }
+
+fn check(holds: Bool, rule: Text) {
+  if not holds { fail Broken { rule } }
+}
+
+// The version is a position in a list of them.
+data Range { version: Size, from: Int, to: Int }
+
+data Outcome { needed: Set<PieceId>, edited: Encoded, to_ask: Duration, to_edit: Duration }
+
+// Asks which pieces are needed, and makes the edit, with the first version's ids supplied.
+fn edit_of(versions: [Manifest], ranges: [Range], settings: Settings, stored: Pieces) -> Outcome {
+  parts = ranges.map(range => Part.range(versions[range.version], range.from, range.to))
+  supplied = versions[0].ids()
+  start = Clock.monotonic()
+  needed = stablesound.needed_ids(parts, settings)
+  asked = Clock.monotonic()
+  edited = stablesound.splice(parts, settings, stored, supplied)
+  Outcome { needed, edited, to_ask: asked - start, to_edit: Clock.monotonic() - asked }
+}
+
+fn Outcome.report(self, name: Str) {
+  Console.print("{name}: asked in {@to_ask}, and edited in {@to_edit}")
+}
+
+// How many pieces are needed, listed and packed, and the start of the saved manifest's hash.
+fn Outcome.summary(self) -> (Int, Int, Int, Text) {
+  hash = "{PieceId.of_bytes(@edited.manifest.to_bytes())}"
+  (@needed.size, @edited.manifest.entries.size, @edited.pieces.size, hash[..8])
+}
+
+// ## The benchmark's hour, and a day of it
+
+const stereo = Settings { channels: 2, max_error: 8 }
+
+fn repeated(version: Manifest, times: Size) -> Manifest {
+  parts = List.filled_by(times, _ => Part.range(version, 0, version.frame_count()))
+  stablesound.splice(parts, stereo, Map()).manifest
+}
+
+// Drops half a second in every three, and takes each range from the next version in turn.
+fn without_pauses(count: Size, version_count: Size) -> List<Range> {
+  List.filled_by(count, i => {
+    Range { version: i % version_count, from: i * 144_000, to: i * 144_000 + 120_000 }
+  })
+}
+
+fn check_pauses(name: Str, versions: [Manifest], hour: Encoded) {
+  day = edit_of(versions, without_pauses(28_800, versions.size), stereo, hour.pieces)
+  day.report(name)
+  check(day.summary() == (2530, 422_232, 1349, "4c02384e"), "{name} gives what it did before")
+  check(day.to_ask < 2s, "{name} is planned quickly")
+
+  just_the_hour = [hour.manifest]
+  var hours = 0s
+  for _ in 0..24 {
+    hours += edit_of(just_the_hour, without_pauses(1200, 1), stereo, hour.pieces).to_edit
+  }
+
+  Console.print("an hour at a time: edited in {hours}")
+  check(day.to_edit * 2 <= hours * 3, "{name} takes little longer than its hours do")
+}
+
+fn check_touching_ranges(day: Manifest) {
+  ranges =
+    List.filled_by(10_000, i => Range { version: 0, from: i * 414_720, to: (i + 1) * 414_720 })
+  same = edit_of([day], ranges, stereo, Map())
+  same.report("touching ranges")
+  check(same.needed.is_empty() and same.edited.pieces.is_empty(), "touching ranges use no piece")
+  check(
+    same.edited.manifest.entries.map(entry => entry.id) == day.entries.map(entry => entry.id),
+    "touching ranges change nothing",
+  )
+  check(same.to_ask < 2s and same.to_edit < 2s, "touching ranges are quick")
+}
+
+fn check_single_frames(hour: Encoded) {
+  ranges = List.filled_by(480_000, i => Range { version: 0, from: 479_999 - i, to: 480_000 - i })
+  backwards = edit_of([hour.manifest], ranges, stereo, hour.pieces)
+  backwards.report("single frames")
+  check(backwards.summary() is (60, 55, _, "67d93b50"), "single frames give what they did before")
+  check(backwards.to_ask < 2s and backwards.to_edit < 2s, "single frames are quick")
+}
+
+fn check_a_day() {
+  hour = stablesound.encode(music.plucked(seconds: 3600), stereo)
+  day = repeated(hour.manifest, 24)
+  check(day.entries.size == 505_968, "the day is as long as it was")
+
+  check_pauses("a day without pauses", [day], hour)
+  check_pauses("a day from two versions", [day, repeated(hour.manifest, 25)], hour)
+  check_touching_ranges(day)
+  check_single_frames(hour)
+}
+
+fn main() { check_a_day() }
