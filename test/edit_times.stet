@@ -1,6 +1,8 @@
 // Times edits of many ranges with the optimized package, on versions as long as a day.
 
-import stablesound { Encoded, Manifest, Part, PieceId, Pieces, Settings }
+import random
+
+import stablesound { Encoded, Entry, Manifest, Part, PieceId, Pieces, Sample, Settings }
 
 import ../demo/music
 
@@ -100,4 +102,82 @@ fn check_a_day() {
   check_single_frames(hour)
 }
 
-fn main() { check_a_day() }
+// ## Edits of every shape
+
+// Pieces are tiny, so that packing doesn't hide the time that's spent on finding them.
+const tiny = Settings { channels: 1, max_error: 0, min_frames: 4, max_frames: 32 }
+
+type Kinship = alone | unrelated | same_but_for_marks | same_but_for_the_end | many_short
+type Order = rising | falling | shuffled | touching | all_at_the_end | empty
+
+// Each has `count` entries, unless they're short, and then they have that many in all.
+fn versions_of(kinship: Kinship, count: Size, stock: [Entry]) -> List<Manifest> {
+  var rng = random.new(1)
+  entries = List.filled_by(count, _ => stock[rng.below(stock.size)])
+  lists: List<List<Entry>> = match kinship {
+    :alone => [entries]
+    :unrelated => [entries, entries.reversed()]
+    :same_but_for_marks => [entries, entries.map(entry => Entry { ..entry, is_supplied: true })]
+    :same_but_for_the_end => [entries + [stock[0]], entries + [stock[1]]]
+    :many_short => entries.chunks(20).map(chunk => chunk.list())
+  }
+
+  lists.map(list => Manifest { channels: 1, entries: list })
+}
+
+// They take each version in turn, and keep within the frames that all the versions have.
+fn ranges_of(order: Order, count: Size, versions: [Manifest]) -> List<Range> {
+  var rng = random.new(2)
+  frames = versions.map(version => version.frame_count()).min() else panic("there's a version")
+  List.filled_by(count, i => {
+    slot = match order {
+      :rising | :touching | :empty => i
+      :falling => count - 1 - i
+      :shuffled => rng.below(count)
+      :all_at_the_end => count - 1
+    }
+
+    from = slot * frames / count
+    to = match order {
+      :touching => (slot + 1) * frames / count
+      :empty => from
+      else => from + 1
+    }
+
+    Range { version: i % versions.size, from, to }
+  })
+}
+
+// The best of a few tries, since other scripts share the machine.
+fn time_of(kinship: Kinship, order: Order, count: Size, stock: Encoded) -> Duration {
+  versions = versions_of(kinship, count, stock.manifest.entries)
+  ranges = ranges_of(order, count, versions)
+  var best = forever
+  for _ in 0..3 {
+    outcome = edit_of(versions, ranges, tiny, stock.pieces)
+    best = min(best, outcome.to_ask + outcome.to_edit)
+  }
+
+  best
+}
+
+// With 64 times the ranges and 64 times the entries, their sum is 64 times as large, and their
+// product 4,096 times. The limit is halfway between those, in ratio.
+fn check_growth() {
+  var rng = random.new(3)
+  stock = stablesound.encode(List.filled_by(500, _ => Sample(rng.below(1000))), tiny)
+  for kinship in Kinship.all {
+    for order in Order.all {
+      (small, large) =
+        (time_of(kinship, order, 1000, stock), time_of(kinship, order, 64_000, stock))
+      shape = "{kinship.name}, {order.name}"
+      Console.print("{shape}: {small}, and then {large}")
+      check(large <= small * 512, "the time follows the parts plus the entries: {shape}")
+    }
+  }
+}
+
+fn main() {
+  check_growth()
+  check_a_day()
+}
