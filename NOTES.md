@@ -34,6 +34,7 @@ The owner has settled these:
 15. A difference is never more than 200 bytes larger than the new manifest, saved whole.
 16. If I supplied the earlier version's ids, a difference is at most 200 bytes, plus 50 for each entry whose piece that version lacks, plus 20 for each of the fewest runs that cover the rest. Where the earlier version repeats a piece, that's an aim and not a limit.
 17. Encoding, editing and saving a whole manifest give the same bytes from release to release.
+18. An edit's time follows its parts, its versions' entries and the frames that it packs, added together and not multiplied. That's with numbered parts, since a range that has its own manifest has to read it.
 
 ## Other rules
 - An empty recording has no pieces, and decodes to no samples.

@@ -36,6 +36,7 @@ A `Sample` is a whole number of up to 24 bits. Channels are interleaved, and a *
 | `decode_piece(manifest, index, bytes)` | Decodes one piece by itself, to seek or to stream. |
 | `splice(parts, settings, stored, supplied, max_samples)` | Edits packed versions without their originals (see below). |
 | `needed_ids(parts, settings)` | The stored pieces that `splice` needs for those parts. |
+| `splice_numbered(versions, parts, …)`, `needed_ids_numbered(versions, parts, settings)` | The same two calls, for many ranges of long versions (see below). |
 | `manifest.ids()`, `manifest.new_ids()` | All of a version's pieces, and those that have to be uploaded. An id is the SHA-256 of a piece's bytes. |
 | `manifest.to_bytes()`, `Manifest.from_bytes(b)` | Save a manifest and read it back, or get none if it was damaged. It takes about 41 bytes for each piece, and 36 for its check. |
 | `difference(earlier, later)` | Returns just what changed between two manifests, as bytes to send or store (see below). |
@@ -92,6 +93,35 @@ You get an ordinary manifest, marked by the optional `supplied` alone. The `piec
 
 In the benchmark's hour, one cut takes 3 ms, a thousand take 0.3 s, and 100,000, which make all of it a join, take 6 s. An edit holds its needed pieces' samples in memory, and one join's besides.
 
+## Many cuts in a long recording
+`splice` and `needed_ids` can't tell that two ranges have the same manifest without reading it, so they read a range's whole version for every range. Their time grows with the ranges *times* the entries, at up to 2 s for each billion. That's little for a thousand cuts in an hour, but 28,800 cuts in a day take over 20 s in each call.
+
+For such an edit, list the versions once, and have each range give its version's position in that list.
+
+```stet
+import audio/stablesound { Manifest, NumberedPart, Pieces, Settings }
+
+// Keeps just these ranges of frames.
+fn cut_pauses(day: Manifest, speech: [(Int, Int)], edit server: Pieces) -> Manifest {
+  settings = Settings { channels: 2, max_error: 8 }
+  versions = [day]
+  parts = speech.map(((from, to)) => NumberedPart.range(0, from, to))
+
+  var downloaded = Pieces()
+  for id in stablesound.needed_ids_numbered(versions, parts, settings) {
+    if server.get(id) is some(bytes) { downloaded[id] = bytes }
+  }
+
+  edited = stablesound.splice_numbered(versions, parts, settings, downloaded, day.ids())
+  for id, bytes in edited.pieces { server[id] = bytes }
+  edited.manifest
+}
+```
+
+A `NumberedPart` is `:range(number, from, to)` or `:new_samples(samples)`. The rules, results and failures are those of `splice` and `needed_ids`, except that a number that isn't in the list is refused before any other fault, with `UnknownVersion { index }`.
+
+Each call reads each version once, and finds a range by a binary search. So its time follows the parts *plus* the entries, plus the frames that it unpacks and packs and the entries that it returns. That holds in any order, and however often the ranges change versions. The day's 28,800 cuts take under 0.1 s to ask about, and 3 s to make.
+
 ## Sending only what changed in a manifest
 The server has the manifest from before the cough was cut, so it only needs the *difference*. For the edit above that's 133 bytes, where the whole manifest is 2,265. After one cut in the benchmark's hour, it's 169 bytes in place of 864,373.
 
@@ -140,7 +170,7 @@ A cut is made at each *anchor*, which is a frame whose rolling fingerprint beats
 bench/main.stet times an hour of made-up 48 kHz 16-bit stereo, with a `max_error` of 8. On four Xeon cores it encodes in 1.4 s and decodes in 1.1 s, and 691 MB packs to 142 MB. After a quarter of a second is cut out, 15 KB of pieces have to be sent, with a difference of 169 bytes or a whole manifest of 864 KB.
 
 ## What's proved
-These hold for every recording and all settings. promises.stet states most of them, of `encode`, `decode` and `splice` themselves, and differences.stet has those on a difference.
+These hold for every recording and all settings. promises.stet states most of them, of `encode`, `decode` and `splice` themselves, while numbered.stet and differences.stet have those on numbered parts and on a difference.
 
 - **The round trip.** `decode` accepts what `encode` wrote, and returns exactly as many samples. Each is within `max_error`, each piece's first and last frames are exact, and no sample is beyond its piece's extremes. The same is true of one piece from `decode_piece`.
 - **Damage.** Whatever has happened to the pieces, decoding with the manifest that `encode` wrote either fails or keeps all the round trip's promises. A piece that's called missing really is.
@@ -154,6 +184,7 @@ These hold for every recording and all settings. promises.stet states most of th
 - **A splice that succeeds** decodes to exactly what its parts decode to, in order, however many splices they've been through. That assumes that this package packed their versions. New samples are first rounded, as `encode` would round them. The result has as many frames as its parts, its lengths and marks keep the rules above, and each of its pieces either comes back under its own hash or is in one of the parts' versions.
 - **A splice never packs damage.** It only succeeds if each piece that `needed_ids` names is there, with the right hash. One that it calls missing is needed and missing. It doesn't check the pieces that it keeps.
 - **Bad parts.** `splice` and `needed_ids` fail with `BadPart` exactly when there's a bad part, and give the first one's index.
+- **Numbered parts.** `splice_numbered` and `needed_ids_numbered` give exactly the result or the failure that `splice` and `needed_ids` give for the same ranges, so the last three points hold of them too. They fail with `UnknownVersion` exactly when a number isn't in the list, and give the first such part's index.
 - **A difference** and its earlier manifest give exactly the later one, marks included, for any two manifests, if you set no `max_entries`. With any other earlier manifest, or any limit, it's either refused or still gives the later one.
 - **A damaged difference** is refused if the damage is all after its first 36 bytes, or only changes some of those 36. Other damage is only tested.
 - **Nothing panics,** for any samples, pieces, parts, manifest or difference. Encoding, decoding, splicing, reading a manifest, and making or applying a difference always end, though nothing is proved of how soon.
@@ -171,6 +202,7 @@ Where the proofs stop:
 - The cuts and the packed bytes stay the same from release to release. Tests pin the default settings, and the results for loud, quiet, repeating and many-channel sounds, with test/large.stet doing so for optimized code. The proofs would allow another fingerprint, predictor or step, or another choice among equal fingerprints.
 - An edit usually changes only one to three pieces. Noise has an anchor about every two minimums. With the default lengths, silence and tones give the same pieces again, and a roll's cuts get back in step. A roll or a smooth ramp can take dozens of pieces to do so. All the test sounds are made up, and none is a real recording.
 - Which pieces a splice keeps, and so which it needs and returns. The division into joins is compared with a plain model of the rules. It's also only tested that a splice succeeds with just the needed pieces, that a join is cut as `encode` would, that `max_samples` limits it, and that a `BadPart` has the right `fault`.
+- How long an edit takes. test/edit_times.stet times numbered parts on a day of sound, and checks how that time grows for ranges in six orders, from five kinds of versions.
 - The pieces are small, and `min_levels` keeps a quiet piece's detail when it's decoded.
 - A checked manifest is refused after damage anywhere, including its first bytes, and doesn't pass for an unchecked one. Unchecked manifests still read.
 - All the limits on a difference's size, and its speed. Its runs are compared with a plain search for the fewest. It's proved to have at most one run or new entry for each of the later manifest's entries, and tests show that neither is saved in more bytes than an entry of a whole manifest.

@@ -77,27 +77,30 @@ fn Part.fault(self, channels: ChannelCount) -> PartFault? {
   claim (result is none) == @is_allowed(channels)
 
   match self {
-    :range(_, from, to) if from > to => :backwards
-    :range(version, from, to) if from < 0 or to > version.frame_count() =>
-      :out_of_bounds(version.frame_count())
-    :range(version, _, _) if version.channels != channels => :other_channels(version.channels)
+    :range(version, from, to) => range_fault(version, version.frame_count(), from, to, channels)
     :new_samples(samples) if samples.size % channels != 0 =>
       :partial_frame(PartialFrame { extra_samples: samples.size % channels })
     else => none
   }
 }
 
+fn range_fault(
+  version: Manifest,
+  frame_count: Int,
+  from: Int,
+  to: Int,
+  channels: ChannelCount,
+) -> PartFault? {
+  if from > to { return :backwards }
+  if from < 0 or to > frame_count { return :out_of_bounds(frame_count) }
+  if version.channels != channels { return :other_channels(version.channels) }
+  none
+}
+
 fn Part.is_empty(self) -> Bool {
   match self {
     :range(_, from, to) => from == to
     :new_samples(samples) => samples.is_empty()
-  }
-}
-
-// Supplied marks say nothing about the sound, so they don't tell versions apart.
-fn is_same_version(one: Manifest, other: Manifest) -> Bool {
-  one.entries.size == other.entries.size and every index, entry in one.entries {
-    entry.id == other.entries[index].id and entry.frames == other.entries[index].frames
   }
 }
 
@@ -124,7 +127,10 @@ spec fn merged(parts: [Part]) -> [Part] {
 // Refuses a bad part, leaves out the empty ones, and merges each range with one that it continues.
 fn tidied(parts: [Part], channels: ChannelCount) -> List<Part> {
   claim succeeds == are_allowed(parts, channels)
-  claim if fails BadPart { index, .. } { is_first_bad(parts, index, channels) }
+  claim if fails BadPart { index, fault } {
+    is_first_bad(parts, index, channels) and parts[index].fault(channels) == fault
+  }
+
   claim if succeeds { result == merged(parts) and are_allowed(result, channels) }
   claim if succeeds { frames_of(result, channels) == frames_of(parts, channels) }
   claim if succeeds {
@@ -221,24 +227,71 @@ fn plan_edit(parts: [Part], settings: Settings) -> Plan {
   }
 
   tidy = tidied(parts, settings.channels)
+  plan_tidy(tidy, stored_spans_of(tidy), settings)
+}
+
+fn stored_spans_of(parts: [Part]) -> List<List<Span>> {
+  proved require every part in parts {
+    if part is :range(version, from, to) { 0 <= from <= to <= version.exact_frames() }
+  }
+
+  claim result.size == parts.size
+  claim every index, part in parts { result[index] == part.stored_spans() }
+
+  parts.map(part => part.stored_spans())
+}
+
+// New samples have no spans until they've been encoded.
+fn Part.stored_spans(self) -> List<Span> {
+  proved require if self is :range(version, from, to) { 0 <= from <= to <= version.exact_frames() }
+  claim if self is :range(version, from, to) {
+    result == joins.spans_after(version.entries, from, to - from, true)
+      and joins.frames_in(result) == to - from
+      and every span in result {
+        span.origin.is_stored and version.entries.any(entry => entry.id == span.origin.id)
+      }
+  } else {
+    result == []
+  }
+
+  :range(version, from, to) = self else return []
+  joins.spans_of(version.entries, from, to, is_stored: true)
+}
+
+// Plans an edit whose parts have been tidied, given each one's stored spans.
+fn plan_tidy(tidy: [Part], stored_spans: [List<Span>], settings: Settings) -> Plan {
+  proved require are_allowed(tidy, settings.channels)
+  proved require stored_spans.size == tidy.size
+    and every index, part in tidy { stored_spans[index] == part.stored_spans() }
+
+  claim result.is_whole() and joins.spans_in(result.stretches) == spans_of(tidy, settings)
+  claim result.frames() == frames_of(tidy, settings.channels) and result.fits(settings)
+  claim every id: PieceId {
+    if result.keeps_stored(id) { is_listed(tidy, id) }
+  }
+
+  claim every store: Pieces {
+    if has_new_samples(store, tidy, settings) { has_intact(store, result.new_pieces) }
+  }
+
   var spans = List<Span>(), new_pieces = Pieces()
   for index, part in tidy {
     invariant every store: Pieces {
-      if has_new_samples(store, parts, settings) { has_intact(store, new_pieces) }
+      if has_new_samples(store, tidy, settings) { has_intact(store, new_pieces) }
     }
 
     invariant spans == spans_of(tidy[..index], settings)
     invariant joins.frames_in(spans) == frames_of(tidy[..index], settings.channels)
     invariant has_new_pieces(new_pieces, spans) and are_under_their_hashes(new_pieces)
     invariant every span in spans {
-      if span.origin.is_stored { is_listed(parts, span.origin.id) }
+      if span.origin.is_stored { is_listed(tidy, span.origin.id) }
     }
 
     match part {
-      :range(version, from, to) => spans.append(joins.spans_of(version, from, to, is_stored: true))
+      :range(_, _, _) => spans.extend(stored_spans[index])
       :new_samples(samples) => {
         Encoded { manifest, pieces } = encode(samples, settings) catch PartialFrame(_) { never }
-        spans.append(joins.spans_of(manifest, 0, manifest.frame_count(), is_stored: false))
+        spans.append(joins.spans_of(manifest.entries, 0, manifest.frame_count(), is_stored: false))
         add_all(edit new_pieces, pieces)
       }
     }

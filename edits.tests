@@ -403,3 +403,84 @@ test "a join is cut and packed as encoding it alone would, with no error" {
   expect splice([:range(manifest, 3, 1990)], settings, pieces)
     == encode(decode(manifest, pieces)[3..1990], Settings { ..settings, max_error: 0 })
 }
+
+// ## Ranges that name their versions by number
+
+test "a cough is cut by number as it is by manifest" {
+  Encoded { manifest, pieces } = version_a()
+  versions = [version_b().manifest, manifest]
+  parts: List<NumberedPart> = [:range(1, 0, 100_000), :range(1, 103_210, 480_000)]
+  expect needed_ids_numbered(versions, parts, ramp_settings) == ids_at(manifest, [9, 10])
+  expect splice_numbered(versions, parts, ramp_settings, pieces, manifest.ids())
+    == splice(cough_cut_from(manifest), ramp_settings, pieces, manifest.ids())
+  expect splice_numbered(versions, parts, ramp_settings, pieces, max_samples: 9) fails :too_long(9)
+  expect splice_numbered(versions, parts, ramp_settings, Map()) fails :missing_piece(id)
+    and id == manifest.entries[9].id
+}
+
+test "ranges merge across two numbers only if those are the same version" {
+  a = version_a().manifest
+  marked = Manifest { ..a, entries: a.entries.map(entry => Entry { ..entry, is_supplied: true }) }
+  var other_end = copy a
+  other_end.entries[54].frames += 1
+  versions = [a, other_end, marked]
+  expect needed_ids_numbered(
+    versions,
+    [:range(0, 0, 100_000), :range(2, 100_000, 480_000)],
+    ramp_settings,
+  ).is_empty()
+  expect needed_ids_numbered(
+    versions,
+    [:range(0, 0, 100_000), :range(1, 100_000, 480_001)],
+    ramp_settings,
+  ) == ids_at(a, [9])
+}
+
+test "a number that no version has is refused before any other fault" {
+  versions = [version_a().manifest]
+  unknown = NumberedPart.range(each(1, -1, Int.max_value(), Int.min_value()), 0, 0)
+  parts: List<NumberedPart> = [:range(0, 5, 4), unknown, unknown]
+  expect needed_ids_numbered(versions, parts, ramp_settings) fails UnknownVersion { index: 1 }
+  expect splice_numbered(versions, parts, ramp_settings, Map()) fails UnknownVersion { index: 1 }
+  expect "{UnknownVersion { index: 1 }}" == "part 1 is refused: no version has its number"
+}
+
+test "a bad numbered part is refused with its index and its fault" {
+  versions = [version_a().manifest, version_b().manifest, Manifest { channels: 1 }]
+  cases: List<(NumberedPart, PartFault)> = [
+    (:range(0, 5, 4), :backwards),
+    (:range(0, -1, 10), :out_of_bounds(480_000)),
+    (:range(0, 0, 480_001), :out_of_bounds(480_000)),
+    (:range(2, 0, 1), :out_of_bounds(0)),
+    (:range(1, 0, 0), :other_channels(2)),
+  ]
+  for (part, expected) in cases {
+    parts: List<NumberedPart> = [:range(0, 0, 10), :range(2, 0, 0), :range(0, 10, 20), part]
+    expect splice_numbered(versions, parts, ramp_settings, Map()) fails BadPart { index: 3, fault }
+      and fault == expected
+  }
+
+  expect needed_ids_numbered([], [:new_samples(silence(3))], ramp_in_stereo) fails BadPart {
+    index: 0,
+    fault: :partial_frame(_),
+  }
+}
+
+test "any edit by number gives what it does by manifest" (seed: u64, drawn: List<DrawnPart>) {
+  (one, other) =
+    (encode(hum(seed, 300) + silence(200), small), encode(noise(seed, 100, 9000), small))
+  versions = [one.manifest, other.manifest, copy one.manifest, Manifest { channels: 1 }]
+  (store, retake) = (together(one.pieces, other.pieces), hum(seed +% 1, 255))
+  choices = drawn.first_items(8)
+  parts = parts_for(choices, versions, retake)
+  numbered = List.filled_by(parts.size, at => match (choices[at], parts[at]) {
+    (:taken(number, _, _), :range(_, from, to)) =>
+      NumberedPart.range(Int(number) % versions.size, from, to)
+    (:retake(frames), _) => NumberedPart.new_samples(retake[..frames])
+    else => panic("a part is of the kind that was drawn")
+  })
+
+  expect needed_ids_numbered(versions, numbered, small) == needed_ids(parts, small)
+  expect splice_numbered(versions, numbered, small, store, one.manifest.ids())
+    == splice(parts, small, store, one.manifest.ids())
+}

@@ -9,7 +9,7 @@ pub module
 // safe.
 must not panic
 
-part differences, edits, promises, proofs/edits, proofs/stablesound
+part differences, edits, numbered, promises, proofs/edits, proofs/stablesound
 
 import bytes { Bytes }
 import parallel
@@ -17,9 +17,10 @@ import sha256
 import system
 
 import ./coder/boundaries { Lengths }
+import ./coder/catalog { Catalog }
 import ./coder/checksum
 import ./coder/joins { Origin, Span, Stretch }
-import ./coder/manifest as manifests { id_of }
+import ./coder/manifest as manifests { id_of, is_same_version }
 import ./coder/piece { Source }
 import ./coder/rice { Malformed }
 import ./coder/rounding

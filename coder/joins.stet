@@ -2,7 +2,7 @@
 // bytes.
 
 import ./boundaries { Lengths }
-import ./manifest { Entry, Manifest, PieceId }
+import ./manifest { Entry, PieceId }
 import ./piece { FrameCount }
 
 // A piece that an edit takes frames from. If it isn't stored, it's from the edit's new samples.
@@ -29,23 +29,51 @@ pub spec fn spans_after(entries: [Entry], skip: Int, count: Int, is_stored: Bool
     + spans_after(entries[1..], 0, skip + count - to, is_stored)
 }
 
-// Returns a span for each piece that has some of a version's frames in from..to.
-pub fn spans_of(version: Manifest, from: Int, to: Int, is_stored: Bool) -> List<Span> {
+// So a search for a range's spans may begin at any entry that doesn't start after it.
+pub proof fn whole_entries_are_skipped(
+  entries: [Entry],
+  first: Int,
+  skip: Int,
+  count: Int,
+  is_stored: Bool,
+) {
+  require 0 <= first <= entries.size
+
+  spec skipped = entries[..first].sum(entry => Int(entry.frames))
+
+  require skipped <= skip
+  decreases first
+
+  claim spans_after(entries, skip, count, is_stored)
+    == spans_after(entries[first..], skip - skipped, count, is_stored)
+
+  if first > 0 {
+    whole_entries_are_skipped(entries, first - 1, skip, count, is_stored)
+    unfold spans_after(
+      entries[first - 1..],
+      skip - entries[..first - 1].sum(entry => Int(entry.frames)),
+      count,
+      is_stored,
+    )
+  }
+}
+
+// Returns a span for each piece that has some of these entries' frames in from..to.
+pub fn spans_of(entries: [Entry], from: Int, to: Int, is_stored: Bool) -> List<Span> {
   require 0 <= from <= to
-  proved require to <= version.exact_frames()
-  claim result == spans_after(version.entries, from, to - from, is_stored)
+  proved require to <= entries.sum(entry => Int(entry.frames))
+  claim result == spans_after(entries, from, to - from, is_stored)
   claim frames_in(result) == to - from
   claim every span in result {
-    span.origin.is_stored == is_stored and version.entries.any(entry => entry.id == span.origin.id)
+    span.origin.is_stored == is_stored and entries.any(entry => entry.id == span.origin.id)
   }
 
   var spans = List<Span>(), skip = from, left = to - from
-  for index, Entry { id, frames, .. } in version.entries {
-    invariant spans + spans_after(version.entries[index..], skip, left, is_stored)
-      == spans_after(version.entries, from, to - from, is_stored)
+  for index, Entry { id, frames, .. } in entries {
+    invariant spans + spans_after(entries[index..], skip, left, is_stored)
+      == spans_after(entries, from, to - from, is_stored)
     invariant skip >= 0 and left >= 0 and frames_in(spans) + left == to - from
-    invariant left == 0
-      or to - left - skip == version.entries[..index].sum(entry => Int(entry.frames))
+    invariant left == 0 or to - left - skip == entries[..index].sum(entry => Int(entry.frames))
 
     if left == 0 { break }
 

@@ -10,7 +10,7 @@ test "a range's spans have just its frames" (sizes: List<Short>, one: u8, other:
   entries = sizes.map(frames => Entry { id: origin_of(frames).id, frames, is_supplied: false })
   frames = sizes.flat_map(size => List.filled_by(size, at => (origin_of(size), at)))
   ends = [Int(one) % (frames.size + 1), Int(other) % (frames.size + 1)].sorted()
-  spans = spans_of(Manifest { channels: 1, entries }, ends[0], ends[1], is_stored: true)
+  spans = spans_of(entries, ends[0], ends[1], is_stored: true)
   expect spans.flat_map(span => List.filled_by(span.frames(), at => (span.origin, span.from + at)))
     == frames[ends[0]..ends[1]]
   expect every at in 1..spans.size {

@@ -123,6 +123,13 @@ pub fn Manifest.sample_count(self) -> Int {
   @frame_count().saturating_mul(@channels)
 }
 
+// Supplied marks say nothing about the sound, so they don't tell versions apart.
+pub fn is_same_version(one: Manifest, other: Manifest) -> Bool {
+  one.entries.size == other.entries.size and every index, entry in one.entries {
+    entry.id == other.entries[index].id and entry.frames == other.entries[index].frames
+  }
+}
+
 // Returns every piece that this version uses, to pass when encoding the next.
 pub fn Manifest.ids(self) -> Set<PieceId> {
   claim every id: PieceId { result.has(id) == @entries.any(entry => entry.id == id) }

@@ -2,7 +2,9 @@
 
 import random
 
-import stablesound { Encoded, Entry, Manifest, Part, PieceId, Pieces, Sample, Settings }
+import stablesound {
+  Encoded, Entry, Manifest, NumberedPart, Part, PieceId, Pieces, Sample, Settings,
+}
 
 import ../demo/music
 
@@ -19,12 +21,12 @@ data Outcome { needed: Set<PieceId>, edited: Encoded, to_ask: Duration, to_edit:
 
 // Asks which pieces are needed, and makes the edit, with the first version's ids supplied.
 fn edit_of(versions: [Manifest], ranges: [Range], settings: Settings, stored: Pieces) -> Outcome {
-  parts = ranges.map(range => Part.range(versions[range.version], range.from, range.to))
+  parts = ranges.map(range => NumberedPart.range(range.version, range.from, range.to))
   supplied = versions[0].ids()
   start = Clock.monotonic()
-  needed = stablesound.needed_ids(parts, settings)
+  needed = stablesound.needed_ids_numbered(versions, parts, settings)
   asked = Clock.monotonic()
-  edited = stablesound.splice(parts, settings, stored, supplied)
+  edited = stablesound.splice_numbered(versions, parts, settings, stored, supplied)
   Outcome { needed, edited, to_ask: asked - start, to_edit: Clock.monotonic() - asked }
 }
 
