@@ -1,6 +1,8 @@
 // Times how soon the optimized package refuses a damaged piece that's listed many times.
 
-import stablesound { Entry, Manifest, PieceId, Pieces, Sample, Settings }
+import random
+
+import stablesound { DecodeError, Encoded, Entry, Manifest, PieceId, Pieces, Sample, Settings }
 
 data Broken { rule: Text }
 
@@ -54,7 +56,92 @@ fn check_padded_piece(channels: Int, intact_count: Size) {
   check(time < 2s, "{name}, is refused quickly")
 }
 
+// ## Every kind of damage, wherever it's listed
+
+type Damage = padded | padded_under_the_old_id | one_byte_more | one_byte_less | last_bit_changed
+type Layout = throughout | after_intact_entries | only_at_the_end | in_turn_with_others
+
+fn Stored.with_damage(self, damage: Damage, channels: Int) -> Stored {
+  most_bytes = channels * (5 * @entry.frames + 400)
+  (front, last) = (@bytes[..@bytes.size - 1], @bytes[@bytes.size - 1])
+  match damage {
+    :padded => @padded_to(most_bytes)
+    :padded_under_the_old_id => Stored { entry: @entry, bytes: @padded_to(most_bytes).bytes }
+    :one_byte_more => @padded_to(@bytes.size + 1)
+    :one_byte_less => under_its_hash(front.list(), @entry.frames)
+    :last_bit_changed => Stored { entry: @entry, bytes: front + [last ^ 1] }
+  }
+}
+
+// The loudest noise has the most bytes, and takes the longest to unpack.
+fn packed_noise(seed: u64, channels: Int, frames: Int) -> Stored {
+  var rng = random.new(seed)
+  packed(List.filled_by(channels * frames, _ => Sample(rng.below(1 << 24) - (1 << 23))), channels)
+}
+
+// The stock is an intact piece, and then two damaged ones.
+fn listing(layout: Layout, count: Size, stock: [Stored]) -> List<Entry> {
+  List.filled_by(count, index => {
+    choice = match layout {
+      :throughout => 1
+      :after_intact_entries => Int(index >= count / 2)
+      :only_at_the_end => Int(index == count - 1)
+      :in_turn_with_others => index % 3
+    }
+
+    stock[choice].entry
+  })
+}
+
+// The best of a few tries, since other scripts share the machine.
+fn best_of_three(time: fn() -> Duration fails Broken | DecodeError) -> Duration {
+  min(time(), min(time(), time()))
+}
+
+fn time_to_decode_silence(sample_count: Size) -> Duration {
+  Encoded { manifest, pieces } =
+    stablesound.encode(List.filled(sample_count, Sample(0)), Settings { channels: 2, max_error: 8 })
+  best_of_three(() => {
+    start = Clock.monotonic()
+    check(stablesound.decode(manifest, pieces).size == sample_count, "silence decodes")
+    Clock.monotonic() - start
+  })
+}
+
+fn check_every_kind() {
+  sample_count = max_samples / 5
+  silence = time_to_decode_silence(sample_count)
+
+  // Pieces of three frames are the shortest that have a predictor and a block for each channel.
+  for (channels, frames) in [(65_535, 1), (1000, 3), (2, 4000)] {
+    noises = [0, 1, 2].map(seed => packed_noise(u64(seed), channels, frames))
+    for damage in Damage.all {
+      stock = [
+        noises[0],
+        noises[1].with_damage(damage, channels),
+        noises[2].with_damage(damage, channels),
+      ]
+      (store, first_damaged) = (store_of(stock), stock[1].entry.id)
+      each_once = Manifest { channels, entries: stock.map(piece => piece.entry) }
+      reading = best_of_three(() => time_to_refuse(each_once, store, first_damaged))
+
+      for layout in Layout.all {
+        manifest = Manifest {
+          channels,
+          entries: listing(layout, sample_count / (channels * frames), stock),
+        }
+
+        time = best_of_three(() => time_to_refuse(manifest, store, first_damaged))
+        kind = "{channels} channels, {damage.name}, {layout.name}"
+        Console.print("{kind}: {time}, against {silence} and {reading}")
+        check(time <= (silence + reading) * 2, "refusing costs silence and one reading: {kind}")
+      }
+    }
+  }
+}
+
 fn main() {
+  check_every_kind()
   check_padded_piece(65_535, intact_count: 0)
   check_padded_piece(65_535, intact_count: 100)
   check_padded_piece(1000, intact_count: 0)
