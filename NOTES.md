@@ -35,6 +35,7 @@ The owner has settled these:
 16. If I supplied the earlier version's ids, a difference is at most 200 bytes, plus 50 for each entry whose piece that version lacks, plus 20 for each of the fewest runs that cover the rest. Where the earlier version repeats a piece, that's an aim and not a limit.
 17. Encoding, editing and saving a whole manifest give the same bytes from release to release.
 18. An edit's time follows its parts, its versions' entries and the frames that it packs, added together and not multiplied. That's with numbered parts, since a range that has its own manifest has to read it.
+19. Listing a damaged piece again never makes me pay for its bytes again.
 
 ## Other rules
 - An empty recording has no pieces, and decodes to no samples.
@@ -44,6 +45,7 @@ The owner has settled these:
 - A sound that repeats exactly, with a period under the minimum length, has no anchors. An edit inside it may move all its later cuts, but they give the same pieces again if the maximum is at least three times the minimum.
 - A drum roll or click track whose identical hits are less than the minimum apart may have no anchors either. It's cut at its most uneven hits, so with the default lengths its cuts are usually back in step a few pieces after an edit.
 - A piece is damaged if it has more than 5 bytes for each sample and 400 for each channel, since no packed piece is that long.
+- Of several bad pieces, `decode` names the first that's missing or has a wrong header or size, and otherwise the first that's damaged.
 - `decode` refuses a manifest of more than 2^48 samples as too long, whatever `max_samples` is, since no list could hold them.
 - A manifest's `frame_count` and `sample_count` stop at the largest Int, if it lists more than that.
 - A range that starts before frame 0 is refused, as one that runs past the end is.

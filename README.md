@@ -32,7 +32,7 @@ A `Sample` is a whole number of up to 24 bits. Channels are interleaved, and a *
 |-|-|
 | `encode(samples, settings, supplied)` | Returns the packed `pieces`, by id, and a `manifest` that lists them in order. An entry's `is_supplied` says whether its id is in `supplied`, which is optional. It fails with `PartialFrame` if the last frame is incomplete. |
 | `Encoder(settings, supplied)` | Does the same for a recording that's too long to hold. Call `push(samples)` and `take_pieces()` as it arrives, and then `finish()`. The pieces that you take include supplied ones, and one that recurs may come again, so skip those that you've sent. If the last frame is incomplete, `finish` fails with a `CutOff`, which still has the recording (see below). |
-| `decode(manifest, pieces, max_samples)` | Returns the samples, or names a piece that's missing or damaged. Set the optional limit if you don't trust the manifest. |
+| `decode(manifest, pieces, max_samples)` | Returns the samples, or names a piece that's missing or damaged. Set the optional limit if you don't trust the manifest. Each different piece is read once, however often it's listed, so refusing one takes little more than decoding that much silence and reading each piece once. |
 | `decode_piece(manifest, index, bytes)` | Decodes one piece by itself, to seek or to stream. |
 | `splice(parts, settings, stored, supplied, max_samples)` | Edits packed versions without their originals (see below). |
 | `needed_ids(parts, settings)` | The stored pieces that `splice` needs for those parts. |
@@ -207,4 +207,4 @@ Where the proofs stop:
 - A checked manifest is refused after damage anywhere, including its first bytes, and doesn't pass for an unchecked one. Unchecked manifests still read.
 - All the limits on a difference's size, and its speed. Its runs are compared with a plain search for the fewest. It's proved to have at most one run or new entry for each of the later manifest's entries, and tests show that neither is saved in more bytes than an entry of a whole manifest.
 - A difference's bytes stay the same from release to release, it never passes for a manifest or a manifest for it, and a refusal gives the right reason. The earlier manifest's marks don't matter, and `max_entries` refuses nothing that's within it.
-- A `damaged_piece` failure names the right piece, and a padded piece is refused quickly.
+- A `damaged_piece` failure names the right piece, and comes quickly. test/refusal_times.stet times five kinds of damage, padding among them, in pieces that are listed up to an hour's limit.

@@ -550,11 +550,15 @@ pub fn decode(
   // No memory is set aside until the pieces' own headers have agreed with the manifest.
   opened = open_all(manifest, pieces)
   var samples = List.filled(manifest.sample_count(), Sample(0))
-  are_intact = unpack_all(manifest, opened, edit samples)
+
+  // A piece may be far slower to read than its samples are to copy, so each is only read once.
+  firsts = first_listings(manifest.entries)
+  are_intact = unpack_firsts(manifest, opened, firsts, edit samples)
   if are_intact.find(false) is some(index) {
     fail DecodeError.damaged_piece(manifest.entries[index].id)
   }
 
+  copy_repeats(manifest, firsts, edit samples)
   samples
 }
 
@@ -566,12 +570,18 @@ spec fn headers_agree(manifest: Manifest, opened: [piece.Opened]) -> Bool {
   }
 }
 
+// The piece's header gives this length. So all the entries that list it have the same one.
+spec fn has_frames(bytes: [u8], frames: Int) -> Bool {
+  piece.open(bytes) returns opened and opened.header.frames == frames
+}
+
 fn open_all(manifest: Manifest, pieces: Pieces) -> List<piece.Opened> {
   claim if succeeds { headers_agree(manifest, result) }
   claim if succeeds {
     every index, entry in manifest.entries {
       pieces.get(entry.id) is some(bytes)
         and result[index].bytes == bytes
+        and has_frames(bytes, entry.frames)
         and every source: Source {
           if bytes == source.bytes() { result[index].holds(source) }
         }
@@ -591,19 +601,53 @@ fn open_all(manifest: Manifest, pieces: Pieces) -> List<piece.Opened> {
   })
 }
 
-// Returns whether each piece was intact. A proof can't follow a parallel pass that fails.
-fn unpack_all(manifest: Manifest, opened: [piece.Opened], edit samples: [Sample]) -> List<Bool> {
-  proved require headers_agree(manifest, opened)
+// For each entry, the index of the first one that has its id.
+spec fn are_firsts(firsts: [Size], entries: [Entry]) -> Bool {
+  firsts.size == entries.size and every index, first in firsts {
+    first <= index
+      and entries[first].id == entries[index].id
+      and every earlier in 0..first { entries[earlier].id != entries[index].id }
+  }
+}
+
+fn first_listings(entries: [Entry]) -> List<Size> {
+  claim are_firsts(result, entries)
+
+  var seen = Map<PieceId, Size>(), firsts = List<Size>()
+  for index, entry in entries {
+    invariant firsts.size == index
+    invariant every done in 0..index {
+      seen.get(entries[done].id) == firsts[done] and firsts[done] <= done
+    }
+
+    invariant every id, first in seen { first < index and entries[first].id == id }
+
+    firsts.push(seen.get_or_insert(entry.id, index))
+  }
+
+  firsts
+}
+
+// Unpacks each piece where it's first listed, and returns false there if it's damaged. A proof
+// can't follow a parallel pass that fails.
+fn unpack_firsts(
+  manifest: Manifest,
+  opened: [piece.Opened],
+  firsts: [Size],
+  edit samples: [Sample],
+) -> List<Bool> {
+  proved require headers_agree(manifest, opened) and firsts.size == opened.size
   proved require samples.size == manifest.channels * manifest.exact_frames()
   claim result.size == opened.size
   claim every index, entry in manifest.entries {
-    if result[index] { id_of(opened[index].bytes) == entry.id }
+    if result[index] and firsts[index] == index { id_of(opened[index].bytes) == entry.id }
   }
 
   claim every index, entry in manifest.entries {
     every source: Source {
       if opened[index].holds(source) and id_of(opened[index].bytes) == entry.id {
-        result[index] and manifest.part_of(samples, index) == source.rounded()
+        result[index]
+          and (firsts[index] != index or manifest.part_of(samples, index) == source.rounded())
       }
     }
   }
@@ -614,8 +658,41 @@ fn unpack_all(manifest: Manifest, opened: [piece.Opened], edit samples: [Sample]
   prove every index in 0..bounds.size { bounds[index] == manifest.start_of(index) }
 
   parallel.map_parts(edit samples, bounds, (index, edit part) => {
-    unpack_checked(manifest.entries[index].id, opened[index], edit part)
+    firsts[index] != index or unpack_checked(manifest.entries[index].id, opened[index], edit part)
   })
+}
+
+// Gives each entry the samples that were unpacked where its piece was first listed.
+fn copy_repeats(manifest: Manifest, firsts: [Size], edit samples: [Sample]) {
+  proved require are_firsts(firsts, manifest.entries)
+  proved require every index, first in firsts {
+    manifest.entries[first].frames == manifest.entries[index].frames
+  }
+
+  proved require samples.size == manifest.channels * manifest.exact_frames()
+  claim every index, first in firsts {
+    manifest.part_of(samples, index) == manifest.part_of(old samples, first)
+  }
+
+  claim never panics
+
+  bounds = bounds_of(manifest.entries.map(entry => entry.frames), manifest.channels)
+  prove every index in 0..bounds.size { bounds[index] == manifest.start_of(index) }
+
+  for index, first in firsts {
+    invariant every at in 0..firsts.size {
+      samples[bounds[at]..bounds[at + 1]]
+        == if at < index {
+          (old samples)[bounds[firsts[at]]..bounds[firsts[at] + 1]]
+        } else {
+          (old samples)[bounds[at]..bounds[at + 1]]
+        }
+    }
+
+    if first < index {
+      samples.copy_items(bounds[first], bounds[index], bounds[index + 1] - bounds[index])
+    }
+  }
 }
 
 // Decodes one entry of a manifest by itself, to seek, or to play a recording as it arrives.
@@ -646,7 +723,9 @@ pub fn decode_piece(manifest: Manifest, index: Size, bytes: [u8]) -> List<Sample
 
 fn open_entry(entry: Entry, channels: ChannelCount, bytes: [u8]) -> piece.Opened {
   claim if succeeds {
-    result.header.channels == channels and result.header.frames == entry.frames
+    result.header.channels == channels
+      and result.header.frames == entry.frames
+      and has_frames(bytes, entry.frames)
   }
 
   claim if succeeds {

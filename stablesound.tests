@@ -458,6 +458,47 @@ test "of several damaged pieces, the first is named" {
   expect decode(encoded.manifest, encoded.pieces) fails :damaged_piece(named) and named == ids[3]
 }
 
+// What may have happened to an entry, or to the piece that it lists.
+type Harm = intact | bit_changed | padded | missing | other_length
+
+test "however pieces recur, decoding gives each entry's samples, or the first failure" (
+  listed: List<Few>,
+  harms: [Harm; 4],
+) {
+  var store = Pieces(), stock = List<Entry>()
+  for index, harm in harms {
+    var bytes = piece.pack(hum(u64(index), 10 + index), 1, 0, 1)
+    if harm is :padded { bytes.push(0) }
+    id = PieceId.of_bytes(bytes)
+    if harm is :bit_changed { bytes[bytes.size - 1] ^= 1 }
+    if harm is not :missing { store[id] = bytes }
+    stock.push(Entry { id, frames: 10 + index, is_supplied: false })
+  }
+
+  // A piece of another length is listed rightly the first time.
+  choices = listed.map(number => number - 1)
+  is_misdescribed = List.filled_by(
+    choices.size,
+    at => harms[choices[at]] is :other_length and choices[..at].has(choices[at]),
+  )
+  entries = List.filled_by(choices.size, at => {
+    Entry { ..stock[choices[at]], frames: stock[choices[at]].frames + Int(is_misdescribed[at]) }
+  })
+
+  // Every header is checked before any piece is unpacked.
+  manifest = Manifest { channels: 1, entries }
+  indexes = List.filled_by(choices.size, at => at)
+  first_bad = indexes.find_where(at => is_misdescribed[at] or harms[choices[at]] is :missing)
+    else choices.find_where(choice => harms[choice] is :bit_changed | :padded)
+  match first_bad {
+    none =>
+      expect decode(manifest, store) == choices.flat_map(choice => hum(u64(choice), 10 + choice))
+    some(at) if harms[choices[at]] is :missing =>
+      expect decode(manifest, store) fails :missing_piece(id) and id == entries[at].id
+    some(at) => expect decode(manifest, store) fails :damaged_piece(id) and id == entries[at].id
+  }
+}
+
 test "a recording that no list could hold is refused, even with no limit" {
   entry = Entry { id: PieceId.of_bytes([]), frames: piece.max_frames, is_supplied: false }
   manifest = Manifest { channels: piece.max_channels, entries: List.filled(257, entry) }

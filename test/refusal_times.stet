@@ -50,10 +50,23 @@ fn check_padded_piece(channels: Int, intact_count: Size) {
     if index < intact_count { intact.entry } else { padded.entry }
   })
 
-  time = time_to_refuse(Manifest { channels, entries }, store_of([intact, padded]), padded.entry.id)
+  (manifest, store) = (Manifest { channels, entries }, store_of([intact, padded]))
+  time = time_to_refuse(manifest, store, padded.entry.id)
   name = "a padded piece of {channels} channels, after {intact_count} intact entries"
   Console.print("{name}: refused in {time}")
   check(time < 2s, "{name}, is refused quickly")
+
+  // Each piece is too short to keep, so an edit has to unpack it.
+  start = Clock.monotonic()
+  _ = stablesound.splice(
+    [:range(manifest, 0, manifest.frame_count())],
+    Settings { channels, max_error: 0 },
+    store,
+  ) catch DecodeError.damaged_piece(_) {
+    return check(Clock.monotonic() - start < 2s, "{name}, is refused quickly by an edit")
+  }
+
+  fail Broken { rule: "an edit refuses a damaged piece" }
 }
 
 // ## Every kind of damage, wherever it's listed
@@ -98,19 +111,18 @@ fn best_of_three(time: fn() -> Duration fails Broken | DecodeError) -> Duration 
   min(time(), min(time(), time()))
 }
 
-fn time_to_decode_silence(sample_count: Size) -> Duration {
+fn time_to_decode_silence() -> Duration {
   Encoded { manifest, pieces } =
-    stablesound.encode(List.filled(sample_count, Sample(0)), Settings { channels: 2, max_error: 8 })
+    stablesound.encode(List.filled(max_samples, Sample(0)), Settings { channels: 2, max_error: 8 })
   best_of_three(() => {
     start = Clock.monotonic()
-    check(stablesound.decode(manifest, pieces).size == sample_count, "silence decodes")
+    check(stablesound.decode(manifest, pieces).size == max_samples, "silence decodes")
     Clock.monotonic() - start
   })
 }
 
 fn check_every_kind() {
-  sample_count = max_samples / 5
-  silence = time_to_decode_silence(sample_count)
+  silence = time_to_decode_silence()
 
   // Pieces of three frames are the shortest that have a predictor and a block for each channel.
   for (channels, frames) in [(65_535, 1), (1000, 3), (2, 4000)] {
@@ -128,7 +140,7 @@ fn check_every_kind() {
       for layout in Layout.all {
         manifest = Manifest {
           channels,
-          entries: listing(layout, sample_count / (channels * frames), stock),
+          entries: listing(layout, max_samples / (channels * frames), stock),
         }
 
         time = best_of_three(() => time_to_refuse(manifest, store, first_damaged))
