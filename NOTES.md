@@ -1,9 +1,7 @@
 # Notes
 
 ## Open questions about the spec
-Two are open, both about applying a difference:
-- What if it's given another earlier manifest than the one that it was made from? For now it's refused, even if it takes nothing from that manifest. Supplied marks don't count, as they don't between ranges.
-- Should the result's length be limited? A few bytes can repeat the whole earlier manifest, so a forged difference could fill the memory. For now there's an optional `max_entries`, with no limit by default, as with `max_samples`.
+None is open.
 
 The owner has settled these:
 - A sample is a whole number of up to 24 bits, in interleaved channels. A *frame* is one sample of each channel, and pieces are cut between frames.
@@ -15,9 +13,11 @@ The owner has settled these:
 - `Encoder.finish` fails on an incomplete frame, says how many samples were left over, and hands over all the whole frames with that failure (rule 10). `encode` just refuses one, since its caller has the samples.
 - Two ranges are in the same version when their manifests list the same pieces in the same order, whatever their supplied marks.
 - An edit's limit applies both to the pieces that it unpacks, each counted whole and once, and to its joins.
+- A difference is refused with any other earlier manifest than the one that it was made from, even if it takes nothing from that manifest. Supplied marks don't count.
+- The limit on a difference's result, `max_entries`, is optional, with none by default.
 
 ## Rules that must always hold
-1. When I trim or splice a recording, the pieces far from my edit stay the same. The limit is sound with no anchors, such as a steady tone or a drum roll, where an edit can change the pieces up to the next anchor.
+1. When I trim or splice a recording, the pieces far from my edit stay the same. One limit is sound with no anchors, such as a steady tone or a drum roll, where an edit can change the pieces up to the next anchor. The other is a splice with other lengths than its version's: the edit's lengths win, so a piece outside them is packed again, however far it is from a cut.
 2. The same piece always packs to the same bytes, wherever it is in a recording.
 3. No sample comes back further off than my error limit, and the first and last of each piece come back exact.
 4. I get back exactly as many samples as I put in.
@@ -40,7 +40,6 @@ The owner has settled these:
 ## Other rules
 - An empty recording has no pieces, and decodes to no samples.
 - A decoded sample is never beyond the lowest and highest of its piece, so a 16-bit recording still fits in 16 bits, and nothing clips.
-- All the channels of a piece share one rounding step, which is chosen from their joint extremes.
 - A piece that recurs has an entry each time, but is stored once, and is in `new_ids` once. Recurring doesn't mark it as supplied.
 - A sound that repeats exactly, with a period under the minimum length, has no anchors. An edit inside it may move all its later cuts, but they give the same pieces again if the maximum is at least three times the minimum.
 - A drum roll or click track whose identical hits are less than the minimum apart may have no anchors either. It's cut at its most uneven hits, so with the default lengths its cuts are usually back in step a few pieces after an edit.

@@ -46,12 +46,14 @@ A `Sample` is a whole number of up to 24 bits. Channels are interleaved, and a *
 |-|-|-|
 | `channels` | | From 1 to 65,535. |
 | `max_error` | | The most that any sample may change. With 0, nothing is lost. |
-| `min_levels` | 32 | A quiet piece is rounded more finely, so that it keeps this many steps between its extremes. |
+| `min_levels` | 32 | A quiet piece is rounded more finely, so that it keeps this many steps between its extremes. Those are the extremes of all its channels together (see below). |
 | `min_frames`, `max_frames` | 4096, 32,768 | A piece's length, which averages twice the minimum. The maximum is at least twice the minimum, and at most 2^24. |
 
 Keep the same settings for every version, and edit the original and not a decoded copy. An edit then usually changes one to three pieces. If you don't have the original, use `splice`. Changing the volume changes every sample, and so every piece.
 
 If you change the lengths, keep `max_frames` at about eight times `min_frames`, as the defaults do. With less than six times, one edit can change every later piece of a drum roll, and with less than three, of a steady tone.
+
+**A quiet channel beside a loud one can come back silent.** A piece's channels share one rounding step, so `min_levels` looks at them together, and a loud channel leaves a quiet one with only `max_error` to protect it. With a `max_error` of 8, a tone that peaks at 8 comes back exact in mono, but almost all as 0 beside a loud channel. To keep a quiet channel, encode it as a recording of its own, or set `max_error` well below its peaks. That makes the loud channels larger too, and with 0 they're all exact.
 
 ## Editing without the original
 `splice` cuts the same cough out of the packed version, with just the two pieces beside it.
@@ -83,6 +85,10 @@ A part is `:range(version, from, to)`, in frames and leaving out `to`, or `:new_
 
 You get an ordinary manifest, marked by the optional `supplied` alone. The `pieces` are only those that were packed for this edit, so you need the kept ones too to play it. If you leave a kept piece out of `supplied`, it's in `new_ids` but not in `pieces`.
 
+**Edit with the version's own lengths.** A manifest doesn't record its settings, so store them beside it. The edit's lengths win, and a piece outside them is packed again, however far it is from a cut. One cut in the benchmark's hour uploads 8 KB, but with both lengths doubled it uploads 172 MB, which is more than the whole recording. A `min_frames` that's no higher than the version's, with a `max_frames` that's no lower, keeps its pieces. If you've lost those, go by the least and the greatest `frames` in its `entries`.
+
+To see the cost before you download anything, call `needed_ids`, which reads only the manifests. Every piece that it names has frames that will be packed again. A cut should need one to three, and that one with doubled lengths needs 13,923 of the hour's 21,082.
+
 **What joins cost.** A join is never rounded again, so the error doesn't grow, but its pieces are larger. In the first example's recording, this edit downloads 18,906 bytes and uploads 25,781, which is 1.6 times as much for each frame. Joins in the benchmark's music take 2.2 times the bytes that their frames did. A looser `max_error` makes that ratio greater, and a frame only pays it once, however often it's edited. A join's ends and extremes are those of the decoded sound, and not the original's.
 
 | Failure | When |
@@ -94,7 +100,7 @@ You get an ordinary manifest, marked by the optional `supplied` alone. The `piec
 In the benchmark's hour, one cut takes 3 ms, a thousand take 0.3 s, and 100,000, which make all of it a join, take 6 s. An edit holds its needed pieces' samples in memory, and one join's besides.
 
 ## Many cuts in a long recording
-`splice` and `needed_ids` can't tell that two ranges have the same manifest without reading it, so they read a range's whole version for every range. Their time grows with the ranges *times* the entries, at up to 2 s for each billion. That's little for a thousand cuts in an hour, but 28,800 cuts in a day take over 20 s in each call.
+`splice` and `needed_ids` can't tell that two ranges have the same manifest without reading it, so they read a range's whole version for every range. Their time grows with the ranges *times* the entries, at a few seconds for each billion. That's little for a thousand cuts in an hour, but 28,800 cuts in a day take over 20 s in each call.
 
 For such an edit, list the versions once, and have each range give its version's position in that list.
 
@@ -142,6 +148,8 @@ fn receive(version: Manifest, sent: [u8]) -> Manifest {
 Any two manifests have a difference, and neither call needs pieces or settings. Each takes under 10 ms for the hour. For a million entries, making one takes up to 2 s, and applying it 0.1 s.
 
 **Its size.** A *run* is a stretch of entries whose pieces come one after another in the earlier version too, even if it was moved or repeated. If you supplied the earlier version's ids, a difference is at most 200 bytes, plus 50 for each entry whose piece that version lacks, plus 20 for each of the fewest runs that cover the rest. Where that version repeats a piece, as silence does, this is only an aim, though every test meets it. With other ids supplied, a run also ends wherever the marks change. A difference is never more than 200 bytes larger than the later manifest, saved whole.
+
+**A new piece is paid for each time that it's listed,** at about 41 bytes, though it's only uploaded once. So a few new pieces that recur can make a difference nearly as large as the whole manifest. That happens if you add a long silence or loop that the earlier version lacks. It also happens if you cut the original of a sound that repeats exactly and has no anchors, such as a synthesized pulse or square wave at some pitches, and its later cuts never get back in step. One cut in ten minutes of a pulse wave makes 4 new pieces, of 2 KB in all, but they fill 988 of the 1,004 entries, so the difference is 40 KB. `splice` keeps the later pieces, and its difference for that cut is 175 bytes.
 
 | Failure | When |
 |-|-|
@@ -203,7 +211,7 @@ Where the proofs stop:
 - An edit usually changes only one to three pieces. Noise has an anchor about every two minimums. With the default lengths, silence and tones give the same pieces again, and a roll's cuts get back in step. A roll or a smooth ramp can take dozens of pieces to do so. All the test sounds are made up, and none is a real recording.
 - Which pieces a splice keeps, and so which it needs and returns. The division into joins is compared with a plain model of the rules. It's also only tested that a splice succeeds with just the needed pieces, that a join is cut as `encode` would, that `max_samples` limits it, and that a `BadPart` has the right `fault`.
 - How long an edit takes. test/edit_times.stet times numbered parts on a day of sound, and checks how that time grows for ranges in six orders, from five kinds of versions.
-- The pieces are small, and `min_levels` keeps a quiet piece's detail when it's decoded.
+- The pieces are small, and `min_levels` keeps a piece's detail if all its channels are quiet.
 - A checked manifest is refused after damage anywhere, including its first bytes, and doesn't pass for an unchecked one. Unchecked manifests still read.
 - All the limits on a difference's size, and its speed. Its runs are compared with a plain search for the fewest. It's proved to have at most one run or new entry for each of the later manifest's entries, and tests show that neither is saved in more bytes than an entry of a whole manifest.
 - A difference's bytes stay the same from release to release, it never passes for a manifest or a manifest for it, and a refusal gives the right reason. The earlier manifest's marks don't matter, and `max_entries` refuses nothing that's within it.

@@ -155,6 +155,16 @@ test "a cough is cut with two stored pieces, and one comes back" {
   expect new_entries(unsupplied.manifest).size == 54 and unsupplied.pieces == pieces
 }
 
+test "an edit's own lengths decide which pieces it keeps, however far they are from a cut" {
+  a = version_a()
+  parts = cough_cut_from(a.manifest)
+  (min_frames, needed, packed, size) = each((8192, 36, 12, 355_195), (4096, 2, 1, 25_781))
+  settings = Settings { ..ramp_settings, min_frames, max_frames: 65_536 }
+  expect needed_ids(parts, settings).size == needed
+  pieces = checked_splice(parts, settings, a.pieces, a.manifest.ids()).pieces
+  expect pieces.size == packed and pieces.values().sum(bytes => bytes.size) == size
+}
+
 test "a short join takes in the piece beside it" {
   a = version_a()
   trimmed = splice_a(a, [:range(a.manifest, 1000, 475_000)], needs: [0, 1, 54]).manifest

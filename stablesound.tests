@@ -68,6 +68,23 @@ test "min_levels decides how finely a quiet piece is rounded" {
   }
 }
 
+fn round_trip(samples: [Sample], settings: Settings) -> List<Sample> {
+  Encoded { manifest, pieces } = encode(samples, settings)
+  decode(manifest, pieces)
+}
+
+test "a quiet channel beside a loud one is only kept by a finer step" {
+  wave: List<Sample> = [0, 6, 8, 6, 0, -6, -8, -6]
+  quiet = wave.repeat(6000)
+  expect round_trip(quiet, Settings { channels: 1, max_error: 8 }) == quiet
+
+  both = interleaved([rising_ramp(48_000), quiet])
+  settings = Settings { channels: 2, max_error: 8 }
+  expect round_trip(both, settings).chunks(2).list().count(frame => frame[1] != 0) == 8
+  expect round_trip(both, Settings { ..settings, max_error: 0 }) == both
+  expect round_trip(both, Settings { ..settings, min_levels: 20_000 }) == both
+}
+
 test "an empty recording has no pieces" {
   expect encode([], stereo) == Encoded { manifest: Manifest { channels: 2 } }
   expect decode(Manifest { channels: 2 }, Map()) == []

@@ -2,7 +2,7 @@
 
 import random
 
-import stablesound { Entry, Manifest, PieceId, Settings }
+import stablesound { Entry, Manifest, PieceId, Sample, Settings }
 
 import ../demo/music
 
@@ -42,6 +42,25 @@ fn check_an_hour() {
   check_difference("an hour", earlier, later, max_size: 399, max_time: 1s)
 }
 
+// A cut shifts the pieces of a repeating sound, and each new one is paid for wherever it's listed.
+fn check_a_pulse_wave() {
+  settings = Settings { channels: 1, max_error: 8 }
+  var samples =
+    List.filled_by(28_800_000, i => Sample(if i * 7 % 28_666 < 2800 { 9000 } else { -9000 }))
+  earlier = stablesound.encode(samples, settings).manifest
+  samples.remove_range(480_000, 528_000)
+  later = stablesound.encode(samples, settings, earlier.ids()).manifest
+  new_count = later.entries.count(entry => not entry.is_supplied)
+  check(
+    (later.new_ids().size, new_count, later.entries.size) == (4, 988, 1004),
+    "a pulse wave's few new pieces fill its manifest",
+  )
+  check(
+    stablesound.difference(earlier, later).size == 40_595,
+    "a pulse wave's difference is as large as it was",
+  )
+}
+
 fn version_of(numbers: [Int], is_supplied: Bool) -> Manifest {
   entries = numbers.map(n => Entry { id: PieceId.of_bytes("{n}"), frames: 1 << 24, is_supplied })
   Manifest { channels: 2, entries }
@@ -78,6 +97,7 @@ fn check_hard_shapes(count: Size, max_time: Duration) {
 
 fn main() {
   check_an_hour()
+  check_a_pulse_wave()
 
   // The most entries that an hour of 48 kHz has with the default lengths, and then about a day's.
   check_hard_shapes(42_187, max_time: 1s)
