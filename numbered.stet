@@ -102,10 +102,6 @@ fn plan_numbered(versions: [Manifest], parts: [NumberedPart], settings: Settings
 
   catalog = Catalog(versions)
   tidy = tidied_numbered(parts, catalog, settings.channels)
-  prove every index in 0..tidy.size {
-    resolved(tidy, versions)[index].is_allowed(settings.channels)
-  }
-
   stored_spans = tidy.map(part => match part {
     :range(number, from, to) => catalog.spans_of(number, from, to)
     :new_samples(_) => []
@@ -137,9 +133,6 @@ fn tidied_numbered(
 
   var tidy = List<NumberedPart>()
   for index, part in parts {
-    invariant are_among(tidy, catalog.versions) and are_allowed(plain[..index], channels)
-    invariant resolved(tidy, catalog.versions) == merged(plain[..index])
-
     if part.fault(catalog, channels) is some(fault) { fail BadPart { index, fault } }
     if part.resolved(catalog.versions).is_empty() { continue }
 

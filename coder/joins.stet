@@ -49,12 +49,6 @@ pub proof fn whole_entries_are_skipped(
 
   if first > 0 {
     whole_entries_are_skipped(entries, first - 1, skip, count, is_stored)
-    unfold spans_after(
-      entries[first - 1..],
-      skip - entries[..first - 1].sum(entry => Int(entry.frames)),
-      count,
-      is_stored,
-    )
   }
 }
 
