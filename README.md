@@ -53,7 +53,7 @@ Keep the same settings for every version, and edit the original and not a decode
 
 If you change the lengths, keep `max_frames` at about eight times `min_frames`, as the defaults do. With less than six times, one edit can change every later piece of a drum roll, and with less than three, of a steady tone.
 
-**A quiet channel beside a loud one can come back silent.** A piece's channels share one rounding step, so `min_levels` looks at them together, and a loud channel leaves a quiet one with only `max_error` to protect it. With a `max_error` of 8, a tone that peaks at 8 comes back exact in mono, but almost all as 0 beside a loud channel. To keep a quiet channel, encode it as a recording of its own, or set `max_error` well below its peaks. That makes the loud channels larger too, and with 0 they're all exact.
+**A quiet channel beside a loud one can come back silent.** A piece's channels share one rounding step, so `min_levels` looks at them together, and a loud channel leaves a quiet one with only `max_error` to protect it. With a `max_error` of 8, a tone that peaks at 8 comes back exact in mono, but almost all as 0 beside a loud channel. To keep a quiet channel, encode it as a recording of its own, or set `max_error` well below its peaks. A lower limit takes more bytes for the loud channels too, and with 0 every channel is exact.
 
 ## Editing without the original
 `splice` cuts the same cough out of the packed version, with just the two pieces beside it.
@@ -87,7 +87,7 @@ You get an ordinary manifest, marked by the optional `supplied` alone. The `piec
 
 **Edit with the version's own lengths.** A manifest doesn't record its settings, so store them beside it. The edit's lengths win, and a piece outside them is packed again, however far it is from a cut. One cut in the benchmark's hour uploads 8 KB, but with both lengths doubled it uploads 172 MB, which is more than the whole recording. A `min_frames` that's no higher than the version's, with a `max_frames` that's no lower, keeps its pieces. If you've lost those, go by the least and the greatest `frames` in its `entries`.
 
-To see the cost before you download anything, call `needed_ids`, which reads only the manifests. Every piece that it names has frames that will be packed again. A cut should need one to three, and that one with doubled lengths needs 13,923 of the hour's 21,082.
+To see the cost before you download anything, call `needed_ids`, which reads only the manifests. Every piece that it names has frames that will be packed again. A cut usually needs one to three, but the one with doubled lengths needs 13,923 of the hour's 21,082.
 
 **What joins cost.** A join is never rounded again, so the error doesn't grow, but its pieces are larger. In the first example's recording, this edit downloads 18,906 bytes and uploads 25,781, which is 1.6 times as much for each frame. Joins in the benchmark's music take 2.2 times the bytes that their frames did. A looser `max_error` makes that ratio greater, and a frame only pays it once, however often it's edited. A join's ends and extremes are those of the decoded sound, and not the original's.
 
