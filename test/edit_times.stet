@@ -150,21 +150,27 @@ fn ranges_of(order: Order, count: Size, versions: [Manifest]) -> List<Range> {
   })
 }
 
-// The best of a few tries, since other scripts share the machine.
+// The time for 64,000 ranges and entries in all, in edits of `count` each. It's the best of a few
+// tries, since other scripts share the machine.
 fn time_of(kinship: Kinship, order: Order, count: Size, stock: Encoded) -> Duration {
   versions = versions_of(kinship, count, stock.manifest.entries)
   ranges = ranges_of(order, count, versions)
   var best = forever
   for _ in 0..3 {
-    outcome = edit_of(versions, ranges, tiny, stock.pieces)
-    best = min(best, outcome.to_ask + outcome.to_edit)
+    var total = 0s
+    for _ in 0..64_000 / count {
+      outcome = edit_of(versions, ranges, tiny, stock.pieces)
+      total += outcome.to_ask + outcome.to_edit
+    }
+
+    best = min(best, total)
   }
 
   best
 }
 
-// With 64 times the ranges and 64 times the entries, their sum is 64 times as large, and their
-// product 4,096 times. The limit is halfway between those, in ratio.
+// One large edit takes as long as 64 small ones if ranges and entries are added, and 64 times as
+// long if they're multiplied. The limit is halfway between those, in ratio.
 fn check_growth() {
   var rng = random.new(3)
   stock = stablesound.encode(List.filled_by(500, _ => Sample(rng.below(1000))), tiny)
@@ -174,7 +180,7 @@ fn check_growth() {
         (time_of(kinship, order, 1000, stock), time_of(kinship, order, 64_000, stock))
       shape = "{kinship.name}, {order.name}"
       Console.print("{shape}: {small}, and then {large}")
-      check(large <= small * 512, "the time follows the parts plus the entries: {shape}")
+      check(large <= small * 8, "the time follows the parts plus the entries: {shape}")
     }
   }
 }
