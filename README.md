@@ -210,7 +210,7 @@ Where the proofs stop:
 - The cuts and the packed bytes stay the same from release to release. Tests pin the default settings, and the results for loud, quiet, repeating and many-channel sounds, with test/large.stet doing so for optimized code. The proofs would allow another fingerprint, predictor or step, or another choice among equal fingerprints.
 - An edit usually changes only one to three pieces. Noise has an anchor about every two minimums. With the default lengths, silence and tones give the same pieces again, and a roll's cuts get back in step. A roll or a smooth ramp can take dozens of pieces to do so. All the test sounds are made up, and none is a real recording.
 - Which pieces a splice keeps, and so which it needs and returns. The division into joins is compared with a plain model of the rules. It's also only tested that a splice succeeds with just the needed pieces, that a join is cut as `encode` would, that `max_samples` limits it, and that a `BadPart` has the right `fault`.
-- How long an edit takes. test/edit_times.stet times numbered parts on a day of sound, and checks how that time grows for ranges in six orders, from five kinds of versions.
+- How long an edit takes. test/edit_times.stet times numbered parts on a day of sound, and checks how that time grows for ranges in six orders, from five kinds of versions. slow/day_of_cuts.stet makes the day's 28,800 cuts, and has to be built and run by hand.
 - The pieces are small, and `min_levels` keeps a piece's detail if all its channels are quiet.
 - A checked manifest is refused after damage anywhere, including its first bytes, and doesn't pass for an unchecked one. Unchecked manifests still read.
 - All the limits on a difference's size, and its speed. Its runs are compared with a plain search for the fewest. It's proved to have at most one run or new entry for each of the later manifest's entries, and tests show that neither is saved in more bytes than an entry of a whole manifest.

@@ -8,20 +8,29 @@ import stablesound {
 
 import ../demo/music
 
-data Broken { rule: Text }
+pub data Broken { rule: Text }
 
-fn check(holds: Bool, rule: Text) {
+pub fn check(holds: Bool, rule: Text) {
   if not holds { fail Broken { rule } }
 }
 
 // The version is a position in a list of them.
-data Range { version: Size, from: Int, to: Int }
+pub data Range { version: Size, from: Int, to: Int }
 
-data Outcome { needed: Set<PieceId>, edited: Encoded, to_ask: Duration, to_edit: Duration }
+fn parts_of(ranges: [Range]) -> List<NumberedPart> {
+  ranges.map(range => NumberedPart.range(range.version, range.from, range.to))
+}
+
+pub data Outcome { needed: Set<PieceId>, edited: Encoded, to_ask: Duration, to_edit: Duration }
 
 // Asks which pieces are needed, and makes the edit, with the first version's ids supplied.
-fn edit_of(versions: [Manifest], ranges: [Range], settings: Settings, stored: Pieces) -> Outcome {
-  parts = ranges.map(range => NumberedPart.range(range.version, range.from, range.to))
+pub fn edit_of(
+  versions: [Manifest],
+  ranges: [Range],
+  settings: Settings,
+  stored: Pieces,
+) -> Outcome {
+  parts = parts_of(ranges)
   supplied = versions[0].ids()
   start = Clock.monotonic()
   needed = stablesound.needed_ids_numbered(versions, parts, settings)
@@ -30,46 +39,39 @@ fn edit_of(versions: [Manifest], ranges: [Range], settings: Settings, stored: Pi
   Outcome { needed, edited, to_ask: asked - start, to_edit: Clock.monotonic() - asked }
 }
 
-fn Outcome.report(self, name: Str) {
+pub fn Outcome.report(self, name: Str) {
   Console.print("{name}: asked in {@to_ask}, and edited in {@to_edit}")
 }
 
 // How many pieces are needed, listed and packed, and the start of the saved manifest's hash.
-fn Outcome.summary(self) -> (Int, Int, Int, Text) {
+pub fn Outcome.summary(self) -> (Int, Int, Int, Text) {
   hash = "{PieceId.of_bytes(@edited.manifest.to_bytes())}"
   (@needed.size, @edited.manifest.entries.size, @edited.pieces.size, hash[..8])
 }
 
 // ## The benchmark's hour, and a day of it
 
-const stereo = Settings { channels: 2, max_error: 8 }
+pub const stereo = Settings { channels: 2, max_error: 8 }
 
-fn repeated(version: Manifest, times: Size) -> Manifest {
+pub fn repeated(version: Manifest, times: Size) -> Manifest {
   parts = List.filled_by(times, _ => Part.range(version, 0, version.frame_count()))
   stablesound.splice(parts, stereo, Map()).manifest
 }
 
 // Drops half a second in every three, and takes each range from the next version in turn.
-fn without_pauses(count: Size, version_count: Size) -> List<Range> {
+pub fn without_pauses(count: Size, version_count: Size) -> List<Range> {
   List.filled_by(count, i => {
     Range { version: i % version_count, from: i * 144_000, to: i * 144_000 + 120_000 }
   })
 }
 
-fn check_pauses(name: Str, versions: [Manifest], hour: Encoded) {
-  day = edit_of(versions, without_pauses(28_800, versions.size), stereo, hour.pieces)
-  day.report(name)
-  check(day.summary() == (2530, 422_232, 1349, "4c02384e"), "{name} gives what it did before")
-  check(day.to_ask < 2s, "{name} is planned quickly")
-
-  just_the_hour = [hour.manifest]
-  var hours = 0s
-  for _ in 0..24 {
-    hours += edit_of(just_the_hour, without_pauses(1200, 1), stereo, hour.pieces).to_edit
-  }
-
-  Console.print("an hour at a time: edited in {hours}")
-  check(day.to_edit * 2 <= hours * 3, "{name} takes little longer than its hours do")
+// slow/day_of_cuts.stet makes this edit.
+fn check_pauses_are_planned(name: Str, versions: [Manifest]) {
+  parts = parts_of(without_pauses(28_800, versions.size))
+  start = Clock.monotonic()
+  needed = stablesound.needed_ids_numbered(versions, parts, stereo)
+  check(Clock.monotonic() - start < 2s, "{name} is planned quickly")
+  check(needed.size == 2530, "{name} needs what it did before")
 }
 
 fn check_touching_ranges(day: Manifest) {
@@ -98,8 +100,8 @@ fn check_a_day() {
   day = repeated(hour.manifest, 24)
   check(day.entries.size == 505_968, "the day is as long as it was")
 
-  check_pauses("a day without pauses", [day], hour)
-  check_pauses("a day from two versions", [day, repeated(hour.manifest, 25)], hour)
+  check_pauses_are_planned("a day without pauses", [day])
+  check_pauses_are_planned("a day from two versions", [day, repeated(hour.manifest, 25)])
   check_touching_ranges(day)
   check_single_frames(hour)
 }
