@@ -2,10 +2,7 @@ import codec
 import random
 
 import ./coder/sounds { rising_ramp, silence }
-
-const ramp_settings = Settings { channels: 1, max_error: 8 }
-
-fn version_a() -> Encoded { encode(rising_ramp(480_000), ramp_settings) }
+import ./helpers { add_pieces, ramp_settings, version_a }
 
 // Checks that a difference gives the later manifest back, and returns its size.
 fn sent_size(earlier: Manifest, later: Manifest) -> Size {
@@ -63,7 +60,7 @@ test "a server follows twenty edits by their differences" {
     on_server = apply_difference(on_server, sent)
 
     version.manifest = edited.manifest
-    for id, packed in edited.pieces { version.pieces[id] = packed }
+    add_pieces(edit version.pieces, edited.pieces)
   }
 
   expect on_server == version.manifest and on_server.entries.size == 52

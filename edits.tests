@@ -1,9 +1,9 @@
 import ./coder/sounds { hum, noise, rising_ramp, silence }
+import ./helpers {
+  add_pieces, all_supplied, ramp_settings, version_a, with_last_bit_changed, without,
+}
 
-const ramp_settings = Settings { channels: 1, max_error: 8 }
 const ramp_in_stereo = Settings { ..ramp_settings, channels: 2 }
-
-fn version_a() -> Encoded { encode(rising_ramp(480_000), ramp_settings) }
 
 fn version_b() -> Encoded { encode(rising_ramp(480_000), ramp_in_stereo) }
 
@@ -90,7 +90,7 @@ fn only(pieces: Pieces, ids: Set<PieceId>) -> Pieces { Map.of(ids.keys(), id => 
 
 fn together(pieces: Pieces, more: Pieces) -> Pieces {
   var all = copy pieces
-  for id, bytes in more { all[id] = bytes }
+  add_pieces(edit all, more)
   all
 }
 
@@ -238,14 +238,14 @@ test "a short version is only kept if it's the whole result" {
 
 test "the error doesn't grow over twenty edits" {
   a = version_a()
-  var version = a.manifest, store = a.pieces, samples = rising_ramp(480_000)
+  var version = a.manifest, store = copy a.pieces, samples = rising_ramp(480_000)
   for _ in 0..20 {
     parts: List<Part> = [
       :range(version, 1, 100_000),
       :range(version, 101_000, version.frame_count()),
     ]
     edited = checked_splice(parts, ramp_settings, store, a.manifest.ids())
-    store = together(store, edited.pieces)
+    add_pieces(edit store, edited.pieces)
     version = edited.manifest
     samples = samples[1..100_000] + samples[101_000..]
   }
@@ -260,16 +260,10 @@ fn cough_cut_from(a: Manifest) -> List<Part> {
   [:range(a, 0, 100_000), :range(a, 103_210, 480_000)]
 }
 
-fn with_last_bit_changed(pieces: Pieces, id: PieceId) -> Pieces {
-  var damaged = copy pieces
-  damaged[id][pieces[id].size - 1] ^= 1
-  damaged
-}
-
 test "a needed piece that's missing or damaged is named, and the others are ignored" {
   Encoded { manifest, pieces } = version_a()
   (parts, ids) = (cough_cut_from(manifest), ids_in_order(manifest.entries))
-  without_ten = only(pieces, manifest.ids().difference(Set.of([ids[10]])))
+  without_ten = without(pieces, ids[10])
   expect splice(parts, ramp_settings, without_ten) fails :missing_piece(id) and id == ids[10]
   expect splice(parts, ramp_settings, with_last_bit_changed(pieces, ids[9])) fails :damaged_piece(
     named
@@ -386,7 +380,7 @@ test "any edits of edits play their parts, and keep the rules of an encoded vers
     encode(hum(seed, 300), Settings { ..settings, min_frames: 45, max_frames: 90 }),
   ]
   var versions = originals.map(original => original.manifest), store = Pieces()
-  for original in originals { store = together(store, original.pieces) }
+  for original in originals { add_pieces(edit store, original.pieces) }
 
   retake = hum(seed +% 1, 510)
   for drawn in edits {
@@ -401,7 +395,7 @@ test "any edits of edits play their parts, and keep the rules of an encoded vers
       expect splice(parts, settings, others) fails :missing_piece(named) and named == id
     }
 
-    store = together(store, pieces)
+    add_pieces(edit store, pieces)
     versions.push(manifest)
   }
 }
@@ -430,10 +424,9 @@ test "a cough is cut by number as it is by manifest" {
 
 test "ranges merge across two numbers only if those are the same version" {
   a = version_a().manifest
-  marked = Manifest { ..a, entries: a.entries.map(entry => Entry { ..entry, is_supplied: true }) }
   var other_end = copy a
   other_end.entries[54].frames += 1
-  versions = [a, other_end, marked]
+  versions = [a, other_end, all_supplied(a)]
   expect needed_ids_numbered(
     versions,
     [:range(0, 0, 100_000), :range(2, 100_000, 480_000)],

@@ -1,6 +1,7 @@
 import codec
 
 import ./coder/sounds { hum, interleaved, noise, rising_ramp, roll, silence, tone }
+import ./helpers { add_pieces, ramp_settings, version_a, without }
 
 type Few = Int where 1 <= it <= 4
 
@@ -159,10 +160,9 @@ test "pieces that were packed to a looser limit aren't reused" {
 }
 
 test "a missing piece is named" {
-  var encoded = encode(hum(1, 1000), mono)
-  id = encoded.manifest.entries[2].id
-  _ = encoded.pieces.swap_remove(id)
-  expect decode(encoded.manifest, encoded.pieces) fails :missing_piece(named) and named == id
+  Encoded { manifest, pieces } = encode(hum(1, 1000), mono)
+  id = manifest.entries[2].id
+  expect decode(manifest, without(pieces, id)) fails :missing_piece(named) and named == id
 }
 
 test "a change to any byte of a piece is noticed" {
@@ -186,7 +186,7 @@ test "a manifest that disagrees with its pieces is refused" {
 }
 
 test "a saved manifest with two entries exchanged is refused" {
-  manifest = encode(rising_ramp(480_000), Settings { channels: 1, max_error: 8 }).manifest
+  manifest = version_a().manifest
   saved = manifest.to_bytes()
   expect manifest.entries.size == 55 and saved.size <= 2334
   expect Manifest.from_bytes(saved) == manifest
@@ -207,9 +207,8 @@ test "a saved manifest with two entries exchanged is refused" {
 }
 
 test "no changed bit in a saved manifest can mark a needed piece as supplied" {
-  (original, settings) = (rising_ramp(480_000), Settings { channels: 1, max_error: 8 })
-  supplied = encode(original, settings).manifest.ids()
-  manifest = encode(original[..100_000] + original[103_210..], settings, supplied).manifest
+  (original, supplied) = (rising_ramp(480_000), version_a().manifest.ids())
+  manifest = encode(original[..100_000] + original[103_210..], ramp_settings, supplied).manifest
   expect manifest.entries.size == 55
   expect every index, entry in manifest.entries {
     entry.is_supplied == (index != 9 and index != 10)
@@ -296,13 +295,13 @@ test "pieces can be taken along the way, and little is kept" {
   var encoder = small_encoder(stereo, Set()), stored = Pieces()
   for part in samples.chunks(333) {
     encoder.push(part)
-    for id, bytes in encoder.take_pieces() { stored[id] = bytes }
+    add_pieces(edit stored, encoder.take_pieces())
     expect encoder.waiting.size <= 2000 and encoder.encoded.pieces.is_empty()
   }
 
   expect not stored.is_empty()
   Encoded { manifest, pieces } = encoder.finish()
-  for id, bytes in pieces { stored[id] = bytes }
+  add_pieces(edit stored, pieces)
   expect Encoded { manifest, pieces: stored } == encode(samples, stereo)
 }
 
@@ -331,9 +330,7 @@ test "an Encoder keeps every whole frame, wherever its input stops" (
     part = samples[pushed..].first_items(size % 3000)
     encoder.push(part)
     pushed += part.size
-    if takes_pieces {
-      for id, bytes in encoder.take_pieces() { stored[id] = bytes }
-    }
+    if takes_pieces { add_pieces(edit stored, encoder.take_pieces()) }
   }
 
   CutOff { extra_samples, whole_frames } = if pushed % channels == 0 {
@@ -342,7 +339,7 @@ test "an Encoder keeps every whole frame, wherever its input stops" (
     cut_off(encoder)
   }
 
-  for id, bytes in whole_frames.pieces { stored[id] = bytes }
+  add_pieces(edit stored, whole_frames.pieces)
   expect extra_samples == pushed % channels
   expect Encoded { ..whole_frames, pieces: stored }
     == encode(samples[..pushed - extra_samples], settings, supplied)
@@ -353,7 +350,7 @@ test "a stream that stops in half a frame keeps its whole frames" {
   var encoder = Encoder(settings), stored = Pieces()
   for part in samples.chunks(4800) {
     encoder.push(part)
-    for id, bytes in encoder.take_pieces() { stored[id] = bytes }
+    add_pieces(edit stored, encoder.take_pieces())
   }
 
   failure = cut_off(encoder)
@@ -361,7 +358,7 @@ test "a stream that stops in half a frame keeps its whole frames" {
 
   Encoded { manifest, pieces } = failure.whole_frames
   expect manifest.entries.size == 347
-  for id, bytes in pieces { stored[id] = bytes }
+  add_pieces(edit stored, pieces)
   expect Encoded { manifest, pieces: stored } == encode(samples[..6_000_000], settings)
   expect decode(manifest, stored).size == 6_000_000
 }
