@@ -2,7 +2,7 @@ import codec
 import random
 
 import ./coder/sounds { rising_ramp, silence }
-import ./helpers { add_pieces, ramp_settings, version_a }
+import ./helpers { add_pieces, all_supplied, ramp_settings, version_a }
 
 // Checks that a difference gives the later manifest back, and returns its size.
 fn sent_size(earlier: Manifest, later: Manifest) -> Size {
@@ -80,6 +80,18 @@ test "manifests may have nothing in common" {
   expect sent_size(a, stereo) <= 1235
   expect sent_size(empty, a) <= 2506
   expect sent_size(a, empty) <= 200 and sent_size(empty, empty) <= 200
+}
+
+test "new marks and channels cost nothing, and a new length costs an entry" {
+  a = version_a().manifest
+  marked = all_supplied(a)
+  var longer = copy marked
+  longer.entries[54].frames += 1
+  in_stereo = Manifest { ..marked, channels: 2 }
+  expect [marked, longer, in_stereo].map(later => sent_size(a, later)) == [86, 127, 86]
+
+  other = Manifest { ..a, channels: 2 }
+  expect apply_difference(other, difference(a, in_stereo), max_entries: 0) fails :wrong_earlier
 }
 
 test "any two manifests have a difference" (earlier: Manifest, later: Manifest) {

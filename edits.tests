@@ -487,3 +487,74 @@ test "any edit by number gives what it does by manifest" (seed: u64, drawn: List
   expect splice_numbered(versions, numbered, small, store, one.manifest.ids())
     == splice(parts, small, store, one.manifest.ids())
 }
+
+// ## What holds of both forms of part
+
+type Form = by_manifest | by_number
+
+fn parts_from(versions: [Manifest], parts: [NumberedPart]) -> List<Part> {
+  parts.map(part => match part {
+    :range(number, from, to) => Part.range(versions[number], from, to)
+    :new_samples(samples) => Part.new_samples(samples)
+  })
+}
+
+fn Form.needed_ids(self, versions: [Manifest], parts: [NumberedPart]) -> Set<PieceId> {
+  match self {
+    :by_manifest => needed_ids(parts_from(versions, parts), ramp_settings)
+    :by_number => needed_ids_numbered(versions, parts, ramp_settings)
+  }
+}
+
+fn Form.splice(
+  self,
+  versions: [Manifest],
+  parts: [NumberedPart],
+  stored: Pieces,
+  supplied: Set<PieceId> = Set(),
+  max_samples: Size = system.default_decode_limit,
+) -> Encoded {
+  match self {
+    :by_manifest =>
+      splice(parts_from(versions, parts), ramp_settings, stored, supplied, max_samples)
+    :by_number => splice_numbered(versions, parts, ramp_settings, stored, supplied, max_samples)
+  }
+}
+
+fn cough_cut() -> List<NumberedPart> { [:range(0, 0, 100_000), :range(0, 103_210, 480_000)] }
+
+test "of a damaged piece and a missing one, the first that the edit uses is named" {
+  (form, a) = (each(Form.all), version_a())
+  (damaged, missing) = (a.manifest.entries[9].id, a.manifest.entries[10].id)
+  store = without(with_last_bit_changed(a.pieces, damaged), missing)
+  expect form.splice([a.manifest], cough_cut(), store) fails :damaged_piece(id) and id == damaged
+  expect form.splice([a.manifest], cough_cut().reversed(), store) fails :missing_piece(named)
+    and named == missing
+}
+
+test "an edit that's too long is refused before any piece is looked for" {
+  (form, a) = (each(Form.all), version_a().manifest)
+  expect form.splice([a], cough_cut(), Map(), max_samples: 22_367) fails :too_long(22_367)
+  expect form.splice([a], cough_cut(), Map(), max_samples: 22_368) fails :missing_piece(id)
+    and id == a.entries[9].id
+}
+
+test "a piece that an edit packs comes back even if it was supplied" {
+  (form, a) = (each(Form.all), version_a())
+  packed = form.splice([a.manifest], cough_cut(), a.pieces).pieces
+  supplied = a.manifest.ids().union(Set.of(packed.keys()))
+  Encoded { manifest, pieces } = form.splice([a.manifest], cough_cut(), a.pieces, supplied)
+  expect manifest.entries.size == 54 and manifest.entries.all(entry => entry.is_supplied)
+  expect pieces == packed and pieces.values().map(bytes => bytes.size) == [25_781]
+}
+
+test "each part of new samples is encoded by itself" {
+  (form, a, ramp) = (each(Form.all), version_a(), rising_ramp(480_000))
+  halves: List<NumberedPart> = [:new_samples(ramp[..100_000]), :new_samples(ramp[100_000..])]
+  expect form.needed_ids([a.manifest], halves).is_empty()
+
+  Encoded { manifest, pieces } = form.splice([a.manifest], halves, Map(), a.manifest.ids())
+  expect pieces.size == 55 and pieces.values().sum(bytes => bytes.size) == 470_701
+  expect new_entries(manifest) == [(9, 15_450), (10, 6918)]
+  expect form.splice([], [:new_samples(ramp)], Map(), max_samples: 0) == a
+}

@@ -1,7 +1,7 @@
 import codec
 
 import ./coder/sounds { hum, interleaved, noise, rising_ramp, roll, silence, tone }
-import ./helpers { add_pieces, ramp_settings, version_a, without }
+import ./helpers { add_pieces, ramp_settings, version_a, with_last_bit_changed, without }
 
 type Few = Int where 1 <= it <= 4
 
@@ -165,6 +165,36 @@ test "a missing piece is named" {
   expect decode(manifest, without(pieces, id)) fails :missing_piece(named) and named == id
 }
 
+test "a missing piece is named before an earlier one that's damaged" {
+  Encoded { manifest, pieces } = version_a()
+  (damaged, missing) = (manifest.entries[9].id, manifest.entries[10].id)
+  store = without(with_last_bit_changed(pieces, damaged), missing)
+  expect decode(manifest, store) fails :missing_piece(id) and id == missing
+}
+
+fn refusal_of(decoding: fn() -> List<Sample> fails DecodeError) -> Text {
+  _ = decoding() catch failure { return "{failure}" }
+  panic("it's refused")
+}
+
+test "a recording that's too long is refused before any piece is looked for" {
+  a = version_a().manifest
+  first = "{a.entries[0].id}"
+  expect first.starts_with("2a7309ee") and first.size == 64
+  expect refusal_of(() => decode(a, Map(), 479_999))
+    == "the recording has more samples than max_samples, which is 479999"
+  expect refusal_of(() => decode(a, Map(), 480_000)) == "piece {first} is missing"
+}
+
+test "one entry decodes from its own bytes, and not from another's" {
+  Encoded { manifest, pieces } = version_a()
+  (own, other) = (manifest.entries[3].id, manifest.entries[4].id)
+  expect "{own}".starts_with("93bdd267")
+  expect decode_piece(manifest, 3, pieces[own]).size == 4910
+  expect refusal_of(() => decode_piece(manifest, 3, pieces[other]))
+    == "piece {own} is damaged, or isn't what the manifest describes"
+}
+
 test "a change to any byte of a piece is noticed" {
   Encoded { manifest, pieces } = encode(hum(1, 300), mono)
   id = manifest.entries[1].id
@@ -303,6 +333,16 @@ test "pieces can be taken along the way, and little is kept" {
   Encoded { manifest, pieces } = encoder.finish()
   add_pieces(edit stored, pieces)
   expect Encoded { manifest, pieces: stored } == encode(samples, stereo)
+}
+
+test "an Encoder that's given nothing finishes with an empty recording" {
+  settings = Settings { channels: 2, max_error: 8 }
+  var encoder = Encoder(settings)
+  encoder.push([])
+  expect encoder.take_pieces().is_empty()
+
+  empty = encoder.finish()
+  expect empty == encode([], settings) and empty.manifest.to_bytes().size == 43
 }
 
 test "an Encoder refuses to end in half a frame" {
