@@ -4,7 +4,8 @@
 import stablesound { Encoded, Manifest }
 
 import ../demo/music
-import ../test/edit_times { check, edit_of, repeated, stereo, without_pauses }
+import ../test/support/checks { check }
+import ../test/support/timed_edits { edit_of, repeated, stereo, without_pauses }
 
 fn check_pauses(name: Str, versions: [Manifest], hour: Encoded) {
   day = edit_of(versions, without_pauses(28_800, versions.size), stereo, hour.pieces)

@@ -5,12 +5,7 @@ import random
 import stablesound { Entry, Manifest, PieceId, Sample, Settings }
 
 import ../demo/music
-
-data Broken { rule: Text }
-
-fn check(holds: Bool, rule: Text) {
-  if not holds { fail Broken { rule } }
-}
+import ./support/checks { check }
 
 fn check_difference(
   name: Str,

@@ -2,68 +2,13 @@
 
 import random
 
-import stablesound {
-  Encoded, Entry, Manifest, NumberedPart, Part, PieceId, Pieces, Sample, Settings,
-}
+import stablesound { Encoded, Entry, Manifest, Sample, Settings }
 
 import ../demo/music
-
-pub data Broken { rule: Text }
-
-pub fn check(holds: Bool, rule: Text) {
-  if not holds { fail Broken { rule } }
-}
-
-// The version is a position in a list of them.
-pub data Range { version: Size, from: Int, to: Int }
-
-fn parts_of(ranges: [Range]) -> List<NumberedPart> {
-  ranges.map(range => NumberedPart.range(range.version, range.from, range.to))
-}
-
-pub data Outcome { needed: Set<PieceId>, edited: Encoded, to_ask: Duration, to_edit: Duration }
-
-// Asks which pieces are needed, and makes the edit, with the first version's ids supplied.
-pub fn edit_of(
-  versions: [Manifest],
-  ranges: [Range],
-  settings: Settings,
-  stored: Pieces,
-) -> Outcome {
-  parts = parts_of(ranges)
-  supplied = versions[0].ids()
-  start = Clock.monotonic()
-  needed = stablesound.needed_ids_numbered(versions, parts, settings)
-  asked = Clock.monotonic()
-  edited = stablesound.splice_numbered(versions, parts, settings, stored, supplied)
-  Outcome { needed, edited, to_ask: asked - start, to_edit: Clock.monotonic() - asked }
-}
-
-pub fn Outcome.report(self, name: Str) {
-  Console.print("{name}: asked in {@to_ask}, and edited in {@to_edit}")
-}
-
-// How many pieces are needed, listed and packed, and the start of the saved manifest's hash.
-pub fn Outcome.summary(self) -> (Int, Int, Int, Text) {
-  hash = "{PieceId.of_bytes(@edited.manifest.to_bytes())}"
-  (@needed.size, @edited.manifest.entries.size, @edited.pieces.size, hash[..8])
-}
+import ./support/checks { best_of_three, check }
+import ./support/timed_edits { Range, edit_of, parts_of, repeated, stereo, without_pauses }
 
 // ## The benchmark's hour, and a day of it
-
-pub const stereo = Settings { channels: 2, max_error: 8 }
-
-pub fn repeated(version: Manifest, times: Size) -> Manifest {
-  parts = List.filled_by(times, _ => Part.range(version, 0, version.frame_count()))
-  stablesound.splice(parts, stereo, Map()).manifest
-}
-
-// Drops half a second in every three, and takes each range from the next version in turn.
-pub fn without_pauses(count: Size, version_count: Size) -> List<Range> {
-  List.filled_by(count, i => {
-    Range { version: i % version_count, from: i * 144_000, to: i * 144_000 + 120_000 }
-  })
-}
 
 // slow/day_of_cuts.stet makes this edit.
 fn check_pauses_are_planned(name: Str, versions: [Manifest]) {
@@ -152,23 +97,19 @@ fn ranges_of(order: Order, count: Size, versions: [Manifest]) -> List<Range> {
   })
 }
 
-// The time for 64,000 ranges and entries in all, in edits of `count` each. It's the best of a few
-// tries, since other scripts share the machine.
+// The time for 64,000 ranges and entries in all, in edits of `count` each.
 fn time_of(kinship: Kinship, order: Order, count: Size, stock: Encoded) -> Duration {
   versions = versions_of(kinship, count, stock.manifest.entries)
   ranges = ranges_of(order, count, versions)
-  var best = forever
-  for _ in 0..3 {
+  best_of_three(() => {
     var total = 0s
     for _ in 0..64_000 / count {
       outcome = edit_of(versions, ranges, tiny, stock.pieces)
       total += outcome.to_ask + outcome.to_edit
     }
 
-    best = min(best, total)
-  }
-
-  best
+    total
+  })
 }
 
 // One large edit takes as long as 64 small ones if ranges and entries are added, and 64 times as

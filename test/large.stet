@@ -1,16 +1,9 @@
 // Runs the optimized package, on all cores, at sizes that are too large for the ordinary tests.
 
-import random
-
 import stablesound { CutOff, Encoder, Part, PieceId, Sample, Settings }
 
 import ../demo/music
-
-data Broken { rule: Text }
-
-fn check(holds: Bool, rule: Str) {
-  if not holds { fail Broken { rule } }
-}
+import ./support/checks { check, loudest_noise }
 
 fn check_round_trip(samples: [Sample], settings: Settings) {
   encoded = stablesound.encode(samples, settings)
@@ -93,11 +86,6 @@ fn check_large_splices() {
   check_splice(loudest_noise(1 << 24), [(1, 1 << 24), (0, 1)], longest)
   widest = Settings { channels: 65_535, max_error: 1000 }
   check_splice(loudest_noise(65_535 * 100), [(50, 100), (0, 49)], widest)
-}
-
-fn loudest_noise(size: Size) -> List<Sample> {
-  var rng = random.new(1)
-  List.filled_by(size, _ => Sample(rng.below(1 << 24) - (1 << 23)))
 }
 
 // The ordinary tests pin the bytes of unoptimized code. Vectors mustn't round the fit differently.

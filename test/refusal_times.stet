@@ -1,14 +1,8 @@
 // Times how soon the optimized package refuses a damaged piece that's listed many times.
 
-import random
-
 import stablesound { DecodeError, Encoded, Entry, Manifest, PieceId, Pieces, Sample, Settings }
 
-data Broken { rule: Text }
-
-fn check(holds: Bool, rule: Text) {
-  if not holds { fail Broken { rule } }
-}
+import ./support/checks { Broken, best_of_three, check, loudest_noise }
 
 // An hour of 48 kHz stereo.
 const max_samples = 345_600_000
@@ -86,12 +80,6 @@ fn Stored.with_damage(self, damage: Damage, channels: Int) -> Stored {
   }
 }
 
-// The loudest noise has the most bytes, and takes the longest to unpack.
-fn packed_noise(seed: u64, channels: Int, frames: Int) -> Stored {
-  var rng = random.new(seed)
-  packed(List.filled_by(channels * frames, _ => Sample(rng.below(1 << 24) - (1 << 23))), channels)
-}
-
 // The stock is an intact piece, and then two damaged ones.
 fn listing(layout: Layout, count: Size, stock: [Stored]) -> List<Entry> {
   List.filled_by(count, index => {
@@ -104,11 +92,6 @@ fn listing(layout: Layout, count: Size, stock: [Stored]) -> List<Entry> {
 
     stock[choice].entry
   })
-}
-
-// The best of a few tries, since other scripts share the machine.
-fn best_of_three(time: fn() -> Duration fails Broken | DecodeError) -> Duration {
-  min(time(), min(time(), time()))
 }
 
 fn time_to_decode_silence() -> Duration {
@@ -126,7 +109,7 @@ fn check_every_kind() {
 
   // Pieces of three frames are the shortest that have a predictor and a block for each channel.
   for (channels, frames) in [(65_535, 1), (1000, 3), (2, 4000)] {
-    noises = [0, 1, 2].map(seed => packed_noise(u64(seed), channels, frames))
+    noises = [0, 1, 2].map(seed => packed(loudest_noise(channels * frames, u64(seed)), channels))
     for damage in Damage.all {
       stock = [
         noises[0],
