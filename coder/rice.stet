@@ -19,9 +19,8 @@ import cursor
 import cursor/low_bits
 
 import ./proofs/bits {
-  bits_of, bytes_hold_their_bits, bytes_of, is_set, number_in_run, one_more_byte, run_grows,
-  run_of_one, run_splits, runs_agree, runs_join, same_bits_same_byte, unary, unary_run, word_bits,
-  zero_bits,
+  bits_of, bytes_of, is_set, number_in_run, run_splits, runs_agree, runs_join, unary, unary_run,
+  word_bits, zero_bits,
 }
 
 pub const block_size = 32

@@ -45,18 +45,6 @@ pub inline fn Grid.sample_at(self, level: i32) -> Sample {
   min(max(level *% i32(@step), @low), @high)
 }
 
-pub proof fn rounding_meets_the_limit(
-  samples: [Sample],
-  max_error: Size,
-  min_levels: LevelCount,
-  at: Size,
-) {
-  require at < samples.size
-
-  spec grid = choose_grid(samples, max_error, min_levels)
-  claim (Int(grid.sample_at(grid.level_of(samples[at]))) - samples[at]).abs() <= max_error
-}
-
 // Divides by a grid's step with a multiplication, which vectors can do.
 pub type Rounder { bias: i32, lowest_level: i32, multiplier: u32, shift: Int where 0 <= it < 64 }
 

@@ -71,21 +71,6 @@ pub spec fn bytes_of(bits: [Bool]) -> [u8] {
   range_list(0, (bits.size + 7) / 8).map(at => byte_at(bits, 8 * at))
 }
 
-pub proof fn same_bits_same_byte(a: u8, b: u8) {
-  require every bit in 0..8 { has_bit(a, bit) == has_bit(b, bit) }
-  claim a == b by bits
-}
-
-pub proof fn bytes_hold_their_bits(bytes: [u8], bits: [Bool]) {
-  require bytes_of(bits).is_prefix_of(bytes)
-  claim bits.is_prefix_of(bits_of(bytes))
-}
-
-pub proof fn one_more_byte(bytes: [u8], at: Int) {
-  require 0 <= at < bytes.size
-  claim bits_of(bytes[..at + 1]) == bits_of(bytes[..at]) + word_bits(bytes[at], 8)
-}
-
 pub spec fn unary(number: Int) -> [Bool] { zero_bits(number) + [true] }
 
 pub spec fn unary_run(numbers: [Int]) -> [Bool] {
@@ -95,13 +80,6 @@ pub spec fn unary_run(numbers: [Int]) -> [Bool] {
 
   last = numbers.last() else return []
   unary_run(numbers[..numbers.size - 1]) + unary(last)
-}
-
-pub proof fn run_of_one(number: Int) { claim unary_run([number]) == unary(number) }
-
-pub proof fn run_grows(numbers: [Int], at: Int) {
-  require 0 <= at < numbers.size
-  claim unary_run(numbers[..at + 1]) == unary_run(numbers[..at]) + unary(numbers[at])
 }
 
 pub proof fn runs_join(a: [Int], b: [Int]) {
