@@ -401,10 +401,6 @@ spec fn is_intact_in(stored: Pieces, id: PieceId) -> Bool {
   stored.get(id) is some(bytes) and id_of(bytes) == id
 }
 
-spec fn Encoded.is_marked_by(self, supplied: Set<PieceId>) -> Bool {
-  every entry in @manifest.entries { entry.is_supplied == supplied.has(entry.id) }
-}
-
 spec fn Settings.allows_length(self, entry: Entry, total_frames: Int) -> Bool {
   min(@min_frames, total_frames) <= entry.frames <= @max_frames
 }

@@ -19,8 +19,8 @@ spec fn is_faithful(
     })
     and every index in 0..manifest.entries.size {
       piece.is_faithful(
-        manifest.part_of(decoded, index),
-        manifest.part_of(samples, index),
+        manifest.piece_samples(decoded, index),
+        manifest.piece_samples(samples, index),
         settings.channels,
         settings.max_error,
       )
@@ -39,7 +39,7 @@ spec fn has_collision(
 ) -> Bool {
   any index in 0..manifest.entries.size {
     pieces.get(manifest.entries[index].id) is some(stored)
-      and collide(stored, settings.packed(manifest.part_of(samples, index)))
+      and collide(stored, settings.packed(manifest.piece_samples(samples, index)))
   }
 }
 
@@ -73,15 +73,15 @@ pub proof fn any_full_store_decodes(
   spec listed = encode(samples, settings, supplied).manifest
   if not has_collision(store, samples, listed, settings) {
     prove every index in 0..listed.entries.size {
-      settings.is_one_piece(listed.part_of(samples, index))
+      settings.is_one_piece(listed.piece_samples(samples, index))
         and has_packing(
           store,
-          settings.source_of(listed.part_of(samples, index)),
+          settings.source_of(listed.piece_samples(samples, index)),
           listed.entries[index],
           settings.channels,
         )
     } by {
-      entry_describes_its_part(listed, samples, settings, supplied, index)
+      entry_describes_its_piece(listed, samples, settings, supplied, index)
     }
 
     nothing_wrong_is_played(samples, settings, supplied, store, system.default_decode_limit)
@@ -123,19 +123,26 @@ pub proof fn nothing_wrong_is_played(
       and not has_collision(store, samples, listed, settings) {
     prove every index in 0..listed.entries.size {
       piece.is_faithful(
-        listed.part_of(decoded, index),
-        listed.part_of(samples, index),
+        listed.piece_samples(decoded, index),
+        listed.piece_samples(samples, index),
         settings.channels,
         settings.max_error,
       )
     } by {
-      spec part = listed.part_of(samples, index)
-      entry_describes_its_part(listed, samples, settings, supplied, index)
-      prove has_packing(store, settings.source_of(part), listed.entries[index], settings.channels)
-      piece.rounding_is_faithful(part, settings.channels, settings.max_error, settings.min_levels)
+      spec original = listed.piece_samples(samples, index)
+      entry_describes_its_piece(listed, samples, settings, supplied, index)
+      prove has_packing(
+        store,
+        settings.source_of(original),
+        listed.entries[index],
+        settings.channels,
+      )
+      piece.rounding_is_faithful(
+        original, settings.channels, settings.max_error, settings.min_levels,
+      )
     }
 
-    parts_cover_the_recording(listed, decoded, samples, settings.max_error, listed.entries.size)
+    pieces_cover_the_recording(listed, decoded, samples, settings.max_error, listed.entries.size)
   }
 }
 
@@ -148,25 +155,25 @@ pub proof fn one_piece_decodes(
   bytes: [u8],
 ) {
   spec manifest = encode(samples, settings, supplied).manifest
-  spec part = manifest.part_of(samples, index)
+  spec original = manifest.piece_samples(samples, index)
 
   require samples.size % settings.channels == 0, index < manifest.entries.size
 
-  claim if bytes == settings.packed(part) {
+  claim if bytes == settings.packed(original) {
     piece.is_faithful(
       decode_piece(manifest, index, bytes),
-      part,
+      original,
       settings.channels,
       settings.max_error,
     )
   } else {
-    collide(bytes, settings.packed(part)) or decode_piece(manifest, index, bytes) fails _
+    collide(bytes, settings.packed(original)) or decode_piece(manifest, index, bytes) fails _
   }
 
   spec listed = encode(samples, settings, supplied).manifest
-  entry_describes_its_part(listed, samples, settings, supplied, index)
+  entry_describes_its_piece(listed, samples, settings, supplied, index)
   piece.rounding_is_faithful(
-    listed.part_of(samples, index),
+    listed.piece_samples(samples, index),
     settings.channels,
     settings.max_error,
     settings.min_levels,
@@ -202,12 +209,12 @@ pub proof fn same_samples_pack_the_same(
 
   require first.size % settings.channels == 0, second.size % settings.channels == 0
   require in_first < one.entries.size, in_second < other.entries.size
-  require one.part_of(first, in_first) == other.part_of(second, in_second)
+  require one.piece_samples(first, in_first) == other.piece_samples(second, in_second)
 
   claim one.entries[in_first].id == other.entries[in_second].id
 
-  entry_describes_its_part(encode(first, settings).manifest, first, settings, Set(), in_first)
-  entry_describes_its_part(
+  entry_describes_its_piece(encode(first, settings).manifest, first, settings, Set(), in_first)
+  entry_describes_its_piece(
     encode(second, settings, supplied).manifest,
     second,
     settings,
@@ -217,7 +224,7 @@ pub proof fn same_samples_pack_the_same(
 }
 
 // If two versions begin with the same `kept` samples, they begin with the same pieces. Those are
-// all that start at least max_frames + 2 * min_frames frames before the versions part.
+// all that start at least max_frames + 2 * min_frames frames before the versions differ.
 pub proof fn pieces_before_an_edit_survive(
   original: [Sample],
   edited: [Sample],
@@ -382,7 +389,8 @@ pub proof fn a_version_decodes_to_its_sound(version: Manifest, store: Pieces) {
 
   spec decoded = decode(version, store)
   prove every index, entry in version.entries {
-    version.part_of(decoded, index) == piece_sound(store, entry.id, entry.frames, version.channels)
+    version.piece_samples(decoded, index)
+      == piece_sound(store, entry.id, entry.frames, version.channels)
   }
 
   pieces_make_the_sound(store, version, decoded, 0)

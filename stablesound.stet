@@ -60,17 +60,24 @@ fn Settings.lengths(self) -> Lengths {
   Lengths { min_frames: @min_frames, max_frames: @max_frames }
 }
 
-// The pieces include those that were already supplied, so this is enough to decode.
+// A version's manifest, and some or all of its pieces. `encode` gives them all, even those that
+// were supplied. `splice` leaves out those that it kept, and `finish` those that take_pieces handed
+// over.
 pub data Encoded { manifest: Manifest, pieces: Pieces = Map() }
 
 // How many samples the manifest's entries add up to.
 spec fn Encoded.covered(self) -> Int { @manifest.channels * @manifest.exact_frames() }
 
-// Each entry has its piece, and is marked as supplied exactly when it was.
-spec fn Encoded.is_sound(self, settings: Settings, supplied: Set<PieceId>) -> Bool {
-  @manifest.channels == settings.channels and every entry in @manifest.entries {
-    @pieces.has(entry.id) and entry.is_supplied == supplied.has(entry.id)
-  }
+// Each entry is marked as supplied exactly when its id was.
+spec fn Encoded.is_marked_by(self, supplied: Set<PieceId>) -> Bool {
+  every entry in @manifest.entries { entry.is_supplied == supplied.has(entry.id) }
+}
+
+// It has the settings' channels, a piece for each entry, and the right marks.
+spec fn Encoded.is_well_formed(self, settings: Settings, supplied: Set<PieceId>) -> Bool {
+  @manifest.channels == settings.channels
+    and @is_marked_by(supplied)
+    and every entry in @manifest.entries { @pieces.has(entry.id) }
 }
 
 // Each piece is stored under the SHA-256 of its own bytes.
@@ -83,27 +90,32 @@ spec fn Settings.cuts_of(self, samples: [Sample], is_end: Bool) -> [FrameCount] 
 }
 
 // The samples of one piece.
-spec fn Settings.part_of(self, samples: [Sample], cuts: [FrameCount], index: Int) -> [Sample] {
+spec fn Settings.piece_samples(
+  self,
+  samples: [Sample],
+  cuts: [FrameCount],
+  index: Int,
+) -> [Sample] {
   opaque
   if not 0 <= index < cuts.size { return [] }
   (from, to) = (@channels * cuts[..index].sum(), @channels * cuts[..index + 1].sum())
   if 0 <= from <= to <= samples.size { samples[from..to] } else { [] }
 }
 
-spec fn Settings.is_one_piece(self, part: [Sample]) -> Bool {
-  part.size % @channels == 0 and @channels <= part.size <= @channels * piece.max_frames
+spec fn Settings.is_one_piece(self, samples: [Sample]) -> Bool {
+  samples.size % @channels == 0 and @channels <= samples.size <= @channels * piece.max_frames
 }
 
-spec fn Settings.source_of(self, part: [Sample]) -> Source {
-  require @is_one_piece(part)
+spec fn Settings.source_of(self, samples: [Sample]) -> Source {
+  require @is_one_piece(samples)
 
-  Source.of(part, @channels, @max_error, @min_levels)
+  Source.of(samples, @channels, @max_error, @min_levels)
 }
 
 // A piece's bytes depend on its own samples and the settings, and on nothing else.
-spec fn Settings.packed(self, part: [Sample]) -> [u8] {
+spec fn Settings.packed(self, samples: [Sample]) -> [u8] {
   opaque
-  if @is_one_piece(part) { @source_of(part).bytes() } else { [] }
+  if @is_one_piece(samples) { @source_of(samples).bytes() } else { [] }
 }
 
 spec fn Settings.entries_for(
@@ -116,13 +128,13 @@ spec fn Settings.entries_for(
 
   claim result.size == cuts.size
   claim every index, entry in result {
-    entry.id == id_of(@packed(@part_of(samples, cuts, index)))
+    entry.id == id_of(@packed(@piece_samples(samples, cuts, index)))
       and entry.frames == cuts[index]
       and entry.is_supplied == supplied.has(entry.id)
   }
 
   range_list(0, cuts.size).map(index => {
-    id = id_of(@packed(@part_of(samples, cuts, index)))
+    id = id_of(@packed(@piece_samples(samples, cuts, index)))
     Entry { id, frames: cuts[index], is_supplied: supplied.has(id) }
   })
 }
@@ -169,7 +181,7 @@ pub fn encode(samples: [Sample], settings: Settings, supplied: Set<PieceId> = Se
     fails PartialFrame {
   claim fails == (samples.size % settings.channels != 0)
   claim if succeeds {
-    result.is_sound(settings, supplied) and result.covered() == samples.size
+    result.is_well_formed(settings, supplied) and result.covered() == samples.size
   }
 
   claim if succeeds {
@@ -193,7 +205,7 @@ fn encode_in_batches(
   require batch_size >= settings.channels * settings.lengths().lookahead()
   claim fails == (samples.size % settings.channels != 0)
   claim if succeeds {
-    result.is_sound(settings, supplied) and result.covered() == samples.size
+    result.is_well_formed(settings, supplied) and result.covered() == samples.size
   }
 
   claim if succeeds {
@@ -208,7 +220,7 @@ fn encode_in_batches(
 
   var encoded = Encoded { manifest: Manifest { channels: settings.channels } }, done: Size = 0
   while samples.size - done > batch_size {
-    invariant encoded.is_sound(settings, supplied) and are_under_their_hashes(encoded.pieces)
+    invariant encoded.is_well_formed(settings, supplied) and are_under_their_hashes(encoded.pieces)
     invariant settings.entries_of(samples, supplied)
       == encoded.manifest.entries + settings.entries_of(samples[done..], supplied)
     decreases samples.size - done
@@ -221,7 +233,7 @@ fn encode_in_batches(
   encoded
 }
 
-// Encodes a recording that arrives in parts, or is too long to hold. It gives the same result as
+// Encodes a recording that arrives in chunks, or is too long to hold. It gives the same result as
 // `encode`, however the samples are divided, and keeps only one batch of them.
 pub unique type Encoder {
   settings: Settings,
@@ -391,7 +403,7 @@ fn Encoded.add(
   require samples.size % settings.channels == 0, @manifest.channels == settings.channels
   claim @manifest.channels == settings.channels and @covered() == (old self).covered() + result
   claim @manifest.entries == old @manifest.entries + settings.entries_for(samples, cuts, supplied)
-  claim if (old self).is_sound(settings, supplied) { @is_sound(settings, supplied) }
+  claim if (old self).is_well_formed(settings, supplied) { @is_well_formed(settings, supplied) }
   claim if are_under_their_hashes(old @pieces) { are_under_their_hashes(@pieces) }
   claim every id: PieceId {
     if (old @pieces).has(id) { @pieces.has(id) }
@@ -420,7 +432,7 @@ fn Encoded.add(
   prove every index in 0..lengths.size {
     packed[index].0 == added[index].id == id_of(packed[index].1)
   } by {
-    unfold settings.part_of(samples, lengths, index)
+    unfold settings.piece_samples(samples, lengths, index)
   }
 
   for index, (id, bytes) in take packed {
@@ -441,11 +453,11 @@ fn Encoded.add(
   bounds[lengths.size]
 }
 
-fn Settings.pack(self, part: [Sample]) -> (PieceId, List<u8>) {
-  claim result.1 == @packed(part) and result.0 == id_of(result.1)
+fn Settings.pack(self, samples: [Sample]) -> (PieceId, List<u8>) {
+  claim result.1 == @packed(samples) and result.0 == id_of(result.1)
 
-  bytes = piece.pack(part, @channels, @max_error, @min_levels)
-  proof unfold @packed(part)
+  bytes = piece.pack(samples, @channels, @max_error, @min_levels)
+  proof unfold @packed(samples)
   (PieceId.of_bytes(bytes), bytes)
 }
 
@@ -531,7 +543,7 @@ pub fn decode(
     every index, entry in manifest.entries {
       every source: Source {
         if has_packing(pieces, source, entry, manifest.channels) {
-          manifest.part_of(result, index) == source.rounded()
+          manifest.piece_samples(result, index) == source.rounded()
         }
       }
     }
@@ -647,7 +659,7 @@ fn unpack_firsts(
     every source: Source {
       if opened[index].holds(source) and id_of(opened[index].bytes) == entry.id {
         result[index]
-          and (firsts[index] != index or manifest.part_of(samples, index) == source.rounded())
+          and (firsts[index] != index or manifest.piece_samples(samples, index) == source.rounded())
       }
     }
   }
@@ -657,8 +669,8 @@ fn unpack_firsts(
   bounds = bounds_of(manifest.entries.map(entry => entry.frames), manifest.channels)
   prove every index in 0..bounds.size { bounds[index] == manifest.start_of(index) }
 
-  parallel.map_parts(edit samples, bounds, (index, edit part) => {
-    firsts[index] != index or unpack_checked(manifest.entries[index].id, opened[index], edit part)
+  parallel.map_parts(edit samples, bounds, (index, edit place) => {
+    firsts[index] != index or unpack_checked(manifest.entries[index].id, opened[index], edit place)
   })
 }
 
@@ -671,7 +683,7 @@ fn copy_repeats(manifest: Manifest, firsts: [Size], edit samples: [Sample]) {
 
   proved require samples.size == manifest.channels * manifest.exact_frames()
   claim every index, first in firsts {
-    manifest.part_of(samples, index) == manifest.part_of(old samples, first)
+    manifest.piece_samples(samples, index) == manifest.piece_samples(old samples, first)
   }
 
   claim never panics

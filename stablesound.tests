@@ -279,7 +279,7 @@ test "a malformed piece is refused even if its id is right" {
   expect decode_piece(Manifest { channels: 1, entries: [entry] }, 0, bytes) fails :damaged_piece(_)
 }
 
-// Hashing the padding afresh for each entry would take minutes.
+// It has more bytes than one sample could need, so its header is enough to refuse it.
 test "a padded piece that's listed many times is refused at once" {
   bytes: List<u8> = piece.pack([5], 1, 0, 1) + List.filled(4_000_000, u8(0))
   entry = Entry { id: PieceId.of_bytes(bytes), frames: 1, is_supplied: false }
@@ -311,9 +311,9 @@ test "an Encoder agrees with encode, however the samples arrive" (
   supplied = encode(samples[..2400], settings).manifest.ids()
   var encoder = small_encoder(settings, supplied), rest = samples[..]
   for size in sizes {
-    part = rest.first_items(size)
-    encoder.push(part)
-    rest = rest[part.size..]
+    chunk = rest.first_items(size)
+    encoder.push(chunk)
+    rest = rest[chunk.size..]
   }
 
   encoder.push(rest)
@@ -323,8 +323,8 @@ test "an Encoder agrees with encode, however the samples arrive" (
 test "pieces can be taken along the way, and little is kept" {
   samples = medley(1)
   var encoder = small_encoder(stereo, Set()), stored = Pieces()
-  for part in samples.chunks(333) {
-    encoder.push(part)
+  for chunk in samples.chunks(333) {
+    encoder.push(chunk)
     add_pieces(edit stored, encoder.take_pieces())
     expect encoder.waiting.size <= 2000 and encoder.encoded.pieces.is_empty()
   }
@@ -367,9 +367,9 @@ test "an Encoder keeps every whole frame, wherever its input stops" (
   supplied = encode(samples[..2400], settings).manifest.ids()
   var encoder = small_encoder(settings, supplied), stored = Pieces(), pushed = 0
   for (size, takes_pieces) in steps {
-    part = samples[pushed..].first_items(size % 3000)
-    encoder.push(part)
-    pushed += part.size
+    chunk = samples[pushed..].first_items(size % 3000)
+    encoder.push(chunk)
+    pushed += chunk.size
     if takes_pieces { add_pieces(edit stored, encoder.take_pieces()) }
   }
 
@@ -388,8 +388,8 @@ test "an Encoder keeps every whole frame, wherever its input stops" (
 test "a stream that stops in half a frame keeps its whole frames" {
   (samples, settings) = (rising_ramp(6_000_001), Settings { channels: 2, max_error: 8 })
   var encoder = Encoder(settings), stored = Pieces()
-  for part in samples.chunks(4800) {
-    encoder.push(part)
+  for chunk in samples.chunks(4800) {
+    encoder.push(chunk)
     add_pieces(edit stored, encoder.take_pieces())
   }
 

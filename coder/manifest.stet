@@ -98,10 +98,15 @@ pub spec fn Manifest.start_of(self, index: Int) -> Int {
 }
 
 // The samples of one entry.
-pub spec fn Manifest.part_of(self, samples: [Sample], index: Int) -> [Sample] {
+pub spec fn Manifest.piece_samples(self, samples: [Sample], index: Int) -> [Sample] {
   if not 0 <= index < @entries.size { return [] }
   (from, to) = (@start_of(index), @start_of(index + 1))
   if 0 <= from <= to <= samples.size { samples[from..to] } else { [] }
+}
+
+// The old name of piece_samples. It's only here because a user's own claims may use it.
+pub spec fn Manifest.part_of(self, samples: [Sample], index: Int) -> [Sample] {
+  @piece_samples(samples, index)
 }
 
 // A manifest from outside can list more than an Int holds. Both counts then stop at the largest

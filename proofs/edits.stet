@@ -193,7 +193,7 @@ spec fn stands_for(manifest: Manifest, sound: [Sample], store: Pieces, settings:
   manifest.channels == settings.channels
     and sound.size == manifest.start_of(manifest.entries.size)
     and every index, entry in manifest.entries {
-      is_entry_for(entry, manifest.part_of(sound, index), store, settings)
+      is_entry_for(entry, manifest.piece_samples(sound, index), store, settings)
     }
 }
 
@@ -220,11 +220,11 @@ proof fn manifests_join(
   }
 
   prove every index in 0..count {
-    after.part_of(sound + more, index) == before.part_of(sound, index)
+    after.piece_samples(sound + more, index) == before.piece_samples(sound, index)
   }
 
   prove every index in count..after.entries.size {
-    after.part_of(sound + more, index) == added.part_of(more, index - count)
+    after.piece_samples(sound + more, index) == added.piece_samples(more, index - count)
   }
 }
 
@@ -270,7 +270,7 @@ proof fn stretch_is_added(
   spec added = Manifest { ..after, entries: after.entries[before.entries.size..] }
   if stretch is :kept(origin) {
     prove more == piece_sound(store, origin.id, origin.frames, settings.channels)
-    prove added.part_of(more, 0) == more
+    prove added.piece_samples(more, 0) == more
     prove stands_for(added, more, store, settings)
   } else {
     prove added.entries == settings.lossless().entries_of(more, supplied)
@@ -292,9 +292,9 @@ proof fn a_join_stands_for_its_samples(
   claim stands_for(manifest, samples, store, settings)
 
   prove every index, entry in manifest.entries {
-    is_entry_for(entry, manifest.part_of(samples, index), store, settings)
+    is_entry_for(entry, manifest.piece_samples(samples, index), store, settings)
   } by {
-    entry_describes_its_part(manifest, samples, settings.lossless(), supplied, index)
+    entry_describes_its_piece(manifest, samples, settings.lossless(), supplied, index)
   }
 }
 
@@ -304,7 +304,8 @@ proof fn pieces_make_the_sound(store: Pieces, manifest: Manifest, sound: [Sample
   require 0 <= first <= manifest.entries.size,
     sound.size == manifest.start_of(manifest.entries.size)
   require every index, entry in manifest.entries {
-    manifest.part_of(sound, index) == piece_sound(store, entry.id, entry.frames, manifest.channels)
+    manifest.piece_samples(sound, index)
+      == piece_sound(store, entry.id, entry.frames, manifest.channels)
   }
 
   decreases manifest.entries.size - first
@@ -366,10 +367,10 @@ proof fn a_manifest_plays_what_it_stands_for(
 
   prove every index, entry in manifest.entries {
     is_packed_in(store, entry.id, entry.frames, settings.channels)
-      and manifest.part_of(sound, index)
+      and manifest.piece_samples(sound, index)
         == piece_sound(store, entry.id, entry.frames, settings.channels)
   } by {
-    an_entry_plays_what_it_stands_for(entry, manifest.part_of(sound, index), store, settings)
+    an_entry_plays_what_it_stands_for(entry, manifest.piece_samples(sound, index), store, settings)
   }
 
   pieces_make_the_sound(store, manifest, sound, 0)

@@ -2,13 +2,13 @@
 
 part of stablesound
 
-proof fn part_is_in_place(settings: Settings, samples: [Sample], cuts: [FrameCount], index: Int) {
+proof fn piece_is_in_place(settings: Settings, samples: [Sample], cuts: [FrameCount], index: Int) {
   require settings.channels * cuts.sum() <= samples.size, 0 <= index < cuts.size
 
   spec from = settings.channels * cuts[..index].sum()
   spec to = from + settings.channels * cuts[index]
   claim 0 <= from < to <= samples.size and to == settings.channels * cuts[..index + 1].sum()
-  claim settings.part_of(samples, cuts, index) == samples[from..to]
+  claim settings.piece_samples(samples, cuts, index) == samples[from..to]
   claim settings.is_one_piece(samples[from..to])
 }
 
@@ -32,13 +32,15 @@ proof fn entries_join(
   spec rest = samples[settings.channels * early.sum()..]
   prove cuts.sum() == early.sum() + late.sum()
   prove every index in 0..early.size {
-    settings.part_of(samples, cuts, index) == settings.part_of(samples[..size], early, index)
+    settings.piece_samples(samples, cuts, index)
+      == settings.piece_samples(samples[..size], early, index)
   }
 
   prove every index in early.size..cuts.size {
-    settings.part_of(samples, cuts, index) == settings.part_of(rest, late, index - early.size)
+    settings.piece_samples(samples, cuts, index)
+      == settings.piece_samples(rest, late, index - early.size)
   } by {
-    part_is_in_place(settings, rest, late, index - early.size)
+    piece_is_in_place(settings, rest, late, index - early.size)
   }
 }
 
@@ -116,35 +118,35 @@ proof fn rest_is_waiting(
   prove pushed.size % settings.channels == waiting.size % settings.channels
 }
 
-proof fn entry_describes_its_part(
+proof fn entry_describes_its_piece(
   manifest: Manifest,
   samples: [Sample],
   settings: Settings,
   supplied: Set<PieceId>,
   index: Int,
 ) {
-  spec part = manifest.part_of(samples, index)
+  spec original = manifest.piece_samples(samples, index)
 
   require manifest.channels == settings.channels,
     manifest.entries == settings.entries_of(samples, supplied)
   require 0 <= index < manifest.entries.size
 
-  claim settings.is_one_piece(part)
-    and part.size == settings.channels * manifest.entries[index].frames
+  claim settings.is_one_piece(original)
+    and original.size == settings.channels * manifest.entries[index].frames
   claim is_packing(
-    settings.packed(part),
-    settings.source_of(part),
+    settings.packed(original),
+    settings.source_of(original),
     manifest.entries[index],
     settings.channels,
   )
 
   spec cuts = settings.cuts_of(samples, true)
-  part_is_in_place(settings, samples, cuts, index)
+  piece_is_in_place(settings, samples, cuts, index)
   prove manifest.entries[..index].sum(entry => Int(entry.frames)) == cuts[..index].sum()
   prove manifest.entries[..index + 1].sum(entry => Int(entry.frames)) == cuts[..index + 1].sum()
 }
 
-proof fn parts_cover_the_recording(
+proof fn pieces_cover_the_recording(
   manifest: Manifest,
   decoded: [Sample],
   samples: [Sample],
@@ -156,8 +158,8 @@ proof fn parts_cover_the_recording(
     manifest.start_of(count) <= samples.size
   require every index in 0..count {
     piece.is_faithful(
-      manifest.part_of(decoded, index),
-      manifest.part_of(samples, index),
+      manifest.piece_samples(decoded, index),
+      manifest.piece_samples(samples, index),
       manifest.channels,
       max_error,
     )
@@ -169,7 +171,7 @@ proof fn parts_cover_the_recording(
   }
 
   if count > 0 {
-    parts_cover_the_recording(manifest, decoded, samples, max_error, count - 1)
+    pieces_cover_the_recording(manifest, decoded, samples, max_error, count - 1)
   }
 }
 

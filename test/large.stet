@@ -32,7 +32,7 @@ fn check_ten_minutes() {
 
   first = stablesound.encode(samples, settings)
   var encoder = Encoder(settings)
-  for part in samples.chunks(99_999) { encoder.push(part) }
+  for chunk in samples.chunks(99_999) { encoder.push(chunk) }
   check(encoder.finish() == first, "an Encoder agrees with encode")
 
   var stopped = Encoder(settings)
