@@ -78,11 +78,7 @@ pub proof fn no_wrong_manifest(earlier: Manifest, later: Manifest, other: Manife
   }
 
   if given == expected {
-    steps.marks_are_ignored(
-      steps.between(earlier.entries, later.entries),
-      earlier.entries,
-      other.entries,
-    )
+    steps.marks_are_ignored(steps.between(earlier.entries, later.entries), earlier, other)
   }
 }
 

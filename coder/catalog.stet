@@ -1,8 +1,7 @@
 // Reads each of an edit's versions once, so that no range has to read its whole version again.
 
 import ./joins { Span }
-import ./manifest { Entry, Manifest, PieceId, is_same_version }
-import ./piece { FrameCount }
+import ./manifest { Entry, Manifest, PieceKey, is_same_version, key_of }
 
 pub type Catalog { pub readonly versions: [Manifest], starts: List<List<Int>>, kinds: List<Int> }
   claim @starts.size == @kinds.size == @versions.size
@@ -50,15 +49,15 @@ spec fn are_kinds(kinds: [Int], versions: [Manifest]) -> Bool {
 fn kinds_of(versions: [Manifest]) -> List<Int> {
   claim are_kinds(result, versions)
 
-  var firsts = Map<List<(PieceId, FrameCount)>, Int>(), kinds = List<Int>()
+  var firsts = Map<List<PieceKey>, Int>(), kinds = List<Int>()
   for number, version in versions {
     invariant kinds.size == number
-    invariant every done in 0..number { firsts.get(pieces_in(versions[done])) == kinds[done] }
-    invariant every pieces, first in firsts {
-      0 <= first < number and pieces == pieces_in(versions[first])
+    invariant every done in 0..number { firsts.get(keys_in(versions[done])) == kinds[done] }
+    invariant every keys, first in firsts {
+      0 <= first < number and keys == keys_in(versions[first])
     }
 
-    kinds.push(firsts.get_or_insert(pieces_in(version), number))
+    kinds.push(firsts.get_or_insert(keys_in(version), number))
   }
 
   prove every one in 0..versions.size {
@@ -66,21 +65,21 @@ fn kinds_of(versions: [Manifest]) -> List<Int> {
       (kinds[one] == kinds[other]) == is_same_version(versions[one], versions[other])
     }
   } by {
-    same_versions_have_the_same_pieces(versions[one], versions[other])
+    same_versions_have_the_same_keys(versions[one], versions[other])
   }
 
   kinds
 }
 
-fn pieces_in(version: Manifest) -> List<(PieceId, FrameCount)> {
+fn keys_in(version: Manifest) -> List<PieceKey> {
   claim result.size == version.entries.size
-  claim every index, entry in version.entries { result[index] == (entry.id, entry.frames) }
+  claim every index, entry in version.entries { result[index] == key_of(entry) }
 
-  version.entries.map(entry => (entry.id, entry.frames))
+  version.entries.map(key_of)
 }
 
-proof fn same_versions_have_the_same_pieces(one: Manifest, other: Manifest) {
-  claim is_same_version(one, other) == (pieces_in(one) == pieces_in(other))
+proof fn same_versions_have_the_same_keys(one: Manifest, other: Manifest) {
+  claim is_same_version(one, other) == (keys_in(one) == keys_in(other))
 }
 
 pub fn Catalog.frame_count(self, number: Size) -> Int {

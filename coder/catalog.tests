@@ -1,3 +1,5 @@
+import ./manifest { PieceId }
+
 type Short = Int where 1 <= it <= 3
 
 fn version_of(sizes: [Short], is_supplied: Bool) -> Manifest {

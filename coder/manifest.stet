@@ -128,7 +128,14 @@ pub fn Manifest.sample_count(self) -> Int {
   @frame_count().saturating_mul(@channels)
 }
 
-// Supplied marks say nothing about the sound, so they don't tell versions apart.
+// Two entries list the same piece if they have the same key, whatever their marks. A manifest from
+// outside may give one id two lengths, so both have to match.
+pub type PieceKey = ([u8; 32], FrameCount)
+
+pub fn key_of(entry: Entry) -> PieceKey { (entry.id.hash, entry.frames) }
+
+// Supplied marks say nothing about the sound, so they don't tell versions apart. This checks the
+// code that compares keys, so it mustn't use key_of.
 pub fn is_same_version(one: Manifest, other: Manifest) -> Bool {
   one.entries.size == other.entries.size and every index, entry in one.entries {
     entry.id == other.entries[index].id and entry.frames == other.entries[index].frames

@@ -1,6 +1,6 @@
 // Describes a manifest's entries by steps, which take what they can from an earlier manifest's.
 
-import ./manifest { Entry, PieceId }
+import ./manifest { Entry, Manifest, PieceId, is_same_version, key_of }
 import ./piece { FrameCount }
 import ./suffixes { Match, Suffixes }
 
@@ -36,17 +36,10 @@ pub spec fn entries_of(steps: [Step], earlier: [Entry]) -> [Entry] {
   steps.flat_map(step => step.entries(earlier))
 }
 
-pub proof fn marks_are_ignored(steps: [Step], one: [Entry], other: [Entry]) {
-  require one.size == other.size
-  require every at in 0..one.size {
-    one[at].id == other[at].id and one[at].frames == other[at].frames
-  }
-
-  claim entries_of(steps, one) == entries_of(steps, other)
+pub proof fn marks_are_ignored(steps: [Step], one: Manifest, other: Manifest) {
+  require is_same_version(one, other)
+  claim entries_of(steps, one.entries) == entries_of(steps, other.entries)
 }
-
-// A manifest from outside may give one id two lengths, so both have to match.
-fn piece_of(entry: Entry) -> ([u8; 32], FrameCount) { (entry.id.hash, entry.frames) }
 
 // Each run is as long as it can be, which gives the fewest. It ends where the marks change.
 pub fn between(earlier: [Entry], later: [Entry]) -> List<Step> {
@@ -54,7 +47,7 @@ pub fn between(earlier: [Entry], later: [Entry]) -> List<Step> {
   claim result.size <= later.size
   claim every step in result { step.is_within(earlier) }
 
-  (known, wanted) = (earlier.map(piece_of), later.map(piece_of))
+  (known, wanted) = (earlier.map(key_of), later.map(key_of))
   suffixes = Suffixes.new(known)
   var steps = List<Step>(), done = 0, marked_alike_to = 0
   while done < later.size {

@@ -19,22 +19,21 @@ spec fn has_origins(store: Pieces, spans: [Span], channels: Int) -> Bool {
   }
 }
 
+// They do so from any entry on.
 proof fn same_versions_sound_the_same(
   store: Pieces,
-  one: [Entry],
-  other: [Entry],
+  one: Manifest,
+  other: Manifest,
+  first: Int,
   channels: ChannelCount,
 ) {
-  require one.size == other.size
-  require every index in 0..one.size {
-    one[index].id == other[index].id and one[index].frames == other[index].frames
-  }
+  require is_same_version(one, other), 0 <= first <= one.entries.size
+  decreases one.entries.size - first
+  claim version_sound(store, one.entries[first..], channels)
+    == version_sound(store, other.entries[first..], channels)
 
-  decreases one.size
-  claim version_sound(store, one, channels) == version_sound(store, other, channels)
-
-  if one.size > 0 {
-    same_versions_sound_the_same(store, one[1..], other[1..], channels)
+  if first < one.entries.size {
+    same_versions_sound_the_same(store, one, other, first + 1, channels)
   }
 }
 
@@ -53,7 +52,7 @@ proof fn ranges_merge(
     == Part.range(earlier, start, middle).sound(store, settings)
       + Part.range(later, middle, end).sound(store, settings)
 
-  same_versions_sound_the_same(store, earlier.entries, later.entries, settings.channels)
+  same_versions_sound_the_same(store, earlier, later, 0, settings.channels)
 }
 
 proof fn empty_part_is_silent(store: Pieces, settings: Settings, part: Part) {
