@@ -1,4 +1,5 @@
-// Lemmas about how a recording's pieces fit together, for stablesound.stet and promises.stet.
+// Lemmas about how a recording's pieces fit together, for encoding.stet, streaming.stet and
+// promises.stet.
 
 part of stablesound
 
