@@ -1,7 +1,21 @@
 // What the package's tests share. coder/sounds.tests has their recordings.
 
-import ./coder/sounds { rising_ramp }
-import ./stablesound { Encoded, Entry, Manifest, PieceId, Pieces, Settings }
+import ./coder/sounds { hum, noise, rising_ramp, silence, tone }
+import ./stablesound { Encoded, Entry, Manifest, PieceId, Pieces, Sample, Settings }
+
+pub type Few = Int where 1 <= it <= 4
+
+// Short pieces, so that a small recording has many.
+pub const mono = Settings { channels: 1, max_error: 6, min_frames: 50, max_frames: 400 }
+pub const stereo = Settings { ..mono, channels: 2 }
+
+pub fn medley(seed: u64) -> List<Sample> {
+  hum(seed, 1800)
+    + silence(1200)
+    + noise(seed, 600, 2)
+    + tone(1200, 9)
+    + noise(seed, 600, 8_000_000)
+}
 
 pub const ramp_settings = Settings { channels: 1, max_error: 8 }
 
