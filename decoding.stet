@@ -14,21 +14,29 @@ DecodeError is Shown {
   }
 }
 
-// Whether these bytes are this source packed, and are what the entry describes.
-spec fn is_packing(bytes: [u8], source: Source, entry: Entry, channels: Int) -> Bool {
+// Whether these bytes are this source packed, and have this id, length and number of channels.
+spec fn is_packing(bytes: [u8], source: Source, id: PieceId, frames: Int, channels: Int) -> Bool {
   bytes == source.bytes()
-    and entry.id == id_of(bytes)
+    and id == id_of(bytes)
     and source.header.channels == channels
-    and source.header.frames == entry.frames
+    and source.header.frames == frames
 }
 
-spec fn has_packing(pieces: Pieces, source: Source, entry: Entry, channels: Int) -> Bool {
-  pieces.get(entry.id) is some(bytes) and is_packing(bytes, source, entry, channels)
+spec fn has_packing(
+  pieces: Pieces,
+  source: Source,
+  id: PieceId,
+  frames: Int,
+  channels: Int,
+) -> Bool {
+  pieces.get(id) is some(bytes) and is_packing(bytes, source, id, frames, channels)
 }
 
 spec fn is_complete(pieces: Pieces, manifest: Manifest) -> Bool {
   every entry in manifest.entries {
-    any source: Source { has_packing(pieces, source, entry, manifest.channels) }
+    any source: Source {
+      has_packing(pieces, source, entry.id, entry.frames, manifest.channels)
+    }
   }
 }
 
@@ -57,7 +65,7 @@ pub fn decode(
   claim if succeeds {
     every index, entry in manifest.entries {
       every source: Source {
-        if has_packing(pieces, source, entry, manifest.channels) {
+        if has_packing(pieces, source, entry.id, entry.frames, manifest.channels) {
           manifest.piece_samples(result, index) == source.rounded()
         }
       }
@@ -79,15 +87,39 @@ pub fn decode(
   var samples = List.filled(manifest.sample_count(), Sample(0))
 
   // A piece may be far slower to read than its samples are to copy, so each is only read once.
-  firsts = first_listings(manifest.entries)
-  are_intact = unpack_firsts(manifest, opened, firsts, edit samples)
-  if are_intact.find(false) is some(index) {
+  (bounds, firsts) = (entry_bounds(manifest), first_listings(manifest.entries))
+  if unpack_firsts(manifest, opened, bounds, firsts, edit samples) is some(index) {
     fail DecodeError.damaged_piece(manifest.entries[index].id)
   }
 
-  copy_repeats(manifest, firsts, edit samples)
+  copy_repeats(manifest, bounds, firsts, edit samples)
   samples
 }
+
+// Decodes one entry of a manifest by itself, to seek, or to play a recording as it arrives.
+pub fn decode_piece(manifest: Manifest, index: Size, bytes: [u8]) -> List<Sample>
+    fails DecodeError {
+  require index < manifest.entries.size
+
+  spec listed = manifest.entries[index]
+  claim if succeeds {
+    id_of(bytes) == listed.id and result.size == manifest.channels * listed.frames
+  }
+
+  claim every source: Source {
+    if is_packing(bytes, source, listed.id, listed.frames, manifest.channels) {
+      succeeds and result == source.rounded()
+    }
+  }
+
+  claim never panics
+  claim terminates
+
+  entry = manifest.entries[index]
+  read_piece(entry.id, entry.frames, manifest.channels, bytes)
+}
+
+// ## The stages of `decode`
 
 // Each piece's header says what its entry does.
 spec fn headers_agree(manifest: Manifest, opened: [piece.Opened]) -> Bool {
@@ -124,8 +156,25 @@ fn open_all(manifest: Manifest, pieces: Pieces) -> List<piece.Opened> {
 
   manifest.entries.map(entry => {
     bytes = pieces.get(entry.id) else fail DecodeError.missing_piece(entry.id)
-    open_entry(entry, manifest.channels, bytes)
+    open_piece(entry.id, entry.frames, manifest.channels, bytes)
   })
+}
+
+// The sample at which each entry starts, and then where the last one ends.
+spec fn are_bounds(bounds: [Int], manifest: Manifest) -> Bool {
+  bounds.size == manifest.entries.size + 1
+    and (every index in 0..bounds.size { bounds[index] == manifest.start_of(index) })
+    and (every index, entry in manifest.entries { bounds[index + 1] == bounds[index] + manifest.channels * entry.frames })
+    and every later in 0..bounds.size {
+      every index in 0..later + 1 { 0 <= bounds[index] <= bounds[later] }
+    }
+}
+
+fn entry_bounds(manifest: Manifest) -> List<Int> {
+  proved require manifest.channels * manifest.exact_frames() <= Size.max_items()
+  claim are_bounds(result, manifest)
+
+  bounds_of(manifest.entries.map(entry => entry.frames), manifest.channels)
 }
 
 // For each entry, the index of the first one that has its id.
@@ -155,25 +204,28 @@ fn first_listings(entries: [Entry]) -> List<Size> {
   firsts
 }
 
-// Unpacks each piece where it's first listed, and returns false there if it's damaged. A proof
-// can't follow a parallel pass that fails.
+// Unpacks each piece where it's first listed, and returns the first entry whose piece is damaged.
 fn unpack_firsts(
   manifest: Manifest,
   opened: [piece.Opened],
+  bounds: [Int],
   firsts: [Size],
   edit samples: [Sample],
-) -> List<Bool> {
-  proved require headers_agree(manifest, opened) and firsts.size == opened.size
+) -> Size? {
+  proved require headers_agree(manifest, opened) and are_bounds(bounds, manifest)
+  proved require firsts.size == opened.size
   proved require samples.size == manifest.channels * manifest.exact_frames()
-  claim result.size == opened.size
-  claim every index, entry in manifest.entries {
-    if result[index] and firsts[index] == index { id_of(opened[index].bytes) == entry.id }
+  claim if result is none {
+    every index, entry in manifest.entries {
+      if firsts[index] == index { id_of(opened[index].bytes) == entry.id }
+    }
   }
 
+  claim if result is some(index) { index < opened.size }
   claim every index, entry in manifest.entries {
     every source: Source {
       if opened[index].holds(source) and id_of(opened[index].bytes) == entry.id {
-        result[index]
+        result != index
           and (firsts[index] != index or manifest.piece_samples(samples, index) == source.rounded())
       }
     }
@@ -181,17 +233,24 @@ fn unpack_firsts(
 
   claim never panics
 
-  bounds = bounds_of(manifest.entries.map(entry => entry.frames), manifest.channels)
-  prove every index in 0..bounds.size { bounds[index] == manifest.start_of(index) }
-
-  parallel.map_parts(edit samples, bounds, (index, edit place) => {
-    firsts[index] != index or unpack_checked(manifest.entries[index].id, opened[index], edit place)
+  // A proof can't follow a parallel pass that fails, so each entry says whether it found damage.
+  found_damage = parallel.map_parts(edit samples, bounds, (index, edit place) => {
+    firsts[index] == index
+      and not unpack_checked(manifest.entries[index].id, opened[index], edit place)
   })
+
+  prove every index, entry in manifest.entries {
+    every source: Source {
+      if opened[index].holds(source) and id_of(opened[index].bytes) == entry.id { not found_damage[index] }
+    }
+  }
+
+  found_damage.find(true)
 }
 
 // Gives each entry the samples that were unpacked where its piece was first listed.
-fn copy_repeats(manifest: Manifest, firsts: [Size], edit samples: [Sample]) {
-  proved require are_firsts(firsts, manifest.entries)
+fn copy_repeats(manifest: Manifest, bounds: [Int], firsts: [Size], edit samples: [Sample]) {
+  proved require are_bounds(bounds, manifest) and are_firsts(firsts, manifest.entries)
   proved require every index, first in firsts {
     manifest.entries[first].frames == manifest.entries[index].frames
   }
@@ -202,9 +261,6 @@ fn copy_repeats(manifest: Manifest, firsts: [Size], edit samples: [Sample]) {
   }
 
   claim never panics
-
-  bounds = bounds_of(manifest.entries.map(entry => entry.frames), manifest.channels)
-  prove every index in 0..bounds.size { bounds[index] == manifest.start_of(index) }
 
   for index, first in firsts {
     invariant every at in 0..firsts.size {
@@ -222,37 +278,40 @@ fn copy_repeats(manifest: Manifest, firsts: [Size], edit samples: [Sample]) {
   }
 }
 
-// Decodes one entry of a manifest by itself, to seek, or to play a recording as it arrives.
-pub fn decode_piece(manifest: Manifest, index: Size, bytes: [u8]) -> List<Sample>
-    fails DecodeError {
-  require index < manifest.entries.size
-  claim if succeeds {
-    id_of(bytes) == manifest.entries[index].id
-      and result.size == manifest.channels * manifest.entries[index].frames
-  }
+// ## Reading one piece
 
+fn read_piece(
+  id: PieceId,
+  frames: FrameCount,
+  channels: ChannelCount,
+  bytes: [u8],
+) -> List<Sample> {
+  claim if succeeds { id_of(bytes) == id and result.size == channels * frames }
   claim every source: Source {
-    if is_packing(bytes, source, manifest.entries[index], manifest.channels) {
-      succeeds and result == source.rounded()
-    }
+    if is_packing(bytes, source, id, frames, channels) { succeeds and result == source.rounded() }
   }
 
   claim never panics
   claim terminates
 
-  entry = manifest.entries[index]
-  opened = open_entry(entry, manifest.channels, bytes)
+  opened = open_piece(id, frames, channels, bytes)
   var samples = List.filled(opened.header.sample_count(), Sample(0))
-  if not unpack_checked(entry.id, opened, edit samples) { fail DecodeError.damaged_piece(entry.id) }
+  if not unpack_checked(id, opened, edit samples) { fail DecodeError.damaged_piece(id) }
 
   samples
 }
 
-fn open_entry(entry: Entry, channels: ChannelCount, bytes: [u8]) -> piece.Opened {
+// Reads a piece's header, which has to give these frames and channels.
+fn open_piece(
+  id: PieceId,
+  frames: FrameCount,
+  channels: ChannelCount,
+  bytes: [u8],
+) -> piece.Opened {
   claim if succeeds {
     result.header.channels == channels
-      and result.header.frames == entry.frames
-      and has_frames(bytes, entry.frames)
+      and result.header.frames == frames
+      and has_frames(bytes, frames)
   }
 
   claim if succeeds {
@@ -262,14 +321,14 @@ fn open_entry(entry: Entry, channels: ChannelCount, bytes: [u8]) -> piece.Opened
   }
 
   claim every source: Source {
-    if is_packing(bytes, source, entry, channels) { succeeds }
+    if is_packing(bytes, source, id, frames, channels) { succeeds }
   }
 
   claim never panics
 
-  opened = piece.open(bytes) catch Malformed(_) { fail DecodeError.damaged_piece(entry.id) }
-  if opened.header.channels != channels or opened.header.frames != entry.frames {
-    fail DecodeError.damaged_piece(entry.id)
+  opened = piece.open(bytes) catch Malformed(_) { fail DecodeError.damaged_piece(id) }
+  if opened.header.channels != channels or opened.header.frames != frames {
+    fail DecodeError.damaged_piece(id)
   }
 
   opened

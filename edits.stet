@@ -480,19 +480,10 @@ fn Plan.unpack(self, stored: Pieces, channels: ChannelCount, limit: Size) -> Unp
       @new_pieces[origin.id]
     }
 
-    unpacked[origin] = unpack_piece(origin.id, origin.frames, channels, bytes)
+    unpacked[origin] = read_piece(origin.id, origin.frames, channels, bytes)
   }
 
   unpacked
-}
-
-fn unpack_piece(
-  id: PieceId,
-  frames: FrameCount,
-  channels: ChannelCount,
-  bytes: [u8],
-) -> List<Sample> {
-  decode_piece(Manifest { channels, entries: [Entry { id, frames, is_supplied: false }] }, 0, bytes)
 }
 
 // Lists the kept pieces, and cuts and packs each join.

@@ -77,7 +77,8 @@ pub proof fn any_full_store_decodes(
         and has_packing(
           store,
           settings.source_of(listed.piece_samples(samples, index)),
-          listed.entries[index],
+          listed.entries[index].id,
+          listed.entries[index].frames,
           settings.channels,
         )
     } by {
@@ -134,7 +135,8 @@ pub proof fn nothing_wrong_is_played(
       prove has_packing(
         store,
         settings.source_of(original),
-        listed.entries[index],
+        listed.entries[index].id,
+        listed.entries[index].frames,
         settings.channels,
       )
       piece.rounding_is_faithful(
@@ -295,9 +297,7 @@ spec fn ends_with(samples: [Sample], ending: [Sample]) -> Bool {
 // The store has this piece, as the packer wrote it.
 spec fn is_packed_in(store: Pieces, id: PieceId, frames: FrameCount, channels: Int) -> Bool {
   opaque
-  any source: Source {
-    has_packing(store, source, Entry { id, frames, is_supplied: false }, channels)
-  }
+  any source: Source { has_packing(store, source, id, frames, channels) }
 }
 
 // What a piece in the store decodes to. Silence stands in for one that doesn't.
@@ -311,7 +311,7 @@ spec fn piece_sound(
 
   claim result.size == channels * frames
 
-  if store.get(id) is some(bytes) and unpack_piece(id, frames, channels, bytes) returns samples {
+  if store.get(id) is some(bytes) and read_piece(id, frames, channels, bytes) returns samples {
     return samples
   }
 
@@ -381,7 +381,9 @@ pub proof fn a_version_decodes_to_its_sound(version: Manifest, store: Pieces) {
 
   prove is_complete(store, version) by {
     prove every entry in version.entries {
-      any source: Source { has_packing(store, source, entry, version.channels) }
+      any source: Source {
+        has_packing(store, source, entry.id, entry.frames, version.channels)
+      }
     } by {
       unfold is_packed_in(store, entry.id, entry.frames, version.channels)
     }

@@ -184,7 +184,13 @@ spec fn is_entry_for(entry: Entry, sound: [Sample], store: Pieces, settings: Set
   (is_packed_in(store, entry.id, entry.frames, settings.channels)
       and sound == piece_sound(store, entry.id, entry.frames, settings.channels))
     or (exact.is_one_piece(sound)
-      and is_packing(exact.packed(sound), exact.source_of(sound), entry, settings.channels))
+      and is_packing(
+        exact.packed(sound),
+        exact.source_of(sound),
+        entry.id,
+        entry.frames,
+        settings.channels,
+      ))
 }
 
 spec fn stands_for(manifest: Manifest, sound: [Sample], store: Pieces, settings: Settings) -> Bool {
@@ -348,7 +354,13 @@ proof fn an_entry_plays_what_it_stands_for(
   claim sound == piece_sound(store, entry.id, entry.frames, settings.channels)
 
   if exact.is_one_piece(sound)
-      and is_packing(exact.packed(sound), exact.source_of(sound), entry, settings.channels) {
+      and is_packing(
+        exact.packed(sound),
+        exact.source_of(sound),
+        entry.id,
+        entry.frames,
+        settings.channels,
+      ) {
     piece.rounding_is_faithful(sound, settings.channels, 0, settings.min_levels)
   }
 }

@@ -137,7 +137,8 @@ proof fn entry_describes_its_piece(
   claim is_packing(
     settings.packed(original),
     settings.source_of(original),
-    manifest.entries[index],
+    manifest.entries[index].id,
+    manifest.entries[index].frames,
     settings.channels,
   )
 
