@@ -49,7 +49,13 @@ fn Header.inner_frames(self) -> Size { max(@frames - 2, 0) }
 
 // No piece is packed to more than this. The 400 covers the header, a channel's ends and predictor,
 // and the zeros that fill its last block.
-fn Header.max_bytes(self) -> Size { @channels * (5 * @frames + 400) }
+fn Header.max_bytes(self) -> Size {
+  // This is the limit that users are promised. It's stated again so that a slip below can't move
+  // it.
+  claim result == 5 * @sample_count() + 400 * @channels
+
+  5 * @sample_count() + 400 * @channels
+}
 
 // Rounds a count of numbers up to whole blocks of the Rice code.
 fn whole_blocks(size: Size) -> Int {
@@ -451,7 +457,7 @@ simd fn subtract_from(changes: [i32], edit other: [i32]) {
 // A piece whose header has been read.
 pub type Opened { pub readonly bytes: [u8], pub readonly header: Header, body: [u8] }
   // Whatever is done with its bytes takes time in proportion to its samples, which callers limit.
-  claim @bytes.size <= 5 * @header.sample_count() + 400 * @header.channels
+  claim @bytes.size <= @header.max_bytes()
 
 // Whether it's the packed form of this source.
 pub spec fn Opened.holds(self, source: Source) -> Bool {
