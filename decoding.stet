@@ -164,7 +164,9 @@ fn open_all(manifest: Manifest, pieces: Pieces) -> List<piece.Opened> {
 spec fn are_bounds(bounds: [Int], manifest: Manifest) -> Bool {
   bounds.size == manifest.entries.size + 1
     and (every index in 0..bounds.size { bounds[index] == manifest.start_of(index) })
-    and (every index, entry in manifest.entries { bounds[index + 1] == bounds[index] + manifest.channels * entry.frames })
+    and (every index, entry in manifest.entries {
+      bounds[index + 1] == bounds[index] + manifest.channels * entry.frames
+    })
     and every later in 0..bounds.size {
       every index in 0..later + 1 { 0 <= bounds[index] <= bounds[later] }
     }
@@ -241,7 +243,9 @@ fn unpack_firsts(
 
   prove every index, entry in manifest.entries {
     every source: Source {
-      if opened[index].holds(source) and id_of(opened[index].bytes) == entry.id { not found_damage[index] }
+      if opened[index].holds(source) and id_of(opened[index].bytes) == entry.id {
+        not found_damage[index]
+      }
     }
   }
 

@@ -73,31 +73,99 @@ spec fn is_first_bad(parts: [Part], index: Size, channels: ChannelCount) -> Bool
     and not parts[index].is_allowed(channels)
 }
 
-fn Part.fault(self, channels: ChannelCount) -> PartFault? {
-  claim (result is none) == @is_allowed(channels)
-
+spec fn Part.is_empty(self) -> Bool {
   match self {
-    :range(version, from, to) => range_fault(version, version.frame_count(), from, to, channels)
-    :new_samples(samples) if samples.size % channels != 0 =>
-      :partial_frame(PartialFrame { extra_samples: samples.size % channels })
-    else => none
+    :range(_, from, to) => from == to
+    :new_samples(samples) => samples.is_empty()
   }
 }
 
-fn range_fault(
-  version: Manifest,
-  frame_count: Int,
-  from: Int,
-  to: Int,
-  channels: ChannelCount,
-) -> PartFault? {
-  if from > to { return :backwards }
-  if from < 0 or to > frame_count { return :out_of_bounds(frame_count) }
-  if version.channels != channels { return :other_channels(version.channels) }
+// The first of its faults, if it isn't allowed.
+spec fn Part.has_fault(self, fault: PartFault, channels: ChannelCount) -> Bool {
+  match self {
+    :range(_, from, to) if from > to => fault is :backwards
+    :range(version, from, to) if from < 0 or to > version.exact_frames() =>
+      fault is :out_of_bounds(frames) and frames == version.frame_count()
+    :range(version, _, _) => fault is :other_channels(has) and has == version.channels
+    :new_samples(samples) =>
+      fault is :partial_frame(partial) and partial.extra_samples == samples.size % channels
+  }
+}
+
+// An edit's parts, in whichever form the caller gave them.
+type GivenParts = by_manifest([Part]) | by_number([NumberedPart], Catalog)
+
+// One part of either form. The rest of an edit only sees these, so each rule is written once.
+type AnyPart = range(Version, Int, Int) | new_samples([Sample])
+
+fn GivenParts.size(self) -> Size {
+  match self {
+    :by_manifest(parts) => parts.size
+    :by_number(parts, _) => parts.size
+  }
+}
+
+fn GivenParts.part(self, index: Size) -> AnyPart {
+  proved require @has_its_versions() and index < @size()
+  claim result.as_part() == @as_parts()[index]
+
+  match self {
+    :by_manifest(parts) => match parts[index] {
+      :range(version, from, to) => :range(Version.unread(version), from, to)
+      :new_samples(samples) => :new_samples(samples)
+    }
+    :by_number(parts, catalog) => match parts[index] {
+      :range(number, from, to) => :range(catalog.version(number), from, to)
+      :new_samples(samples) => :new_samples(samples)
+    }
+  }
+}
+
+spec fn GivenParts.has_its_versions(self) -> Bool {
+  if self is :by_number(parts, catalog) { are_among(parts, catalog.versions) }
+}
+
+spec fn GivenParts.as_parts(self) -> [Part] {
+  require @has_its_versions()
+  claim result.size == @size()
+
+  match self {
+    :by_manifest(parts) => parts
+    :by_number(parts, catalog) => resolved(parts, catalog.versions)
+  }
+}
+
+spec fn AnyPart.as_part(self) -> Part {
+  match self {
+    :range(version, from, to) => :range(version.manifest, from, to)
+    :new_samples(samples) => :new_samples(samples)
+  }
+}
+
+spec fn as_parts(parts: [AnyPart]) -> [Part] { parts.map(part => part.as_part()) }
+
+fn AnyPart.fault(self, channels: ChannelCount) -> PartFault? {
+  claim (result is none) == @as_part().is_allowed(channels)
+  claim if result is some(fault) { @as_part().has_fault(fault, channels) }
+
+  match self {
+    :range(version, from, to) => {
+      if from > to { return :backwards }
+
+      frames = version.frame_count()
+      if from < 0 or to > frames { return :out_of_bounds(frames) }
+      if version.manifest.channels != channels { return :other_channels(version.manifest.channels) }
+    }
+    :new_samples(samples) => {
+      extra_samples = samples.size % channels
+      if extra_samples > 0 { return :partial_frame(PartialFrame { extra_samples }) }
+    }
+  }
+
   none
 }
 
-fn Part.is_empty(self) -> Bool {
+fn AnyPart.is_empty(self) -> Bool {
   match self {
     :range(_, from, to) => from == to
     :new_samples(samples) => samples.is_empty()
@@ -125,31 +193,45 @@ spec fn merged(parts: [Part]) -> [Part] {
 }
 
 // Refuses a bad part, leaves out the empty ones, and merges each range with one that it continues.
-fn tidied(parts: [Part], channels: ChannelCount) -> List<Part> {
-  claim succeeds == are_allowed(parts, channels)
+fn tidied(parts: GivenParts, channels: ChannelCount) -> List<AnyPart> {
+  proved require parts.has_its_versions()
+
+  spec given = parts.as_parts()
+  claim succeeds == are_allowed(given, channels)
   claim if fails BadPart { index, fault } {
-    is_first_bad(parts, index, channels) and parts[index].fault(channels) == fault
+    is_first_bad(given, index, channels) and given[index].has_fault(fault, channels)
   }
 
-  claim if succeeds { result == merged(parts) and are_allowed(result, channels) }
-  claim if succeeds { frames_of(result, channels) == frames_of(parts, channels) }
+  claim if succeeds {
+    as_parts(result) == merged(given) and are_allowed(merged(given), channels)
+  }
+
+  claim if succeeds {
+    frames_of(merged(given), channels) == frames_of(given, channels)
+  }
+
   claim if succeeds {
     every id: PieceId {
-      if is_listed(result, id) { is_listed(parts, id) }
+      if is_listed(merged(given), id) { is_listed(given, id) }
     }
   }
 
-  var tidy = List<Part>()
-  for index, part in parts {
-    invariant frames_of(tidy, channels) == frames_of(parts[..index], channels)
+  var tidy = List<AnyPart>()
+  for index in 0..parts.size() {
+    invariant as_parts(tidy) == merged(given[..index])
+    invariant frames_of(as_parts(tidy), channels) == frames_of(given[..index], channels)
+    invariant if parts is :by_number(_, catalog) and tidy.last() is some(:range(earlier, _, _)) {
+      catalog.has(earlier)
+    }
 
+    part = parts.part(index)
     if part.fault(channels) is some(fault) { fail BadPart { index, fault } }
     if part.is_empty() { continue }
 
     if part is :range(version, from, to)
         and tidy.last() is some(:range(earlier, start, end))
         and end == from
-        and is_same_version(earlier, version) {
+        and earlier.is_same_as(version) {
       tidy[tidy.size - 1] = :range(version, start, to)
     } else {
       tidy.push(part)
@@ -203,107 +285,111 @@ spec fn spans_of(parts: [Part], settings: Settings) -> [Span] {
   parts.flat_map(part => part.spans(settings))
 }
 
-fn plan_edit(parts: [Part], settings: Settings) -> Plan {
-  claim succeeds == are_allowed(parts, settings.channels)
-  claim if fails BadPart { index, .. } { is_first_bad(parts, index, settings.channels) }
+// The pieces that the parts' new samples encode to, in order.
+spec fn new_pieces_of(parts: [Part], settings: Settings) -> Pieces {
+  opaque
+  part = parts.last() else return Map()
+  before = new_pieces_of(parts[..parts.size - 1], settings)
+  if part is :new_samples(samples)
+      and encode(samples, settings) returns alone
+      and with_more(before, alone.pieces) returns all {
+    return all
+  }
+
+  before
+}
+
+// Refuses a bad part, and otherwise works out the edit from the manifests and the new samples.
+fn Plan.new(parts: GivenParts, settings: Settings) -> Plan {
+  proved require parts.has_its_versions()
+
+  spec given = parts.as_parts()
+  claim succeeds == are_allowed(given, settings.channels)
+  claim if fails BadPart { index, fault } {
+    is_first_bad(given, index, settings.channels)
+      and given[index].has_fault(fault, settings.channels)
+  }
+
+  // These two don't depend on the form that the parts came in.
   claim if succeeds {
-    result.is_whole() and joins.spans_in(result.stretches) == spans_of(merged(parts), settings)
+    result.stretches == joins.divide(spans_of(merged(given), settings), settings.lengths())
+      and identical(result.new_pieces, new_pieces_of(merged(given), settings))
   }
 
   claim if succeeds {
-    result.frames() == frames_of(parts, settings.channels) and result.fits(settings)
+    result.is_whole() and joins.spans_in(result.stretches) == spans_of(merged(given), settings)
   }
 
   claim if succeeds {
-    every stretch in result.stretches {
-      if stretch is :kept(origin) and origin.is_stored { is_listed(parts, origin.id) }
+    result.frames() == frames_of(given, settings.channels) and result.fits(settings)
+  }
+
+  claim if succeeds {
+    every id: PieceId {
+      if result.keeps_stored(id) { is_listed(given, id) }
     }
   }
 
   claim if succeeds {
     every store: Pieces {
-      if has_new_samples(store, parts, settings) { has_intact(store, result.new_pieces) }
+      if has_new_samples(store, given, settings) { has_intact(store, result.new_pieces) }
     }
   }
 
-  tidy = tidied(parts, settings.channels)
-  plan_tidy(tidy, stored_spans_of(tidy), settings)
-}
-
-fn stored_spans_of(parts: [Part]) -> List<List<Span>> {
-  proved require every part in parts {
-    if part is :range(version, from, to) { 0 <= from <= to <= version.exact_frames() }
-  }
-
-  claim result.size == parts.size
-  claim every index, part in parts { result[index] == part.stored_spans() }
-
-  parts.map(part => part.stored_spans())
-}
-
-// New samples have no spans until they've been encoded.
-fn Part.stored_spans(self) -> List<Span> {
-  proved require if self is :range(version, from, to) { 0 <= from <= to <= version.exact_frames() }
-  claim if self is :range(version, from, to) {
-    result == joins.spans_after(version.entries, from, to - from, true)
-      and joins.frames_in(result) == to - from
-      and every span in result {
-        span.origin.is_stored and version.entries.any(entry => entry.id == span.origin.id)
-      }
-  } else {
-    result == []
-  }
-
-  :range(version, from, to) = self else return []
-  joins.spans_of(version.entries, from, to, is_stored: true)
-}
-
-// Plans an edit whose parts have been tidied, given each one's stored spans.
-fn plan_tidy(tidy: [Part], stored_spans: [List<Span>], settings: Settings) -> Plan {
-  proved require are_allowed(tidy, settings.channels)
-  proved require stored_spans.size == tidy.size
-    and every index, part in tidy { stored_spans[index] == part.stored_spans() }
-
-  claim result.is_whole() and joins.spans_in(result.stretches) == spans_of(tidy, settings)
-  claim result.frames() == frames_of(tidy, settings.channels) and result.fits(settings)
-  claim every id: PieceId {
-    if result.keeps_stored(id) { is_listed(tidy, id) }
-  }
-
-  claim every store: Pieces {
-    if has_new_samples(store, tidy, settings) { has_intact(store, result.new_pieces) }
-  }
-
-  var spans = List<Span>(), new_pieces = Pieces()
-  for index, part in tidy {
-    invariant every store: Pieces {
-      if has_new_samples(store, tidy, settings) { has_intact(store, new_pieces) }
-    }
-
-    invariant spans == spans_of(tidy[..index], settings)
-    invariant joins.frames_in(spans) == frames_of(tidy[..index], settings.channels)
-    invariant has_new_pieces(new_pieces, spans) and are_under_their_hashes(new_pieces)
-    invariant every span in spans {
-      if span.origin.is_stored { is_listed(tidy, span.origin.id) }
-    }
-
-    match part {
-      :range(_, _, _) => spans.extend(stored_spans[index])
-      :new_samples(samples) => {
-        Encoded { manifest, pieces } = encode(samples, settings) catch PartialFrame(_) { never }
-        spans.append(joins.spans_of(manifest.entries, 0, manifest.frame_count(), is_stored: false))
-        add_all(edit new_pieces, pieces)
-      }
-    }
-  }
-
+  (spans, new_pieces) = gathered(tidied(parts, settings.channels), settings)
   Plan { stretches: joins.divide(spans, settings.lengths()), new_pieces }
 }
 
-fn add_all(edit pieces: Pieces, more: Pieces) {
-  claim every id: PieceId { pieces.get(id) == (more.get(id) else (old pieces).get(id)) }
+// Returns the spans of all the parts, and the pieces that their new samples encode to.
+fn gathered(parts: [AnyPart], settings: Settings) -> (List<Span>, Pieces) {
+  spec given = as_parts(parts)
 
-  for id, bytes in more { pieces[id] = bytes }
+  proved require are_allowed(given, settings.channels)
+  claim result.0 == spans_of(given, settings)
+    and identical(result.1, new_pieces_of(given, settings))
+  claim joins.frames_in(result.0) == frames_of(given, settings.channels)
+  claim has_new_pieces(result.1, result.0) and are_under_their_hashes(result.1)
+  claim every span in result.0 {
+    if span.origin.is_stored { is_listed(given, span.origin.id) }
+  }
+
+  claim every store: Pieces {
+    if has_new_samples(store, given, settings) { has_intact(store, result.1) }
+  }
+
+  var spans = List<Span>(), new_pieces = Pieces()
+  for index, part in parts {
+    invariant every store: Pieces {
+      if has_new_samples(store, given, settings) { has_intact(store, new_pieces) }
+    }
+
+    invariant spans == spans_of(given[..index], settings)
+    invariant identical(new_pieces, new_pieces_of(given[..index], settings))
+    invariant joins.frames_in(spans) == frames_of(given[..index], settings.channels)
+    invariant has_new_pieces(new_pieces, spans) and are_under_their_hashes(new_pieces)
+    invariant every span in spans {
+      if span.origin.is_stored { is_listed(given, span.origin.id) }
+    }
+
+    match part {
+      :range(version, from, to) => spans.append(version.spans_of(from, to))
+      :new_samples(samples) => {
+        Encoded { manifest, pieces } = encode(samples, settings) catch PartialFrame(_) { never }
+        spans.append(joins.spans_of(manifest.entries, 0, manifest.frame_count(), is_stored: false))
+        new_pieces = with_more(new_pieces, pieces)
+      }
+    }
+  }
+
+  (spans, new_pieces)
+}
+
+fn with_more(take pieces: Pieces, more: Pieces) -> Pieces {
+  claim every id: PieceId { result.get(id) == (more.get(id) else pieces.get(id)) }
+
+  var all = pieces
+  for id, bytes in more { all[id] = bytes }
+  all
 }
 
 // Returns the stored pieces that `splice` needs for this edit, which are those with a frame in a
@@ -312,13 +398,15 @@ pub fn needed_ids(parts: [Part], settings: Settings) -> Set<PieceId> fails BadPa
   claim succeeds == are_allowed(parts, settings.channels)
   claim if fails BadPart { index, .. } { is_first_bad(parts, index, settings.channels) }
   claim if succeeds {
-    every id: PieceId { result.has(id) == plan_edit(parts, settings).needs(id) }
+    every id: PieceId {
+      result.has(id) == Plan(:by_manifest(parts), settings).needs(id)
+    }
   }
 
   claim never panics
   claim terminates
 
-  plan_edit(parts, settings).needed_ids()
+  Plan(:by_manifest(parts), settings).needed_ids()
 }
 
 fn Plan.needed_ids(self) -> Set<PieceId> {
@@ -391,10 +479,22 @@ pub fn splice(
   claim never panics
   claim terminates
 
-  plan = plan_edit(parts, settings)
-  unpacked = plan.unpack(stored, settings.channels, min(max_samples, Size.max_items()))
+  plan = Plan(:by_manifest(parts), settings)
   proof parts_become_spans(parts, settings)
-  plan.assemble(unpacked, settings, supplied)
+  plan.carry_out(settings, stored, supplied, max_samples)
+}
+
+fn Plan.carry_out(
+  self,
+  settings: Settings,
+  stored: Pieces,
+  supplied: Set<PieceId>,
+  max_samples: Size,
+) -> Encoded {
+  proved require @is_whole() and @fits(settings)
+
+  unpacked = @unpack(stored, settings.channels, min(max_samples, Size.max_items()))
+  @assemble(unpacked, settings, supplied)
 }
 
 spec fn is_intact_in(stored: Pieces, id: PieceId) -> Bool {

@@ -66,11 +66,11 @@ test "a range merges with one that it continues, across empty parts and whatever
   a = version_a().manifest
   marked = encode(rising_ramp(480_000), ramp_settings, a.ids()).manifest
   parts: List<Part> = [:range(a, 5, 10), :range(a, 7, 7), :new_samples([]), :range(marked, 10, 20)]
-  expect tidied(parts, 1) is [:range(_, 5, 20)]
+  expect tidied(:by_manifest(parts), 1) is [:range(_, 5, 20)]
 
   shorter = Manifest { ..a, entries: a.entries[..54] }
-  expect tidied([:range(a, 5, 10), :range(shorter, 10, 20)], 1).size == 2
-  expect tidied([:range(a, 5, 10), :range(a, 11, 20), :range(a, 19, 30)], 1).size == 3
+  expect tidied(:by_manifest([:range(a, 5, 10), :range(shorter, 10, 20)]), 1).size == 2
+  expect tidied(:by_manifest([:range(a, 5, 10), :range(a, 11, 20), :range(a, 19, 30)]), 1).size == 3
 }
 
 fn ids_at(version: Manifest, indexes: [Int]) -> Set<PieceId> {

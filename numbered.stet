@@ -23,23 +23,6 @@ spec fn are_among(parts: [NumberedPart], versions: [Manifest]) -> Bool {
   every part in parts { part.is_among(versions) }
 }
 
-fn NumberedPart.resolved(self, versions: [Manifest]) -> Part {
-  require @is_among(versions)
-
-  match self {
-    :range(number, from, to) => :range(versions[number], from, to)
-    :new_samples(samples) => :new_samples(samples)
-  }
-}
-
-fn resolved(parts: [NumberedPart], versions: [Manifest]) -> List<Part> {
-  proved require are_among(parts, versions)
-  claim result.size == parts.size
-  claim every index, part in parts { result[index] == part.resolved(versions) }
-
-  parts.map(part => part.resolved(versions))
-}
-
 // Returns what needed_ids would for the same parts.
 pub fn needed_ids_numbered(
   versions: [Manifest],
@@ -51,7 +34,7 @@ pub fn needed_ids_numbered(
   claim terminates
 
   check_numbers(parts, versions)
-  plan_numbered(versions, parts, settings).needed_ids()
+  Plan(:by_number(parts, Catalog(versions)), settings).needed_ids()
 }
 
 // Makes the edit that `splice` would make of the same parts, in a time that follows the parts plus
@@ -69,9 +52,8 @@ pub fn splice_numbered(
   claim terminates
 
   check_numbers(parts, versions)
-  plan = plan_numbered(versions, parts, settings)
-  unpacked = plan.unpack(stored, settings.channels, min(max_samples, Size.max_items()))
-  plan.assemble(unpacked, settings, supplied)
+  plan = Plan(:by_number(parts, Catalog(versions)), settings)
+  plan.carry_out(settings, stored, supplied, max_samples)
 }
 
 fn check_numbers(parts: [NumberedPart], versions: [Manifest]) {
@@ -87,80 +69,24 @@ fn check_numbers(parts: [NumberedPart], versions: [Manifest]) {
   }
 }
 
-fn plan_numbered(versions: [Manifest], parts: [NumberedPart], settings: Settings) -> Plan {
-  proved require are_among(parts, versions)
-  claim if succeeds { result.is_whole() and result.fits(settings) }
-  claim if succeeds {
-    plan_edit(resolved(parts, versions), settings) returns plan and identical(result, plan)
-  }
+// ## What the calls are proved to equal
 
-  claim if fails BadPart { index, fault } {
-    plan_edit(resolved(parts, versions), settings) fails BadPart { index: i, fault: f }
-      and i == index
-      and f == fault
-  }
-
-  catalog = Catalog(versions)
-  tidy = tidied_numbered(parts, catalog, settings.channels)
-  stored_spans = tidy.map(part => match part {
-    :range(number, from, to) => catalog.spans_of(number, from, to)
-    :new_samples(_) => []
-  })
-
-  prove stored_spans == stored_spans_of(resolved(tidy, versions))
-  plan_tidy(resolved(tidy, versions), stored_spans, settings)
-}
-
-// As `tidied`, but it asks the catalog instead of reading the versions.
-fn tidied_numbered(
-  parts: [NumberedPart],
-  catalog: Catalog,
-  channels: ChannelCount,
-) -> List<NumberedPart> {
-  spec plain = resolved(parts, catalog.versions)
-
-  proved require are_among(parts, catalog.versions)
-  claim succeeds == are_allowed(plain, channels)
-  claim if fails BadPart { index, fault } {
-    is_first_bad(plain, index, channels) and plain[index].fault(channels) == fault
-  }
-
-  claim if succeeds {
-    are_among(result, catalog.versions)
-      and resolved(result, catalog.versions) == merged(plain)
-      and are_allowed(merged(plain), channels)
-  }
-
-  var tidy = List<NumberedPart>()
-  for index, part in parts {
-    if part.fault(catalog, channels) is some(fault) { fail BadPart { index, fault } }
-    if part.resolved(catalog.versions).is_empty() { continue }
-
-    if part is :range(number, from, to)
-        and tidy.last() is some(:range(earlier, start, end))
-        and end == from
-        and catalog.are_same(earlier, number) {
-      tidy[tidy.size - 1] = :range(number, start, to)
-    } else {
-      tidy.push(part)
-    }
-  }
-
-  tidy
-}
-
-fn NumberedPart.fault(self, catalog: Catalog, channels: ChannelCount) -> PartFault? {
-  proved require @is_among(catalog.versions)
-  claim result == @resolved(catalog.versions).fault(channels)
+fn NumberedPart.resolved(self, versions: [Manifest]) -> Part {
+  require @is_among(versions)
 
   match self {
-    :range(number, from, to) =>
-      range_fault(catalog.versions[number], catalog.frame_count(number), from, to, channels)
-    :new_samples(samples) => Part.new_samples(samples).fault(channels)
+    :range(number, from, to) => :range(versions[number], from, to)
+    :new_samples(samples) => :new_samples(samples)
   }
 }
 
-// ## What the calls are proved to equal
+fn resolved(parts: [NumberedPart], versions: [Manifest]) -> List<Part> {
+  proved require are_among(parts, versions)
+  claim result.size == parts.size
+  claim every index, part in parts { result[index] == part.resolved(versions) }
+
+  parts.map(part => part.resolved(versions))
+}
 
 fn needed_ids_resolved(
   versions: [Manifest],

@@ -18,7 +18,7 @@ import sha256
 import system
 
 import ./coder/boundaries { Lengths }
-import ./coder/catalog { Catalog }
+import ./coder/catalog { Catalog, Version }
 import ./coder/checksum
 import ./coder/joins { Origin, Span, Stretch }
 import ./coder/manifest as manifests { id_of, is_same_version }

@@ -12,10 +12,11 @@ test "every range has the spans that reading its version from the start gives" (
 ) {
   versions = [version_of(sizes.first_items(8), is_supplied: false)]
   catalog = Catalog(versions)
-  expect catalog.frame_count(0) == versions[0].frame_count()
-  for to in 0..=catalog.frame_count(0) {
+  version = if each(true, false) { catalog.version(0) } else { Version.unread(versions[0]) }
+  expect version.frame_count() == versions[0].frame_count()
+  for to in 0..=version.frame_count() {
     for from in 0..=to {
-      expect catalog.spans_of(0, from, to)
+      expect version.spans_of(from, to)
         == joins.spans_of(versions[0].entries, from, to, is_stored: true)
     }
   }
@@ -29,5 +30,9 @@ test "versions are the same if they list the same pieces in the same order, what
     version_of([1, 2], is_supplied: true),
   ]
   catalog = Catalog(versions)
-  expect [0, 1, 2, 3].map(other => catalog.are_same(0, other)) == [true, false, false, true]
+  cataloged = List.filled_by(4, number => catalog.version(number))
+  unread = versions.map(version => Version.unread(version))
+  for known in [cataloged, unread] {
+    expect known.map(other => known[0].is_same_as(other)) == [true, false, false, true]
+  }
 }

@@ -136,7 +136,7 @@ pub fn key_of(entry: Entry) -> PieceKey { (entry.id.hash, entry.frames) }
 
 // Supplied marks say nothing about the sound, so they don't tell versions apart. This checks the
 // code that compares keys, so it mustn't use key_of.
-pub fn is_same_version(one: Manifest, other: Manifest) -> Bool {
+pub spec fn is_same_version(one: Manifest, other: Manifest) -> Bool {
   one.entries.size == other.entries.size and every index, entry in one.entries {
     entry.id == other.entries[index].id and entry.frames == other.entries[index].frames
   }
