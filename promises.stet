@@ -292,88 +292,9 @@ spec fn ends_with(samples: [Sample], ending: [Sample]) -> Bool {
 
 // ## What a splice plays
 //
-// `store` is anywhere that the versions and the result can be played from, such as a server.
+// The terms here are those of splice's own claims, in edits.stet.
 
-// The store has this piece, as the packer wrote it.
-spec fn is_packed_in(store: Pieces, id: PieceId, frames: FrameCount, channels: Int) -> Bool {
-  opaque
-  any source: Source { has_packing(store, source, id, frames, channels) }
-}
-
-// What a piece in the store decodes to. Silence stands in for one that doesn't.
-spec fn piece_sound(
-  store: Pieces,
-  id: PieceId,
-  frames: FrameCount,
-  channels: ChannelCount,
-) -> [Sample] {
-  opaque
-
-  claim result.size == channels * frames
-
-  if store.get(id) is some(bytes) and read_piece(id, frames, channels, bytes) returns samples {
-    return samples
-  }
-
-  range_list(0, channels * frames).map(_ => Sample(0))
-}
-
-spec fn version_sound(store: Pieces, entries: [Entry], channels: ChannelCount) -> [Sample] {
-  opaque
-
-  claim result.size == channels * entries.sum(entry => Int(entry.frames))
-
-  first = entries.first() else return []
-  piece_sound(store, first.id, first.frames, channels)
-    + version_sound(store, entries[1..], channels)
-}
-
-spec fn Part.entries(self, settings: Settings) -> [Entry] {
-  match self {
-    :range(version, _, _) => version.entries
-    :new_samples(samples) => settings.entries_of(samples, Set())
-  }
-}
-
-spec fn Part.sound(self, store: Pieces, settings: Settings) -> [Sample] {
-  opaque
-  whole = version_sound(store, @entries(settings), settings.channels)
-  :range(_, from, to) = self else return whole
-  (start, end) = (settings.channels * from, settings.channels * to)
-  if 0 <= start <= end <= whole.size { whole[start..end] } else { [] }
-}
-
-spec fn parts_sound(store: Pieces, parts: [Part], settings: Settings) -> [Sample] {
-  parts.flat_map(part => part.sound(store, settings))
-}
-
-spec fn has_version(store: Pieces, entries: [Entry], channels: Int) -> Bool {
-  every entry in entries { is_packed_in(store, entry.id, entry.frames, channels) }
-}
-
-spec fn has_versions(store: Pieces, parts: [Part], settings: Settings) -> Bool {
-  every part in parts {
-    has_version(store, part.entries(settings), settings.channels)
-  }
-}
-
-// The store has each of these pieces that isn't damaged.
-spec fn has_intact(store: Pieces, pieces: Pieces) -> Bool {
-  every id, bytes in pieces {
-    id_of(bytes) != id or (store.get(id) is some(kept) and kept == bytes)
-  }
-}
-
-// The store has the pieces that each part's new samples encode to by themselves.
-spec fn has_new_samples(store: Pieces, parts: [Part], settings: Settings) -> Bool {
-  every part in parts {
-    if part is :new_samples(samples) and encode(samples, settings) returns alone {
-      has_intact(store, alone.pieces)
-    }
-  }
-}
-
-// So a range's sound is just what `decode` gives for those frames of its version.
+// A range's sound is just what `decode` gives for those frames of its version.
 pub proof fn a_version_decodes_to_its_sound(version: Manifest, store: Pieces) {
   require has_version(store, version.entries, version.channels)
   require version.sample_count() <= Size.max_items()

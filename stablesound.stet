@@ -9,7 +9,8 @@ pub module
 // safe.
 must not panic
 
-part encoding, streaming, decoding, differences, edits, numbered
+part encoding, streaming, decoding, differences
+part edits, numbered, edits/tidying, edits/planning, edits/assembling
 part promises, proofs/edits, proofs/encoding
 
 import bytes { Bytes }

@@ -1,4 +1,4 @@
-// Lemmas about what an edit plays, for edits.stet and promises.stet.
+// Lemmas about what an edit plays, for edits.stet, edits/assembling.stet and promises.stet.
 
 part of stablesound
 
@@ -176,31 +176,6 @@ proof fn parts_become_spans(parts: [Part], settings: Settings) {
 }
 
 // ## From spans to entries
-
-// The entry is either a piece that the store has with this sound, or this sound packed exactly.
-spec fn is_entry_for(entry: Entry, sound: [Sample], store: Pieces, settings: Settings) -> Bool {
-  opaque
-  exact = settings.lossless()
-  (is_packed_in(store, entry.id, entry.frames, settings.channels)
-      and sound == piece_sound(store, entry.id, entry.frames, settings.channels))
-    or (exact.is_one_piece(sound)
-      and is_packing(
-        exact.packed(sound),
-        exact.source_of(sound),
-        entry.id,
-        entry.frames,
-        settings.channels,
-      ))
-}
-
-spec fn stands_for(manifest: Manifest, sound: [Sample], store: Pieces, settings: Settings) -> Bool {
-  opaque
-  manifest.channels == settings.channels
-    and sound.size == manifest.start_of(manifest.entries.size)
-    and every index, entry in manifest.entries {
-      is_entry_for(entry, manifest.piece_samples(sound, index), store, settings)
-    }
-}
 
 proof fn manifests_join(
   before: Manifest,
