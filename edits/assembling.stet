@@ -2,6 +2,7 @@
 
 part of stablesound
 
+// `stored` has the pieces that the plan needs, and the result has only those that it packs.
 fn Plan.carry_out(
   self,
   settings: Settings,
@@ -17,24 +18,6 @@ fn Plan.carry_out(
 
 // The samples of each piece that has a frame in a join.
 type Unpacked = Map<Origin, List<Sample>>
-
-spec fn has_samples(unpacked: Unpacked, spans: [Span], channels: Int) -> Bool {
-  every span in spans {
-    unpacked.get(span.origin) is some(samples) and samples.size == channels * span.origin.frames
-  }
-}
-
-spec fn Plan.has_samples(self, unpacked: Unpacked, channels: Int) -> Bool {
-  every stretch in @stretches {
-    if stretch is :join(spans) { has_samples(unpacked, spans, channels) }
-  }
-}
-
-spec fn is_unpacked_from(unpacked: Unpacked, store: Pieces, channels: ChannelCount) -> Bool {
-  every origin, samples in unpacked {
-    samples == piece_sound(store, origin.id, origin.frames, channels)
-  }
-}
 
 // Each piece is unpacked once, however many spans it has.
 fn Plan.unpack(self, stored: Pieces, channels: ChannelCount, limit: Size) -> Unpacked {
@@ -99,17 +82,7 @@ fn Plan.assemble(self, unpacked: Unpacked, settings: Settings, supplied: Set<Pie
     result.pieces.has(entry.id) or @keeps_stored(entry.id)
   }
 
-  claim every store: Pieces {
-    if is_unpacked_from(unpacked, store, settings.channels)
-        and has_origins(store, joins.spans_in(@stretches), settings.channels) {
-      stands_for(
-        result.manifest,
-        spans_sound(store, joins.spans_in(@stretches), settings.channels),
-        store,
-        settings,
-      )
-    }
-  }
+  claim @is_heard_in(result.manifest, @stretches.size, unpacked, settings)
 
   var edited = Encoded { manifest: Manifest { channels: settings.channels } }
   for index, stretch in @stretches {
@@ -121,17 +94,7 @@ fn Plan.assemble(self, unpacked: Unpacked, settings: Settings, supplied: Set<Pie
       edited.pieces.has(entry.id) or @keeps_stored(entry.id)
     }
 
-    invariant every store: Pieces {
-      if is_unpacked_from(unpacked, store, settings.channels)
-          and has_origins(store, joins.spans_in(@stretches), settings.channels) {
-        stands_for(
-          edited.manifest,
-          spans_sound(store, joins.spans_in(@stretches[..index]), settings.channels),
-          store,
-          settings,
-        )
-      }
-    }
+    invariant @is_heard_in(edited.manifest, index, unpacked, settings)
 
     spec before = edited.manifest
     match stretch {
@@ -145,19 +108,7 @@ fn Plan.assemble(self, unpacked: Unpacked, settings: Settings, supplied: Set<Pie
       }
     }
 
-    prove every store: Pieces {
-      if is_unpacked_from(unpacked, store, settings.channels)
-          and has_origins(store, joins.spans_in(@stretches), settings.channels) {
-        stands_for(
-          edited.manifest,
-          spans_sound(store, joins.spans_in(@stretches[..index + 1]), settings.channels),
-          store,
-          settings,
-        )
-      }
-    } by {
-      stretch_is_added(before, edited.manifest, @stretches, index, store, settings, supplied)
-    }
+    proof stretch_is_heard(self, index, before, edited.manifest, unpacked, settings, supplied)
   }
 
   edited
@@ -176,4 +127,48 @@ fn samples_of(spans: [Span], unpacked: Unpacked, channels: ChannelCount) -> List
   }
 
   samples
+}
+
+// ## An edit under way, as the claims see it
+
+spec fn has_samples(unpacked: Unpacked, spans: [Span], channels: Int) -> Bool {
+  every span in spans {
+    unpacked.get(span.origin) is some(samples) and samples.size == channels * span.origin.frames
+  }
+}
+
+spec fn Plan.has_samples(self, unpacked: Unpacked, channels: Int) -> Bool {
+  every stretch in @stretches {
+    if stretch is :join(spans) { has_samples(unpacked, spans, channels) }
+  }
+}
+
+spec fn is_unpacked_from(unpacked: Unpacked, store: Pieces, channels: ChannelCount) -> Bool {
+  every origin, samples in unpacked {
+    samples == piece_sound(store, origin.id, origin.frames, channels)
+  }
+}
+
+// The store has every piece that the plan takes frames from, and what was unpacked is their sound.
+spec fn Plan.draws_on(self, store: Pieces, unpacked: Unpacked, settings: Settings) -> Bool {
+  is_unpacked_from(unpacked, store, settings.channels)
+    and has_origins(store, joins.spans_in(@stretches), settings.channels)
+}
+
+// In any such store, the manifest stands for the sound of the plan's first `count` stretches.
+spec fn Plan.is_heard_in(
+  self,
+  manifest: Manifest,
+  count: Int,
+  unpacked: Unpacked,
+  settings: Settings,
+) -> Bool {
+  require 0 <= count <= @stretches.size
+
+  spans = joins.spans_in(@stretches[..count])
+  every store: Pieces {
+    if @draws_on(store, unpacked, settings) {
+      stands_for(manifest, spans_sound(store, spans, settings.channels), store, settings)
+    }
+  }
 }

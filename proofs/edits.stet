@@ -208,6 +208,53 @@ proof fn manifests_join(
   }
 }
 
+// What Plan.assemble lists for a stretch. `joined` has its samples, if it's a join.
+spec fn entries_added(
+  stretch: Stretch,
+  joined: [Sample],
+  settings: Settings,
+  supplied: Set<PieceId>,
+) -> [Entry] {
+  match stretch {
+    :kept(Origin { id, frames, .. }) => [Entry { id, frames, is_supplied: supplied.has(id) }]
+    :join(_) => settings.lossless().entries_of(joined, supplied)
+  }
+}
+
+proof fn stretch_is_heard(
+  plan: Plan,
+  index: Int,
+  before: Manifest,
+  after: Manifest,
+  unpacked: Unpacked,
+  settings: Settings,
+  supplied: Set<PieceId>,
+) {
+  require 0 <= index < plan.stretches.size, plan.is_heard_in(before, index, unpacked, settings)
+  require after.channels == settings.channels
+
+  spec stretch = plan.stretches[index]
+
+  require every store: Pieces {
+    if plan.draws_on(store, unpacked, settings) {
+      more = spans_sound(store, stretch.spans(), settings.channels)
+      more.size % settings.channels == 0
+        and after.entries == before.entries + entries_added(stretch, more, settings, supplied)
+    }
+  }
+
+  claim plan.is_heard_in(after, index + 1, unpacked, settings)
+
+  spec spans = joins.spans_in(plan.stretches[..index + 1])
+  prove every store: Pieces {
+    if plan.draws_on(store, unpacked, settings) {
+      stands_for(after, spans_sound(store, spans, settings.channels), store, settings)
+    }
+  } by {
+    stretch_is_added(before, after, plan.stretches, index, store, settings, supplied)
+  }
+}
+
 // What a stretch adds to the manifest stands for the stretch's sound.
 proof fn stretch_is_added(
   before: Manifest,
@@ -227,12 +274,7 @@ proof fn stretch_is_added(
   require stands_for(before, sound, store, settings),
     has_origins(store, joins.spans_in(stretches), settings.channels)
   require after.channels == settings.channels
-  require after.entries
-    == before.entries + match stretch {
-      :kept(Origin { id, frames, .. }) => [Entry { id, frames, is_supplied: supplied.has(id) }]
-      :join(_) => settings.lossless().entries_of(more, supplied)
-    }
-
+  require after.entries == before.entries + entries_added(stretch, more, settings, supplied)
   require more.size % settings.channels == 0
 
   claim stands_for(
