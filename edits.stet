@@ -48,7 +48,7 @@ BadPart is Shown {
 // join.
 pub fn needed_ids(parts: [Part], settings: Settings) -> Set<PieceId> fails BadPart {
   claim succeeds == are_allowed(parts, settings.channels)
-  claim if fails BadPart { index, .. } { is_first_bad(parts, index, settings.channels) }
+  claim if fails BadPart { index, fault } { is_first_bad(parts, index, fault, settings.channels) }
   claim if succeeds {
     every id: PieceId {
       result.has(id) == Plan(:by_manifest(parts), settings).needs(id)
@@ -75,7 +75,7 @@ pub fn splice(
   max_samples: Size = system.default_decode_limit,
 ) -> Encoded fails BadPart | DecodeError {
   claim if not are_allowed(parts, settings.channels) { fails BadPart }
-  claim if fails BadPart { index, .. } { is_first_bad(parts, index, settings.channels) }
+  claim if fails BadPart { index, fault } { is_first_bad(parts, index, fault, settings.channels) }
 
   // Nothing is packed unless each needed piece is there, and has the hash that its manifest gives.
   claim if succeeds {
@@ -141,6 +141,18 @@ spec fn Part.is_allowed(self, channels: ChannelCount) -> Bool {
   }
 }
 
+// Whether this is the first of its faults, given that it isn't allowed.
+spec fn Part.has_fault(self, fault: PartFault, channels: ChannelCount) -> Bool {
+  match self {
+    :range(_, from, to) if from > to => fault is :backwards
+    :range(version, from, to) if from < 0 or to > version.exact_frames() =>
+      fault is :out_of_bounds(frames) and frames == version.frame_count()
+    :range(version, _, _) => fault is :other_channels(has) and has == version.channels
+    :new_samples(samples) =>
+      fault is :partial_frame(partial) and partial.extra_samples == samples.size % channels
+  }
+}
+
 spec fn are_allowed(parts: [Part], channels: ChannelCount) -> Bool {
   every part in parts { part.is_allowed(channels) }
 }
@@ -152,10 +164,11 @@ spec fn is_listed(parts: [Part], id: PieceId) -> Bool {
   }
 }
 
-spec fn is_first_bad(parts: [Part], index: Size, channels: ChannelCount) -> Bool {
+spec fn is_first_bad(parts: [Part], index: Size, fault: PartFault, channels: ChannelCount) -> Bool {
   index < parts.size
     and are_allowed(parts[..index], channels)
     and not parts[index].is_allowed(channels)
+    and parts[index].has_fault(fault, channels)
 }
 
 spec fn is_intact_in(stored: Pieces, id: PieceId) -> Bool {

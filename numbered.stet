@@ -70,6 +70,8 @@ fn check_numbers(parts: [NumberedPart], versions: [Manifest]) {
 }
 
 // ## What the calls are proved to equal
+//
+// These check the code above, so it mustn't call them.
 
 fn NumberedPart.resolved(self, versions: [Manifest]) -> Part {
   require @is_among(versions)

@@ -11,12 +11,9 @@ fn Plan.new(parts: GivenParts, settings: Settings) -> Plan {
 
   spec given = parts.as_parts()
   claim succeeds == are_allowed(given, settings.channels)
-  claim if fails BadPart { index, fault } {
-    is_first_bad(given, index, settings.channels)
-      and given[index].has_fault(fault, settings.channels)
-  }
+  claim if fails BadPart { index, fault } { is_first_bad(given, index, fault, settings.channels) }
 
-  // These two don't depend on the form that the parts came in.
+  // So the plan is the same, whichever form the parts came in.
   claim if succeeds {
     result.stretches == joins.divide(spans_of(merged(given), settings), settings.lengths())
       and identical(result.new_pieces, new_pieces_of(merged(given), settings))

@@ -65,9 +65,7 @@ fn tidied(parts: GivenParts, channels: ChannelCount) -> List<AnyPart> {
 
   spec given = parts.as_parts()
   claim succeeds == are_allowed(given, channels)
-  claim if fails BadPart { index, fault } {
-    is_first_bad(given, index, channels) and given[index].has_fault(fault, channels)
-  }
+  claim if fails BadPart { index, fault } { is_first_bad(given, index, fault, channels) }
 
   claim if succeeds {
     as_parts(result) == merged(given) and are_allowed(merged(given), channels)
@@ -139,18 +137,6 @@ spec fn Part.is_empty(self) -> Bool {
   match self {
     :range(_, from, to) => from == to
     :new_samples(samples) => samples.is_empty()
-  }
-}
-
-// The first of its faults, if it isn't allowed.
-spec fn Part.has_fault(self, fault: PartFault, channels: ChannelCount) -> Bool {
-  match self {
-    :range(_, from, to) if from > to => fault is :backwards
-    :range(version, from, to) if from < 0 or to > version.exact_frames() =>
-      fault is :out_of_bounds(frames) and frames == version.frame_count()
-    :range(version, _, _) => fault is :other_channels(has) and has == version.channels
-    :new_samples(samples) =>
-      fault is :partial_frame(partial) and partial.extra_samples == samples.size % channels
   }
 }
 
