@@ -2,6 +2,18 @@
 // or splicing a recording leaves the pieces far from the edit unchanged.
 //
 // Samples are interleaved, and a *frame* is one sample of each channel.
+//
+// This file has the types that the calls share, and each job is in a part:
+//
+//   encoding.stet     `encode`
+//   streaming.stet    the Encoder
+//   decoding.stet     `decode` and decode_piece
+//   edits.stet        `splice` and needed_ids, whose stages are in edits/
+//   numbered.stet     the same two, for ranges that name their versions by number
+//   differences.stet  `difference` and apply_difference
+//   promises.stet     the claims that take several calls to state, with their lemmas in proofs/
+//
+// coder/ has the private modules that they're built from, such as the format of a piece.
 
 pub module
 

@@ -9,6 +9,7 @@ import ./manifest { Entry, Manifest, PieceKey, is_same_version, key_of }
 pub type Version { pub readonly manifest: read Manifest, summary: read Summary? }
   claim if @summary is some(summary) { are_starts(summary.starts, @manifest.entries) }
 
+// are_starts and are_kinds say what these are.
 type Summary { starts: List<Int>, kind: Int }
 
 pub fn Version.unread(manifest: Manifest) -> Version {

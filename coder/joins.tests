@@ -18,7 +18,7 @@ test "a range's spans have just its frames" (sizes: List<Short>, one: u8, other:
   }
 }
 
-// The rules as README.md gives them, one after another.
+// The rules as docs/editing.md gives them, one after another.
 fn divide_plainly(spans: [Span]) -> List<Stretch> {
   total = spans.sum(span => Int(span.frames()))
   var stretches = spans.map(span => {
