@@ -18,7 +18,7 @@ pub fn Version.unread(manifest: Manifest) -> Version {
   Version { manifest, summary: none }
 }
 
-pub fn Version.frame_count(self) -> Int {
+pub inline fn Version.frame_count(self) -> Int {
   claim result == @manifest.frame_count()
 
   summary = @summary else return @manifest.frame_count()
@@ -32,7 +32,7 @@ pub spec fn Version.is_comparable_to(self, other: Version) -> Bool {
   }
 }
 
-pub fn Version.is_same_as(self, other: Version) -> Bool {
+pub inline fn Version.is_same_as(self, other: Version) -> Bool {
   proved require @is_comparable_to(other)
   claim result == is_same_version(@manifest, other.manifest)
 

@@ -15,7 +15,8 @@ fn GivenParts.size(self) -> Size {
   }
 }
 
-fn GivenParts.part(self, index: Size) -> AnyPart {
+// This and `fault` are inline, since an edit may have millions of parts.
+inline fn GivenParts.part(self, index: Size) -> AnyPart {
   proved require @has_its_versions() and index < @size()
   claim result.as_part() == @as_parts()[index]
 
@@ -31,7 +32,7 @@ fn GivenParts.part(self, index: Size) -> AnyPart {
   }
 }
 
-fn AnyPart.fault(self, channels: ChannelCount) -> PartFault? {
+inline fn AnyPart.fault(self, channels: ChannelCount) -> PartFault? {
   claim (result is none) == @as_part().is_allowed(channels)
   claim if result is some(fault) { @as_part().has_fault(fault, channels) }
 
