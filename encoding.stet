@@ -74,7 +74,10 @@ fn encode_in_batches(
 
   var encoded = Encoded { manifest: Manifest { channels: settings.channels } }, done: Size = 0
   while samples.size - done > batch_size {
+    // Each entry so far has its piece, and the right mark.
     invariant encoded.is_well_formed(settings, supplied) and are_under_their_hashes(encoded.pieces)
+
+    // Its entries are the first of the whole recording's, and the rest come from the samples left.
     invariant settings.entries_of(samples, supplied)
       == encoded.manifest.entries + settings.entries_of(samples[done..], supplied)
     decreases samples.size - done

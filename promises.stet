@@ -305,8 +305,6 @@ pub proof fn a_version_decodes_to_its_sound(version: Manifest, store: Pieces) {
       any source: Source {
         has_packing(store, source, entry.id, entry.frames, version.channels)
       }
-    } by {
-      unfold is_packed_in(store, entry.id, entry.frames, version.channels)
     }
   }
 
